@@ -1,0 +1,66 @@
+// What one cell of the flat holds. Everything is counted in whole units, so that none is lost to
+// rounding.
+
+// This many units fill a cell.
+pub const full = 10_000
+
+// A cell only holds more than `full` for a moment, while it's being pushed aside. The limit is here
+// because a page does sums faster on numbers that are known to be small.
+pub type Units = Int where 0 <= it <= 1000 * full
+
+// Mud is a mixture of sand, ooze and clay. `boot` is the room that a boot takes up. Whatever room
+// is left over is air.
+pub data Cell {
+  sand: Units = 0,
+  ooze: Units = 0,
+  clay: Units = 0,
+  water: Units = 0,
+  boot: Units = 0,
+}
+
+// A gap narrower than this is sealed by wet mud, so neither air nor running water gets through.
+pub const narrowest_gap = full * 35 / 100
+
+pub fn Cell.mud(self) -> Int { @sand + @ooze + @clay }
+
+// The water that the mud can hold between its grains, where it takes up no room.
+pub fn Cell.pores(self) -> Int { @mud() / 2 }
+
+pub fn Cell.free_water(self) -> Int { max(@water - @pores(), 0) }
+
+// The room that isn't taken by mud or by a boot.
+pub fn Cell.gap(self) -> Int { max(full - @mud() - @boot, 0) }
+
+pub fn Cell.air(self) -> Int { max(@gap() - @free_water(), 0) }
+
+pub fn Cell.lets_air_through(self) -> Bool { @air() >= narrowest_gap }
+
+// How much has to leave before the rest fits.
+pub fn Cell.overflow(self) -> Int { max(@mud() + @boot + @free_water() - full, 0) }
+
+// The average of three values, each weighted by how much of that kind of mud the cell has.
+pub fn Cell.blend(self, sand: Units, ooze: Units, clay: Units) -> Int {
+  (@sand * sand + @ooze * ooze + @clay * clay) / max(@mud(), 1)
+}
+
+// A fair sample of the cell's mud, with the water that's in that sample's pores.
+pub fn Cell.scoop(self, amount: Units) -> Cell {
+  require amount <= @mud()
+  claim result.mud() == amount
+  claim result.sand <= @sand and result.ooze <= @ooze and result.clay <= @clay
+  claim result.water <= @water
+
+  sand = share(@sand, amount, @mud())
+  ooze = share(@ooze, amount - sand, @ooze + @clay)
+  water = share(min(@water, @pores()), amount, @mud())
+  Cell { sand, ooze, clay: amount - sand - ooze, water }
+}
+
+// How much of `part` goes along when `taken` is taken from `whole`.
+fn share(part: Size, taken: Size, whole: Size) -> Size {
+  require part <= whole and taken <= whole
+  claim result <= part and result <= taken
+  claim taken - result <= whole - part
+
+  if whole == 0 { 0 } else { part * taken / whole }
+}

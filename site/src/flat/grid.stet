@@ -1,0 +1,23 @@
+// The cut through the mudflat is a grid of square cells. A cell's side is the unit of length for
+// the whole world, with x running to the right and y running down.
+
+pub const columns = 320
+pub const rows = 38
+pub const size = columns * rows
+
+pub type Column = Int where 0 <= it < columns
+pub type Row = Int where 0 <= it < rows
+
+// A cell's position in a list of all of them, which goes along each row from the top.
+pub type Place = Int where 0 <= it < size
+
+pub fn place(column: Column, row: Row) -> Place { row * columns + column }
+
+pub fn column_of(at: Place) -> Column { at % columns }
+
+pub fn row_of(at: Place) -> Row { at / columns }
+
+// These two give the column or the row that a point is in, or the nearest one if it's outside.
+pub fn column_at(x: F32) -> Column { x.floor().to_int_clamped(0, columns - 1) }
+
+pub fn row_at(y: F32) -> Row { y.floor().to_int_clamped(0, rows - 1) }

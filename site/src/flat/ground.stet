@@ -1,0 +1,87 @@
+// All of the flat's mud and water. Other modules can only change a Ground through these methods, so
+// whatever they do, they can't lose a unit or make one.
+import ./cell { Cell, Units }
+import ./grid { Column, Place, Row }
+
+pub data Stock { sand: Int, ooze: Int, clay: Int, water: Int }
+
+// `sea` is the water that's out of the picture. `stock` is what there was to begin with.
+pub type Ground {
+  pub readonly cells: List<Cell>,
+  pub readonly sea: Size,
+  pub readonly stock: Stock,
+} where cells.size == grid.size
+  claim @cells.sum(cell => cell.sand) == @stock.sand
+  claim @cells.sum(cell => cell.ooze) == @stock.ooze
+  claim @cells.sum(cell => cell.clay) == @stock.clay
+  claim @cells.sum(cell => cell.water) + @sea == @stock.water
+
+// The sea begins with enough water to fill every cell.
+const sea_at_first = grid.size * cell.full
+
+pub fn Ground.new(take cells: List<Cell>) -> Ground {
+  require cells.size == grid.size
+
+  stock = Stock {
+    sand: cells.sum(cell => cell.sand),
+    ooze: cells.sum(cell => cell.ooze),
+    clay: cells.sum(cell => cell.clay),
+    water: cells.sum(cell => cell.water) + sea_at_first,
+  }
+
+  Ground { cells, sea: sea_at_first, stock }
+}
+
+pub fn Ground.at(self, column: Column, row: Row) -> read Cell { @cells[grid.place(column, row)] }
+
+// Moves some mud, with the water in its pores.
+pub fn Ground.move_mud(edit self, from: Place, to: Place, amount: Units) {
+  require from != to and amount <= @cells[from].mud()
+  claim @stock == old @stock
+  claim @cells[from].mud() == (old @cells)[from].mud() - amount
+  claim @cells[to].mud() == (old @cells)[to].mud() + amount
+
+  load = @cells[from].scoop(amount)
+  @cells[from].sand -= load.sand
+  @cells[from].ooze -= load.ooze
+  @cells[from].clay -= load.clay
+  @cells[from].water -= load.water
+  @cells[to].sand += load.sand
+  @cells[to].ooze += load.ooze
+  @cells[to].clay += load.clay
+  @cells[to].water += load.water
+}
+
+pub fn Ground.move_water(edit self, from: Place, to: Place, amount: Units) {
+  require from != to and amount <= @cells[from].water
+  claim @stock == old @stock
+  claim @cells[from].water == (old @cells)[from].water - amount
+  claim @cells[to].water == (old @cells)[to].water + amount
+
+  @cells[from].water -= amount
+  @cells[to].water += amount
+}
+
+// The sea gives what's asked for, or all that it has left.
+pub fn Ground.draw_from_sea(edit self, to: Place, wanted: Units) {
+  claim @stock == old @stock
+
+  amount = min(wanted, @sea)
+  @sea -= amount
+  @cells[to].water += amount
+}
+
+pub fn Ground.drain_to_sea(edit self, from: Place, amount: Units) {
+  require amount <= @cells[from].water
+  claim @stock == old @stock
+
+  @cells[from].water -= amount
+  @sea += amount
+}
+
+// Whatever is in the boot's way stays in the cell until it's pushed aside.
+pub fn Ground.set_boot(edit self, at: Place, room: Units) {
+  claim @stock == old @stock
+
+  @cells[at].boot = room
+}
