@@ -1,0 +1,28 @@
+import ./cell { full }
+import ./helpers { everything_fits, heave, level, top }
+
+test "mud that's pushed aside comes up on the side that it was pushed to" {
+  reach = each(-12, 12)
+  var ground = level(:clay)
+  ground.set_boot(grid.place(100, top + 8), full)
+  shove(edit ground, grid.place(100, top + 8), reach)
+  expect heave(ground, 100) == -full
+  expect heave(ground, 100 + reach) == full
+  expect everything_fits(ground)
+}
+
+test "mud that's pushed against the end of the grid goes up" {
+  var ground = level(:sand)
+  ground.set_boot(grid.place(1, top + 8), full)
+  shove(edit ground, grid.place(1, top + 8), -20)
+  expect heave(ground, 0) == full and everything_fits(ground)
+}
+
+test "a puddle is pushed aside too" {
+  var ground = level(:sand)
+  at = grid.place(100, top - 1)
+  ground.draw_from_sea(at, full)
+  ground.set_boot(at, full)
+  shove(edit ground, at, 6)
+  expect ground.cells[at].water == 0 and ground.at(101, top - 1).water == full
+}

@@ -1,0 +1,69 @@
+// Lays out a new flat: patches of sand, ooze and clay between two banks, on a bed of sand.
+import random
+import shading { noise, smoothstep, vec2 }
+import ./cell { Cell, full }
+import ./grid
+import ./ground { Ground }
+
+pub type Soil = sand | ooze | clay
+
+// The y of the flat's surface, give or take its ripples.
+pub const level: F32 = 14.0
+
+// The far bank begins to rise at this x.
+pub const far_bank: F32 = 286.0
+
+const bank_height: F32 = 4.0
+const patch_width: F32 = 27.0
+const bed_top: F32 = 32.0
+
+// The y of the surface before anyone has stepped on it. A bank rises at each end.
+pub fn surface(seed: u16, x: F32) -> F32 {
+  ripples = (noise(vec2(x / 19.0, F32(seed))) - 0.5) * 2.0
+  bank = max(smoothstep(30.0, 0.0, x), smoothstep(far_bank, far_bank + 30.0, x))
+  level + ripples * (1.0 - bank) - bank * bank_height
+}
+
+pub fn lay(seed: u16) -> Ground { lay_patches(seed, patches(seed)) }
+
+// Each soil takes a patch, from left to right, and the last one runs on to the end.
+pub fn lay_patches(seed: u16, soils: [Soil]) -> Ground {
+  require not soils.is_empty()
+
+  Ground(List.filled_by(grid.size, at => {
+    (x, y) = (F32(grid.column_of(at)) + 0.5, F32(grid.row_of(at)) + 0.5)
+    mud = ((y + 0.5 - surface(seed, x)) * F32(full)).to_int_clamped(0, full)
+    soaked(soil_at(seed, soils, x, y), mud)
+  }))
+}
+
+// Every flat begins with one of each soil, easiest first, and ends on sand.
+fn patches(seed: u16) -> List<Soil> {
+  var rng = random.new(seed)
+  var soils: List<Soil> = [:sand, :sand, :clay, :ooze]
+  for _ in 0..2 {
+    var three: List<Soil> = [:sand, :ooze, :clay]
+    rng.shuffle(edit three)
+    soils.extend(three)
+  }
+
+  soils + [:clay, :sand]
+}
+
+// The patches lean on each other, as layers that a creek has laid down do.
+fn soil_at(seed: u16, soils: [Soil], x: F32, y: F32) -> Soil {
+  waver = noise(vec2(x / 13.0 + F32(seed), y / 4.0)) - 0.5
+  if y + waver * 4.0 > bed_top { return :sand }
+  along = x + (y - level - 8.0) * 0.7 + waver * 7.0
+  soils[(along / patch_width).to_int_clamped(0, soils.size - 1)]
+}
+
+fn soaked(soil: Soil, mud: cell.Units) -> Cell {
+  dry = match soil {
+    :sand => Cell { sand: mud }
+    :ooze => Cell { ooze: mud }
+    :clay => Cell { clay: mud }
+  }
+
+  Cell { ..dry, water: dry.pores() }
+}
