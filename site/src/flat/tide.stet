@@ -1,0 +1,40 @@
+// The tide comes in over the flat from behind the cut, and goes out again, leaving the holes full.
+import math { tau }
+import ./cell { full }
+import ./grid { Column }
+import ./ground { Ground }
+import ./terrain
+
+// The number of steps from one high tide to the next.
+pub const period = 200 * 60
+
+// A step only visits one column in this many.
+const turns = 8
+
+// The y of the sea's surface. It's going out at first, and is over the flat for a fifth of the
+// time.
+pub fn level(tick: Size) -> F32 {
+  phase = F32(tick % period) / F32(period) + 0.3
+  terrain.level + 9.0 - (phase * tau).cos() * 11.5
+}
+
+pub fn step(edit ground: Ground, seed: u16, tick: Size) {
+  sea = level(tick)
+  for column in tick % turns..grid.columns by turns {
+    wash(edit ground, column, sea, terrain.surface(seed, F32(column) + 0.5) + 1.5)
+  }
+}
+
+// The sea can only come and go above `rim`, so what's in a hole below that stays there.
+fn wash(edit ground: Ground, column: Column, sea: F32, rim: F32) {
+  for row in 0..=grid.row_at(rim) {
+    (at, here) = (grid.place(column, row), ground.at(column, row))
+    if here.gap() == 0 { return }
+    air_above_sea = ((min(sea, rim) - F32(row)) * F32(full)).to_int_clamped(0, full)
+    if here.air() < air_above_sea {
+      ground.drain_to_sea(at, min(air_above_sea - here.air(), here.free_water()))
+    } else if sea < rim {
+      ground.draw_from_sea(at, here.air() - air_above_sea)
+    }
+  }
+}
