@@ -11,7 +11,7 @@ pub type Soil = sand | ooze | clay
 pub const level: F32 = 14.0
 
 // The far bank begins to rise at this x.
-pub const far_bank: F32 = 286.0
+pub const far_bank: F32 = 262.0
 
 const bank_height: F32 = 4.0
 const patch_width: F32 = 27.0
@@ -47,7 +47,7 @@ fn patches(seed: u16) -> List<Soil> {
     soils.extend(three)
   }
 
-  soils + [:clay, :sand]
+  soils + [:sand]
 }
 
 // The patches lean on each other, as layers that a creek has laid down do.
