@@ -1,0 +1,27 @@
+fn steps_to_slip(take foot: Foot, pull: Force) -> Int? {
+  for step in 1..=600 {
+    foot.strain(pull)
+    if foot.is_out() { return step }
+  }
+
+  none
+}
+
+test "a pull that only equals the grip can be kept up, and a harder one slips sooner" {
+  expect steps_to_slip(Foot(), 72) is none
+  expect steps_to_slip(Foot(), 73) == 100
+  expect steps_to_slip(Foot(), 100) == 34
+}
+
+test "easing off lets the heel back in" {
+  var foot = Foot()
+  for _ in 0..20 { foot.strain(100) }
+  for _ in 0..30 { foot.strain(40) }
+  expect foot.slide == 0
+}
+
+test "a foot that has been out slips more easily" {
+  var foot = Foot()
+  foot.put_back()
+  expect steps_to_slip(foot, 70) is not none
+}

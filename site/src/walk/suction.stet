@@ -1,0 +1,43 @@
+// What holds a boot down: the drag of the mud on its sides, and the suction under its sole.
+import ../flat/air
+import ../flat/grid { Place }
+import ../flat/ground { Ground }
+import ../flat/seep { Pressure }
+import ./grip { Force }
+
+// `tension` is the pull that the leg carries. `vent` is the way that air gets to the sole, if any.
+pub data Hold { tension: Force = 0, suction: Force = 0, vent: List<Place>? = none }
+
+// Whether a connected path of air leads from the sky to the sole.
+pub spec fn is_vented(ground: Ground, sole: [Place]) -> Bool {
+  any path: List<Place> { air.is_path(ground, sole, path) }
+}
+
+// A sealed sole holds against any pull. One that air has reached gives way, so the leg only feels
+// the drag.
+pub fn hold(ground: Ground, sole: [Place], pull: Force, drag: Force) -> Hold {
+  claim (result.vent is not none) == is_vented(ground, sole)
+  claim result.suction == if is_vented(ground, sole) { 0 } else { max(pull - drag, 0) }
+  claim result.tension == if is_vented(ground, sole) { min(pull, drag) } else { pull }
+
+  match air.find_path(ground, sole) {
+    some(path) => Hold { tension: min(pull, drag), vent: path }
+    none => Hold { tension: pull, suction: max(pull - drag, 0) }
+  }
+}
+
+// The pressure of the water under the sole.
+pub fn Hold.pressure(self) -> Pressure { -@suction * 80 }
+
+// The cells under a sole that aren't full of mud, from the sole down to the floor.
+pub fn hollow(ground: Ground, sole: [Place]) -> List<Place> {
+  var cells = List<Place>()
+  for top in sole {
+    for at in top..grid.size by grid.columns {
+      if ground.cells[at].gap() == 0 or cells.has(at) { break }
+      cells.push(at)
+    }
+  }
+
+  cells
+}
