@@ -10,19 +10,21 @@ import ./ground { Ground }
 pub fn shove(edit ground: Ground, from: Place, reach: Int) {
   var here = from, travelled = 0
   while ground.cells[here].overflow() > 0 {
-    next = next_on_route(here, reach, travelled) else return
+    next = next_on_route(ground, here, reach, travelled) else return
     pass_overflow(edit ground, here, next)
     here = next
     travelled += 1
   }
 }
 
-// This is none at the top of the grid, where the overflow has to stay.
-fn next_on_route(here: Place, reach: Int, travelled: Int) -> Place? {
+// A route that meets a boot or the top of the grid goes on sideways, past its reach. It only ends
+// in a top corner, where the overflow would have to stay.
+fn next_on_route(ground: Ground, here: Place, reach: Int, travelled: Int) -> Place? {
   (column, row) = (grid.column_of(here), grid.row_of(here))
-  side = if travelled >= reach.abs() { 0 } else if reach > 0 { 1 } else { -1 }
+  is_blocked = row == 0 or (reach != 0 and ground.cells[here].boot > 0)
+  side = if travelled >= reach.abs() and not is_blocked { 0 } else if reach < 0 { -1 } else { 1 }
   next_column = grid.Column.of(column + side) else column
-  is_level = next_column != column and travelled < reach.abs() / 2
+  is_level = next_column != column and (is_blocked or travelled < reach.abs() / 2)
   grid.place(next_column, try grid.Row.of(if is_level { row } else { row - 1 }))
 }
 

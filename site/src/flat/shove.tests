@@ -26,3 +26,11 @@ test "a puddle is pushed aside too" {
   shove(edit ground, at, 6)
   expect ground.cells[at].water == 0 and ground.at(101, top - 1).water == full
 }
+
+test "mud that's pushed against another boot doesn't go up inside it" {
+  var ground = level(:sand)
+  for row in 0..top { ground.set_boot(grid.place(106, row), full) }
+  ground.set_boot(grid.place(100, top + 2), full)
+  shove(edit ground, grid.place(100, top + 2), 6)
+  expect heave(ground, 107) == full and everything_fits(ground)
+}

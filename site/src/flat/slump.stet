@@ -13,7 +13,7 @@ const nearly_full = full * 9 / 10
 const steepest_rest = full / 6
 
 // Mud that a boot is working is churned, and slumps this many times as fast.
-const churning = 4
+const churning = 6
 
 // A wall is fed by the mud behind it, from as far as this many columns away.
 const farthest_feed = 13

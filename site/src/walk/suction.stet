@@ -27,7 +27,7 @@ pub fn hold(ground: Ground, sole: [Place], pull: Force, drag: Force) -> Hold {
 }
 
 // The pressure of the water under the sole.
-pub fn Hold.pressure(self) -> Pressure { -@suction * 80 }
+pub fn Hold.pressure(self) -> Pressure { -@suction * 52 }
 
 // The cells under a sole that aren't full of mud, from the sole down to the floor.
 pub fn hollow(ground: Ground, sole: [Place]) -> List<Place> {

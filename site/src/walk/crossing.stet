@@ -1,0 +1,135 @@
+// One walk across the flat, a sixtieth of a second at a time. It has no picture, and no clock.
+import shading { vec2 }
+import ../flat/grid
+import ../flat/ground { Ground }
+import ../flat/runoff
+import ../flat/seep { Pressure }
+import ../flat/slump
+import ../flat/terrain
+import ../flat/tide
+import ./boot { Pose }
+import ./leg { Leg, Tug }
+import ./stride
+import ./suction { Hold }
+
+// What the held leg is doing. `x` is where its boot will land.
+pub type Phase = stuck | slipped | swinging(x: F32) | treading(x: F32) | across | boot_lost
+
+// A foot can be put back twice, and the third slip loses the boot.
+pub const most_slips = 3
+
+// A foot that has slipped out stays out for at least this many steps.
+const wobble_ticks = 90
+
+// The player has the `held` leg, and the walker stands on the `other`. `since` is the tick at which
+// the phase began, and `walked` is the number of ticks that the crossing has taken so far.
+pub type Crossing {
+  pub readonly seed: u16,
+  pub readonly ground: Ground,
+  pub readonly pressures: List<Pressure>,
+  pub readonly held: Leg,
+  pub readonly other: Leg,
+  pub readonly hold: Hold = Hold {},
+  pub readonly phase: Phase = :stuck,
+  pub readonly tick: Size = 0,
+  pub readonly since: Size = 0,
+  pub readonly walked: Size = 0,
+  pub readonly strides: Size = 0,
+  pub readonly slips: Size = 0,
+}
+
+pub fn Crossing.new(seed: u16) -> Crossing { Crossing.over(terrain.lay(seed), seed) }
+
+// Begins with both boots already stuck.
+pub fn Crossing.over(take ground: Ground, seed: u16) -> Crossing {
+  held = plant(edit ground, 42.0, Pose { at: vec2(0.0, -50.0) })
+  other = plant(edit ground, 67.0, held.pose)
+  Crossing { seed, pressures: List.filled(grid.size, 0), ground, held, other }
+}
+
+fn plant(edit ground: Ground, x: F32, other: Pose) -> Leg {
+  var leg = Leg { pose: Pose { at: vec2(x, terrain.level - 4.0) }, bed: stride.bed(ground, x) }
+  var tick = 0
+  while not stride.tread(edit leg, edit ground, x, other) {
+    slump.step(edit ground, tick)
+    tick += 1
+  }
+
+  leg
+}
+
+pub fn Crossing.is_over(self) -> Bool { @phase is :across | :boot_lost }
+
+// The hold is worked out after everything has moved, so that air breaks it in the same step.
+pub fn Crossing.step(edit self, tug: Tug) {
+  @tick += 1
+  if not @is_over() { @walked += 1 }
+  @move_leg(tug)
+  @move_ground()
+  @take_strain(tug)
+}
+
+fn Crossing.enter(edit self, phase: Phase) { (@phase, @since) = (phase, @tick) }
+
+fn Crossing.move_leg(edit self, tug: Tug) {
+  match @phase {
+    :stuck => @wiggle(tug)
+    :slipped => if not tug.is_holding and @tick - @since >= wobble_ticks {
+      @held.foot.put_back()
+      @enter(:stuck)
+    }
+    :swinging(x) => @swing(tug, x)
+    :treading(x) => if stride.tread(edit @held, edit @ground, x, @other.pose) { @change_legs() }
+    :across | :boot_lost => {}
+  }
+}
+
+fn Crossing.wiggle(edit self, tug: Tug) {
+  @held.rock(edit @ground, tug.lean, @other.pose)
+  @held.lift(edit @ground, @hold, tug.pull, @other.pose)
+  if @held.is_free(@ground) { @enter(:swinging(stride.landing(@other.pose, 0.0))) }
+}
+
+// The player steers the boot for as long as they hold it, and it lands where they let go.
+fn Crossing.swing(edit self, tug: Tug, aim: F32) {
+  x = if tug.is_holding { stride.landing(@other.pose, tug.lean) } else { aim }
+  @phase = :swinging(x)
+  if stride.swing(edit @held, edit @ground, x, @other.pose) and not tug.is_holding {
+    @held.bed = stride.bed(@ground, x)
+    @enter(:treading(x))
+  }
+}
+
+fn Crossing.change_legs(edit self) {
+  swap(edit @held, edit @other)
+  @strides += 1
+  @enter(if stride.is_ashore(@held.pose) { :across } else { :stuck })
+}
+
+fn Crossing.move_ground(edit self) {
+  hollow = if @hold.suction > 0 { suction.hollow(@ground, @held.pose.sole()) } else { [] }
+  @pressures = seep.pressures(@ground, hollow, @hold.pressure())
+  seep.step(edit @ground, @pressures)
+  runoff.step(edit @ground, @tick)
+  slump.step(edit @ground, @tick)
+  tide.step(edit @ground, @seed, @tick)
+}
+
+fn Crossing.take_strain(edit self, tug: Tug) {
+  if @phase is :slipped | :boot_lost {
+    @hold = Hold {}
+    return
+  }
+
+  @hold = if @phase is :stuck {
+    suction.hold(@ground, @held.pose.sole(), tug.pull, @held.drag(@ground))
+  } else {
+    Hold {}
+  }
+
+  @held.foot.strain(@hold.tension)
+  if not @held.foot.is_out() { return }
+  @slips += 1
+  @hold = Hold {}
+  @enter(if @slips < most_slips { :slipped } else { :boot_lost })
+}

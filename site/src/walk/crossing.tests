@@ -1,0 +1,90 @@
+import ../flat/helpers { everything_fits, level }
+import ../flat/terrain { Soil }
+import ./grip { Force }
+
+fn stuck_in(soil: Soil) -> Crossing { Crossing.over(level(soil), 1) }
+
+fn pulling(pull: Force) -> Tug { Tug { is_holding: true, pull } }
+
+// Rocks from side to side and back once in `period` steps.
+fn rocking(crossing: Crossing, pull: Force, period: F32) -> Tug {
+  Tug { ..pulling(pull), lean: (F32(crossing.tick) * 6.283 / period).sin() }
+}
+
+// Plays until the phase changes, or the time is up. Returns whether air ever reached the sole.
+fn play(edit crossing: Crossing, seconds: Int, tug: fn(Crossing) -> Tug) -> Bool {
+  var has_vented = false
+  since = crossing.since
+  for _ in 0..seconds * 60 {
+    crossing.step(tug(crossing))
+    if crossing.hold.vent is not none { has_vented = true }
+    if crossing.since != since { break }
+  }
+
+  expect everything_fits(crossing.ground)
+  has_vented
+}
+
+test "a steady pull frees a boot from sand, as water fills the hollow" {
+  var crossing = stuck_in(:sand)
+  has_vented = play(edit crossing, 5, _ => pulling(65))
+  expect crossing.phase is :swinging(_) and not has_vented
+  expect crossing.ground.at(42, 18).free_water() > 9000
+}
+
+test "a steady pull barely moves a boot in clay, and neither does leaning one way" {
+  lean = each(F32(0.0), 1.0)
+  var crossing = stuck_in(:clay)
+  has_vented = play(edit crossing, 10, _ => Tug { ..pulling(70), lean })
+  expect crossing.phase == :stuck and not has_vented and crossing.hold.suction > 40
+  expect 0.5 < crossing.held.bed - crossing.held.pose.at.y < 2.0
+}
+
+test "a boot that's let go sinks back" {
+  var crossing = stuck_in(:clay)
+  _ = play(edit crossing, 2, _ => pulling(70))
+  lifted = crossing.held.pose.at.y
+  _ = play(edit crossing, 2, _ => Tug {})
+  expect lifted + 0.4 < crossing.held.pose.at.y <= crossing.held.bed
+}
+
+test "rocking lets air under a boot in clay, and then a gentle pull is enough" {
+  var crossing = stuck_in(:clay)
+  has_vented = play(edit crossing, 12, now => rocking(now, 45, 70.0))
+  expect crossing.phase is :swinging(_) and has_vented
+}
+
+test "ooze slumps back faster than slow rocking can open it" {
+  set_time_limit(60s)
+  var slow = stuck_in(:ooze), brisk = stuck_in(:ooze)
+  expect not play(edit slow, 20, now => rocking(now, 60, 200.0))
+  expect play(edit brisk, 8, now => rocking(now, 60, 45.0)) and brisk.phase is :swinging(_)
+}
+
+test "a hard pull takes the foot out, and the third slip loses the boot" {
+  var crossing = stuck_in(:clay)
+  for slips in 1..most_slips {
+    _ = play(edit crossing, 2, _ => pulling(100))
+    expect crossing.phase == :slipped and crossing.slips == slips and crossing.hold.suction == 0
+
+    // The foot stays out until the player lets go.
+    _ = play(edit crossing, 2, _ => pulling(100))
+    expect crossing.phase == :slipped
+    _ = play(edit crossing, 2, _ => Tug {})
+    expect crossing.phase == :stuck
+  }
+
+  _ = play(edit crossing, 2, _ => pulling(100))
+  expect crossing.phase == :boot_lost
+}
+
+test "a free boot lands where the player lets go, and then the other one is held" {
+  (lean, x) = each((F32(-1.0), F32(87.0)), (1.0, 97.0))
+  var crossing = stuck_in(:sand)
+  _ = play(edit crossing, 5, _ => pulling(65))
+  _ = play(edit crossing, 2, _ => Tug { ..pulling(0), lean })
+  expect crossing.phase == :swinging(x)
+  for _ in 0..2 { _ = play(edit crossing, 2, _ => Tug {}) }
+  expect crossing.phase == :stuck and crossing.strides == 1
+  expect crossing.other.pose.at.x == x and crossing.held.pose.at.x == 67.0
+}

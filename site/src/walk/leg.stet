@@ -1,0 +1,66 @@
+// One leg, and how its boot moves while it's stuck.
+import ../flat/cell { full }
+import ../flat/ground { Ground }
+import ./boot { Pose }
+import ./grip { Foot, Force }
+import ./press
+import ./suction { Hold }
+
+// What the player does to the leg. `lean` runs from -1.0, which is backward, to 1.0.
+pub data Tug { is_holding: Bool = false, pull: Force = 0, lean: F32 = 0.0 }
+
+// `bed` is the y that the sole sinks to. `packed` is the mud that this stroke of rocking has pushed
+// ahead of it, and `trapped_air` is what was under the sole when it was last sealed.
+pub data Leg { pose: Pose, bed: F32, foot: Foot = Foot(), packed: Int = 0, trapped_air: Int = 0 }
+
+const widest_tilt: F32 = 0.24
+const fastest_turn: F32 = 0.016
+
+// Each unit of suction stretches the hollow under the sole by this many units of room.
+const stretch = full * 3 / 10
+
+pub fn Leg.drag(self, ground: Ground) -> Force {
+  (8.0 + press.depth(ground, @pose) * 1.2).to_int_clamped(0, 28)
+}
+
+pub fn Leg.move_to(edit self, edit ground: Ground, pose: Pose, other: Pose) -> Int {
+  displaced = press.move_boot(edit ground, @pose, pose, other)
+  @pose = pose
+  displaced
+}
+
+// Mud packs in front of a leaning boot until it stops it. So leaning one way only opens a shallow
+// crack, and each stroke from side to side takes it a little deeper.
+pub fn Leg.rock(edit self, edit ground: Ground, lean: F32, other: Pose) {
+  turn = ((lean * widest_tilt - @pose.tilt) * 0.25).clamp(-fastest_turn, fastest_turn)
+  is_outward = turn * @pose.tilt > 0.0
+  soil = press.soil_near(ground, @pose.at.x, @pose.at.y - 2.0)
+  give = F32(soil.blend(sand: 12_000, ooze: 26_000, clay: 19_000)) * lean.abs()
+  if turn.abs() < 0.0002 or (is_outward and F32(@packed) >= give) { return }
+
+  tilt = @pose.tilt + turn
+  if tilt * @pose.tilt <= 0.0 { @packed = 0 }
+  @packed += @move_to(edit ground, Pose { ..@pose, tilt }, other)
+}
+
+// A sealed boot rises until the hollow under it has stretched as far as the suction allows. After
+// that it can only follow the water that seeps in, and it sinks back if it's let go.
+pub fn Leg.lift(edit self, edit ground: Ground, hold: Hold, pull: Force, other: Pose) {
+  empty = suction.hollow(ground, @pose.sole()).sum(at => ground.cells[at].air())
+  @trapped_air = if hold.vent is none { min(@trapped_air, empty) } else { empty }
+
+  spare_pull = F32(pull - @drag(ground))
+  rise = if spare_pull <= 0.0 {
+    if empty > 4 * full { max(@pose.at.y - @bed, -0.01) } else { 0.0 }
+  } else if hold.vent is none {
+    slack = @trapped_air + hold.suction * stretch - empty
+    (F32(slack) / F32(full) / 60.0).clamp(0.0, 0.06)
+  } else {
+    min(spare_pull * 0.007, 0.4)
+  }
+
+  if rise.abs() < 0.001 { return }
+  _ = @move_to(edit ground, Pose { ..@pose, at: @pose.at + @pose.up() * rise }, other)
+}
+
+pub fn Leg.is_free(self, ground: Ground) -> Bool { press.depth(ground, @pose) < 0.5 }
