@@ -2,6 +2,7 @@
 import ./cell { Cell, full }
 import ./grid { Column, Place, Row }
 import ./ground { Ground }
+import ./shove { shove }
 
 // Mud is slow, so a step only visits one column in this many.
 const turns = 4
@@ -25,6 +26,9 @@ pub fn step(edit ground: Ground, tick: Size) {
   for column in tick % turns..grid.columns by turns {
     for row in reverse 0..grid.rows - 1 {
       if ground.at(column, row).mud() == 0 { continue }
+
+      // Rounding the water that moves with mud can leave a cell a unit too full.
+      shove(edit ground, grid.place(column, row), 1)
       fall(edit ground, column, row)
       feed = (tick / turns + row) % farthest_feed
       creep(edit ground, column, row, -1, feed)
@@ -37,15 +41,16 @@ pub fn step(edit ground: Ground, tick: Size) {
 fn fall(edit ground: Ground, column: Column, row: Row) {
   (here, below) = (ground.at(column, row), ground.at(column, row + 1))
   if below.gap() == 0 { return }
-  most = if has_wall(ground, column, row) { softness(here) } else { full }
+  is_clinging = is_wall(ground, column - 1, row) or is_wall(ground, column + 1, row)
+  most = if is_clinging { softness(here) } else { full }
   amount = min(most, min(here.mud(), below.gap()))
   slide(edit ground, grid.place(column, row), grid.place(column, row + 1), amount)
 }
 
-fn has_wall(ground: Ground, column: Column, row: Row) -> Bool {
-  left = ground.at(max(column - 1, 0), row)
-  right = ground.at(min(column + 1, grid.columns - 1), row)
-  max(left.mud(), right.mud()) >= nearly_full
+// Whether a cell of mud is standing on another one, in this column.
+fn is_wall(ground: Ground, column: Int, row: Row) -> Bool {
+  wall = Column.of(column) else return false
+  min(ground.at(wall, row).mud(), ground.at(wall, row + 1).mud()) >= nearly_full
 }
 
 // `side` is -1 for the left and 1 for the right.
