@@ -32,6 +32,16 @@ pub fn Ground.new(take cells: List<Cell>) -> Ground {
   Ground { cells, sea: sea_at_first, stock }
 }
 
+// Counts everything afresh, for claims about it.
+pub spec fn Ground.count(self) -> (Int, Int, Int, Int) {
+  (
+    @cells.sum(cell => cell.sand),
+    @cells.sum(cell => cell.ooze),
+    @cells.sum(cell => cell.clay),
+    @cells.sum(cell => cell.water) + @sea,
+  )
+}
+
 pub fn Ground.at(self, column: Column, row: Row) -> read Cell { @cells[grid.place(column, row)] }
 
 // Moves some mud, with the water in its pores.

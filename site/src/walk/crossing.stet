@@ -60,8 +60,26 @@ fn plant(edit ground: Ground, x: F32, other: Pose) -> Leg {
 
 pub fn Crossing.is_over(self) -> Bool { @phase is :across | :boot_lost }
 
+pub fn Crossing.is_foot_out(self) -> Bool { @phase is :slipped | :boot_lost }
+
+spec fn Crossing.has_air(self) -> Bool { suction.is_vented(@ground, @held.pose.sole()) }
+
 // The hold is worked out after everything has moved, so that air breaks it in the same step.
 pub fn Crossing.step(edit self, tug: Tug) {
+  // Not a unit of sand, ooze, clay or water is lost or made.
+  claim @ground.count() == (old @ground).count()
+
+  // There's no suction once air has a path to the sole. Until then, it takes all of the pull that
+  // the mud's drag doesn't.
+  claim if @has_air() or @phase is not :stuck { @hold.suction == 0 }
+  claim if not @has_air() and @phase is :stuck {
+    @hold.suction == max(tug.pull - @held.drag(@ground), 0)
+  }
+
+  // The foot only comes out, and a boot is only lost, in a step when the pull exceeds the grip.
+  claim if @is_foot_out() and not (old self).is_foot_out() { tug.pull > @held.foot.grip }
+  claim if @slips != old @slips { tug.pull > @held.foot.grip }
+
   @tick += 1
   if not @is_over() { @walked += 1 }
   @move_leg(tug)
@@ -116,7 +134,7 @@ fn Crossing.move_ground(edit self) {
 }
 
 fn Crossing.take_strain(edit self, tug: Tug) {
-  if @phase is :slipped | :boot_lost {
+  if @is_foot_out() {
     @hold = Hold {}
     return
   }
