@@ -52,7 +52,10 @@ pub fn Cell.scoop(self, amount: Units) -> Cell {
 
   sand = share(@sand, amount, @mud())
   ooze = share(@ooze, amount - sand, @ooze + @clay)
-  water = share(min(@water, @pores()), amount, @mud())
+
+  // Rounding mustn't leave more water behind than the remaining pores can hold.
+  pore_water = min(@water, @pores())
+  water = max(share(pore_water, amount, @mud()), pore_water - (@mud() - amount) / 2)
   Cell { sand, ooze, clay: amount - sand - ooze, water }
 }
 

@@ -31,7 +31,6 @@ pub fn heave(ground: Ground, column: Column) -> Int {
   List.filled_by(grid.rows, row => ground.at(column, row).mud()).sum() - (grid.rows - top) * full
 }
 
-// Rounding a scoop's pore water can leave a cell a unit or two over.
-pub fn everything_fits(ground: Ground) -> Bool { ground.cells.all(cell => cell.overflow() <= 2) }
+pub fn everything_fits(ground: Ground) -> Bool { ground.cells.all(cell => cell.overflow() == 0) }
 
 pub fn free_water(ground: Ground) -> Int { ground.cells.sum(cell => cell.free_water()) }

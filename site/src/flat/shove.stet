@@ -2,29 +2,29 @@
 import ./grid { Place }
 import ./ground { Ground }
 
-// The way that the overflow goes: `reach` columns to the right, or to the left if that's negative,
-// and up. It starts out level and curves upward, as a slip in real mud does.
+// The overflow goes `run` columns to the right, or to the left if that's negative, and then slants
+// up to the surface, as a slip in real mud does. With a run of zero it goes straight up.
 //
 // Each cell on the way takes in what the last one passed on, and passes on as much of its own. So
 // the layers bend, and the surface heaves where the route comes out.
-pub fn shove(edit ground: Ground, from: Place, reach: Int) {
+pub fn shove(edit ground: Ground, from: Place, run: Int) {
   var here = from, travelled = 0
   while ground.cells[here].overflow() > 0 {
-    next = next_on_route(ground, here, reach, travelled) else return
+    next = next_on_route(ground, here, run, travelled) else return
     pass_overflow(edit ground, here, next)
     here = next
     travelled += 1
   }
 }
 
-// A route that meets a boot or the top of the grid goes on sideways, past its reach. It only ends
-// in a top corner, where the overflow would have to stay.
-fn next_on_route(ground: Ground, here: Place, reach: Int, travelled: Int) -> Place? {
+// A route stays level through a boot, and along the top of the grid. It only ends in a top corner,
+// where the overflow would have to stay.
+fn next_on_route(ground: Ground, here: Place, run: Int, travelled: Int) -> Place? {
   (column, row) = (grid.column_of(here), grid.row_of(here))
-  is_blocked = row == 0 or (reach != 0 and ground.cells[here].boot > 0)
-  side = if travelled >= reach.abs() and not is_blocked { 0 } else if reach < 0 { -1 } else { 1 }
+  side = if run < 0 { -1 } else if run > 0 or row == 0 { 1 } else { 0 }
   next_column = grid.Column.of(column + side) else column
-  is_level = next_column != column and (is_blocked or travelled < reach.abs() / 2)
+  is_level =
+    next_column != column and (travelled < run.abs() or row == 0 or ground.cells[here].boot > 0)
   grid.place(next_column, try grid.Row.of(if is_level { row } else { row - 1 }))
 }
 

@@ -2,12 +2,12 @@ import ./cell { full }
 import ./helpers { everything_fits, heave, level, top }
 
 test "mud that's pushed aside comes up on the side that it was pushed to" {
-  reach = each(-12, 12)
+  (run, exit) = each((-12, 79), (12, 121))
   var ground = level(:clay)
   ground.set_boot(grid.place(100, top + 8), full)
-  shove(edit ground, grid.place(100, top + 8), reach)
+  shove(edit ground, grid.place(100, top + 8), run)
   expect heave(ground, 100) == -full
-  expect heave(ground, 100 + reach) == full
+  expect heave(ground, exit) == full
   expect everything_fits(ground)
 }
 
@@ -31,6 +31,6 @@ test "mud that's pushed against another boot doesn't go up inside it" {
   var ground = level(:sand)
   for row in 0..top { ground.set_boot(grid.place(106, row), full) }
   ground.set_boot(grid.place(100, top + 2), full)
-  shove(edit ground, grid.place(100, top + 2), 6)
+  shove(edit ground, grid.place(100, top + 2), 3)
   expect heave(ground, 107) == full and everything_fits(ground)
 }

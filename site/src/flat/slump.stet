@@ -3,6 +3,7 @@ import ./cell { Cell, full }
 import ./grid { Column, Place, Row }
 import ./ground { Ground }
 import ./shove { shove }
+import ./terrain
 
 // Mud is slow, so a step only visits one column in this many.
 const turns = 4
@@ -12,9 +13,6 @@ const nearly_full = full * 9 / 10
 // A slope can stand if neighboring cells differ by no more than this, which leaves a dimple where a
 // hole has been.
 const steepest_rest = full / 6
-
-// Mud that a boot is working is churned, and slumps this many times as fast.
-const churning = 6
 
 // A wall is fed by the mud behind it, from as far as this many columns away.
 const farthest_feed = 13
@@ -26,9 +24,6 @@ pub fn step(edit ground: Ground, tick: Size) {
   for column in tick % turns..grid.columns by turns {
     for row in reverse 0..grid.rows - 1 {
       if ground.at(column, row).mud() == 0 { continue }
-
-      // Rounding the water that moves with mud can leave a cell a unit too full.
-      shove(edit ground, grid.place(column, row), 1)
       fall(edit ground, column, row)
       feed = (tick / turns + row) % farthest_feed
       creep(edit ground, column, row, -1, feed)
@@ -62,7 +57,7 @@ fn creep(edit ground: Ground, column: Column, row: Row, side: Int, feed: Int) {
 
   // Mud that's hanging over a gap has nothing to push off from.
   if here.gap() > steepest_rest and ground.at(column, row + 1).gap() > steepest_rest { return }
-  rate = softness(here) * if is_by_boot(ground, toward, row) { churning } else { 1 }
+  rate = softness(here) * looseness(ground, toward, row)
   amount = min((push * rate).ceil_div(full), here.mud())
   slide(edit ground, grid.place(column, row), grid.place(toward, row), amount)
   settle(edit ground, close_up(edit ground, column, row, side, feed, amount), row, amount)
@@ -89,6 +84,12 @@ fn close_up(
   column
 }
 
+// Mud that a boot is working is churned, and mud that has been heaved up is cracked. Both slump
+// faster than the rest.
+fn looseness(ground: Ground, column: Column, row: Row) -> Int {
+  if is_by_boot(ground, column, row) { 6 } else if F32(row) < terrain.level - 2.0 { 3 } else { 1 }
+}
+
 fn is_by_boot(ground: Ground, column: Column, row: Row) -> Bool {
   ground.at(max(column - 1, 0), row).boot + ground.at(min(column + 1, grid.columns - 1), row).boot
     > 0
@@ -107,4 +108,7 @@ fn settle(edit ground: Ground, column: Column, emptied: Row, lost: cell.Units) {
 fn slide(edit ground: Ground, from: Place, to: Place, amount: cell.Units) {
   ground.move_mud(from, to, amount)
   ground.move_water(to, from, min(ground.cells[to].overflow(), ground.cells[to].free_water()))
+
+  // Pores are rounded down, so that can be a unit more than there's room for.
+  shove(edit ground, from, 1)
 }

@@ -4,7 +4,7 @@ import ../flat/grid { Place }
 
 // In a boot's own coordinates, the middle of the sole is (0, 0) and the toe points to the right.
 pub const half_length: F32 = 7.0
-pub const height: F32 = 19.0
+pub const height: F32 = 16.0
 pub const toe_height: F32 = 5.0
 pub const shaft_middle: F32 = -3.0
 pub const shaft_radius: F32 = 4.0

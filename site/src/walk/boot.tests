@@ -1,5 +1,5 @@
 test "a boot has a shaft and a toe, with nothing above the toe or below the sole" {
-  expect distance(vec2(-3.0, -17.0)) < 0.0 and distance(vec2(6.0, -1.0)) < 0.0
+  expect distance(vec2(-3.0, -15.0)) < 0.0 and distance(vec2(6.0, -1.0)) < 0.0
   expect distance(vec2(5.0, -10.0)) > 0.0 and distance(vec2(0.0, 0.5)) > 0.0
 }
 

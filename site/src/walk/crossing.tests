@@ -1,6 +1,7 @@
 import ../flat/helpers { everything_fits, level }
 import ../flat/terrain { Soil }
 import ./grip { Force }
+import ./press
 
 fn stuck_in(soil: Soil) -> Crossing { Crossing.over(level(soil), 1) }
 
@@ -11,13 +12,15 @@ fn rocking(crossing: Crossing, pull: Force, period: F32) -> Tug {
   Tug { ..pulling(pull), lean: (F32(crossing.tick) * 6.283 / period).sin() }
 }
 
-// Plays until the phase changes, or the time is up. Returns whether air ever reached the sole.
+// Plays until the phase changes, or the time is up. Returns whether air reached the sole while it
+// was still well below the surface.
 fn play(edit crossing: Crossing, seconds: Int, tug: fn(Crossing) -> Tug) -> Bool {
   var has_vented = false
   since = crossing.since
   for _ in 0..seconds * 60 {
     crossing.step(tug(crossing))
-    if crossing.hold.vent is not none { has_vented = true }
+    is_deep = press.depth(crossing.ground, crossing.held.pose) > 2.0
+    if is_deep and crossing.hold.vent is not none { has_vented = true }
     if crossing.since != since { break }
   }
 

@@ -10,7 +10,7 @@ import ./boot { Pose }
 pub fn move_boot(edit ground: Ground, from: Pose, to: Pose, other: Pose) -> Int {
   var crowded = List<Place>(), displaced = 0
   (top_left, bottom_right) =
-    (from.at.min(to.at) - vec2(13.0, 22.0), from.at.max(to.at) + vec2(10.0, 4.0))
+    (from.at.min(to.at) - vec2(13.0, 19.0), from.at.max(to.at) + vec2(10.0, 4.0))
   for row in grid.row_at(top_left.y)..=grid.row_at(bottom_right.y) {
     for column in grid.column_at(top_left.x)..=grid.column_at(bottom_right.x) {
       at = grid.place(column, row)
@@ -23,7 +23,7 @@ pub fn move_boot(edit ground: Ground, from: Pose, to: Pose, other: Pose) -> Int 
   // The outer cells go first, or the inner ones would sweep them all along a single route.
   crowded.sort_by(at => -(grid.column_of(at) - grid.column_at(to.at.x + boot.shaft_middle)).abs())
   is_burying_toe = to.at.y > from.at.y and depth(ground, to) > boot.toe_height - 2.0
-  for at in crowded { shove(edit ground, at, reach(to, at, is_burying_toe)) }
+  for at in crowded { shove(edit ground, at, run(to, at, is_burying_toe)) }
   displaced
 }
 
@@ -37,19 +37,19 @@ fn room_taken(pose: Pose, at: Place) -> cell.Units {
 
 // Mud goes away from the shaft, by a different distance each time so that it makes a low mound. But
 // what's under a sinking toe flows around it, and closes over the top.
-fn reach(pose: Pose, at: Place, is_burying_toe: Bool) -> Int {
+fn run(pose: Pose, at: Place, is_burying_toe: Bool) -> Int {
   local = pose.to_local(center_of(at))
   if is_burying_toe and local.x > boot.shaft_middle + boot.shaft_radius { return 0 }
 
   scatter = random(at + ((pose.at.y + pose.tilt) * 1000.0).to_int_clamped(-99_999, 99_999) * 7919)
-  past_edge = 3.0 + scatter * 24.0
+  past_edge = 1.0 + scatter * 26.0
   end = if local.x < boot.shaft_middle {
     -boot.half_length - past_edge
   } else {
     boot.half_length + past_edge
   }
 
-  (end - local.x).to_int_clamped(-50, 50)
+  (end - local.x).round().to_int_clamped(-50, 50)
 }
 
 // The y of the top of the mud at some x.

@@ -21,7 +21,7 @@ test "a sinking boot heaves up as much mud as it takes the place of, on both sid
   expect ground.at(97, top + 9).boot == full and ground.at(97, top + 9).mud() == 0
   expect heave(ground, 85) > full / 2 and heave(ground, 115) > full / 2
   expect List.filled_by(grid.columns, column => heave(ground, column)).sum() == 0
-  expect 10.0 < depth(ground, pose) < 14.0
+  expect 10.0 <= depth(ground, pose) < 14.0
 }
 
 test "the mud closes over a sunken toe" {

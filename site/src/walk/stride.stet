@@ -50,8 +50,8 @@ fn highest_mound(ground: Ground, from: F32, to: F32) -> F32 {
 pub fn bed(ground: Ground, x: F32) -> F32 {
   surface = press.surface_at(ground, x)
   if is_ashore(Pose { at: vec2(x, surface) }) { return surface + 0.6 }
-  depth = press.soil_near(ground, x, surface + 6.0).blend(sand: 55, ooze: 95, clay: 75)
-  surface.clamp(terrain.level - 1.5, terrain.level + 0.5) + F32(depth) / 10.0
+  depth = press.soil_near(ground, x, surface + 6.0).blend(sand: 55, ooze: 85, clay: 70)
+  min(surface, terrain.level + 1.0) + F32(depth) / 10.0
 }
 
 // Returns true once the boot has sunk to its bed.
