@@ -38,3 +38,15 @@ test "the first screen has a sky, each of the soils, and two boots in the mud" {
   expect is_red(color_at(tab, 39.0, 12.0)) and is_red(color_at(tab, 64.0, 12.0))
   expect not is_red(color_at(tab, 52.0, 12.0))
 }
+
+test "the walker stands in the boots, in a yellow coat and blue trousers" {
+  tab = open_flat()
+  draw(tab)
+  (coat, face) = (color_at(tab, 52.5, -11.0), color_at(tab, 50.0, -26.5))
+  expect coat.r > 210 and coat.g > 160 and coat.b < 70
+  expect face.r > 200 and face.r > face.g > face.b > 90
+  for x in [41.0, 62.0] {
+    trousers = color_at(tab, x, -3.0)
+    expect trousers.r < 60 and trousers.b > trousers.r + 35
+  }
+}

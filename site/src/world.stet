@@ -1,23 +1,38 @@
 // A crossing, with all that's needed to show it. app.stet calls these methods.
 import browser
 import graphics { Frame, RenderPass }
-import shading { Quad, black, vec2 }
+import shading { black, smoothstep }
 import ./flat/tide
 import ./picture/backdrop
 import ./picture/boots { BootLook }
 import ./picture/camera { Camera }
 import ./picture/cutaway { Cutaway }
 import ./picture/lip { Lip }
+import ./picture/posture { Posture }
 import ./picture/scene { Scene }
+import ./picture/stroke
+import ./picture/walker
 import ./walk/crossing { Crossing }
-import ./walk/leg { Leg, Tug }
+import ./walk/leg { Tug }
 
 // `time` is in seconds, and goes on from one crossing to the next.
-pub type World { pub readonly crossing: Crossing, camera: Camera, lip: Lip, time: F64 }
+pub type World {
+  pub readonly crossing: Crossing,
+  camera: Camera,
+  lip: Lip,
+  posture: Posture,
+  time: F64,
+}
 
 pub fn World.new(seed: u16, time: F64 = 0.0) -> World {
   crossing = Crossing(seed)
-  World { camera: Camera.on(crossing), lip: Lip.of(crossing), crossing, time }
+  World {
+    camera: Camera.on(crossing),
+    lip: Lip.of(crossing),
+    posture: Posture.of(crossing, Tug {}),
+    crossing,
+    time,
+  }
 }
 
 // Moves on by a sixtieth of a second.
@@ -26,6 +41,7 @@ pub fn World.step(edit self, tug: Tug) {
   @crossing.step(tug)
   @camera.follow(@crossing)
   @lip.follow(@crossing)
+  @posture.follow(@crossing, tug)
 }
 
 fn World.scene(self, width: F32, height: F32) -> Scene {
@@ -48,8 +64,31 @@ pub fn World.draw(self, canvas: HTMLCanvasElement) {
     pass.camera = scene.view
     pass.fill(pixel => backdrop.color_at(pixel.position_2d(), scene))
     cut.draw(edit pass, scene)
-    for leg in [@crossing.other, @crossing.held] {
-      BootLook { pose: leg.pose, clearness: 0.0, dirt: 5.0 }.draw(edit pass, scene)
-    }
+    @draw_walker(edit pass, scene)
   })
+}
+
+// The legs take turns to be held, and the one that's held first is the nearer.
+fn World.draw_walker(self, edit pass: RenderPass, scene: Scene) {
+  is_near_held = @crossing.strides % 2 == 0
+  stroke.draw(edit pass, walker.arm(@posture, scene.time, true), scene)
+  @draw_leg(edit pass, scene, not is_near_held, true)
+  @draw_leg(edit pass, scene, is_near_held, false)
+  stroke.draw(
+    edit pass,
+    walker.body(@posture, scene.time) + walker.arm(@posture, scene.time, false),
+    scene,
+  )
+}
+
+fn World.draw_leg(self, edit pass: RenderPass, scene: Scene, is_held: Bool, is_far: Bool) {
+  pose = if is_held { @crossing.held.pose } else { @crossing.other.pose }
+  lift = if is_held { @posture.foot_lift } else { 0.0 }
+  look = BootLook { pose, dirt: min(4.0 + F32(@crossing.strides), 11.0) }
+
+  // The near side of the boot turns clear while the foot is on its way out, so it can be seen to go.
+  clearness = smoothstep(0.0, 0.6, lift)
+  if clearness > 0.0 { look.draw(edit pass, scene) }
+  stroke.draw(edit pass, walker.leg(pose, lift, @posture.hip, is_far), scene)
+  BootLook { ..look, clearness }.draw(edit pass, scene)
 }

@@ -12,7 +12,7 @@ const splashes = srgb(0x59432f)
 
 // `clearness` runs from 0.0 to 1.0, and lets the foot inside show through. `dirt` is how far up the
 // boot the mud has come.
-pub data BootLook { pose: Pose, clearness: F32, dirt: F32 }
+pub data BootLook { pose: Pose, clearness: F32 = 0.0, dirt: F32 }
 
 pub fn BootLook.draw(self, edit pass: RenderPass, scene: Scene) {
   pass.draw_quads(
