@@ -2,7 +2,7 @@
 import browser
 import gpu
 import graphics
-import ./walk/autopilot
+import ./controls
 import ./world { World }
 
 const step_seconds = 1.0 / 60.0
@@ -40,7 +40,7 @@ task play {
     unspent = min(unspent + (now - last_frame) / 1000.0, 4.25 * step_seconds)
     last_frame = now
     while unspent >= step_seconds {
-      @world.step(autopilot.tug(@world.crossing))
+      @world.step(controls.next_tug(@world.crossing))
       unspent -= step_seconds
     }
 
@@ -50,11 +50,15 @@ task play {
 }
 
 view Page() {
-  <main>
+  <main on.keydown={controls.key_down(event)} on.keyup={controls.key_up(event)}>
     <canvas
       role="img"
       aria-label="A walker whose red boots are stuck in a mudflat, which is cut away to show its sand, ooze and clay."
       on.mount={@screen = element}
+      on.pointerdown={controls.press(event)}
+      on.pointermove={controls.move(event)}
+      on.pointerup={controls.lift(event)}
+      on.pointercancel={controls.lift(event)}
     ></canvas>
     if @has_gpu == false { <p>"This page needs WebGPU."</p> }
   </main>

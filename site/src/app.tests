@@ -24,6 +24,17 @@ fn color_at(tab: BrowserTab, x: F64, y: F64) -> TestColor {
   tab.color_at(css("canvas"), 350.0 + (x - 53.25) * 5.0, 430.0 + (y - 42.0) * 5.0)
 }
 
+// Takes hold of the first leg, and drags it up by some share of the hardest pull.
+fn pull(tab: BrowserTab, share: F64) {
+  tab.point_at(css("canvas"), 500.0, 300.0)
+  tab.pointer_down()
+  tab.point_at(css("canvas"), 500.0, 300.0 - share * 130.0)
+}
+
+fn is_violet(color: TestColor) -> Bool { color.b > color.g + 35 and color.r > color.g + 15 }
+
+fn is_water(color: TestColor) -> Bool { color.b > color.r + 45 and color.g > color.r + 25 }
+
 fn is_red(color: TestColor) -> Bool { color.r > 150 and color.g < 90 and color.b < 90 }
 
 test "the first screen has a sky, each of the soils, and two boots in the mud" {
@@ -49,4 +60,18 @@ test "the walker stands in the boots, in a yellow coat and blue trousers" {
     trousers = color_at(tab, x, -3.0)
     expect trousers.r < 60 and trousers.b > trousers.r + 35
   }
+}
+
+test "a pull shows as a band on the leg and low pressure in the sand, and water fills the hollow" {
+  tab = open_flat()
+  draw(tab)
+  expect is_red(color_at(tab, 42.0, 17.0)) and not is_violet(color_at(tab, 42.0, 21.0))
+
+  pull(tab, 0.7)
+  wait(2s)
+  draw(tab)
+  expect is_water(color_at(tab, 42.0, 18.8))
+  expect is_violet(color_at(tab, 42.0, 21.0)) and not is_violet(color_at(tab, 42.0, 35.0))
+  band = color_at(tab, 39.0, -12.0)
+  expect band.r > 230 and band.r > band.g > band.b
 }

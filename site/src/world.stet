@@ -11,6 +11,7 @@ import ./picture/lip { Lip }
 import ./picture/posture { Posture }
 import ./picture/scene { Scene }
 import ./picture/stroke
+import ./picture/tether
 import ./picture/walker
 import ./walk/crossing { Crossing }
 import ./walk/leg { Tug }
@@ -21,6 +22,7 @@ pub type World {
   camera: Camera,
   lip: Lip,
   posture: Posture,
+  tug: Tug = Tug {},
   time: F64,
 }
 
@@ -38,6 +40,7 @@ pub fn World.new(seed: u16, time: F64 = 0.0) -> World {
 // Moves on by a sixtieth of a second.
 pub fn World.step(edit self, tug: Tug) {
   @time += 1.0 / 60.0
+  @tug = tug
   @crossing.step(tug)
   @camera.follow(@crossing)
   @lip.follow(@crossing)
@@ -65,6 +68,7 @@ pub fn World.draw(self, canvas: HTMLCanvasElement) {
     pass.fill(pixel => backdrop.color_at(pixel.position_2d(), scene))
     cut.draw(edit pass, scene)
     @draw_walker(edit pass, scene)
+    if not @crossing.is_foot_out() and not @crossing.is_over() { stroke.draw(edit pass, tether.strokes(@crossing.held, @tug), scene) }
   })
 }
 

@@ -28,6 +28,11 @@ pub fn Camera.follow(edit self, crossing: Crossing) {
   @lift = mix(@lift, goal.lift, ease)
 }
 
+// The size of a pixel in the world's units, in a window of this size, before the camera draws back.
+pub fn close_scale(width: F32, height: F32) -> F32 {
+  max(close_height / max(height, 1.0), close_width / max(width, 1.0))
+}
+
 // `aspect` is the window's width over its height. Any room to spare goes mostly to the sky.
 pub fn Camera.view(self, aspect: F32) -> Camera2d {
   height = max(close_height, @width / aspect)

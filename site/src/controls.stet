@@ -1,0 +1,70 @@
+// What the player is doing, as the page's handlers report it.
+import shading { Vec2, vec2 }
+import ./hand { Arrow, Hand }
+import ./picture/camera
+import ./walk/autopilot
+import ./walk/crossing { Crossing }
+import ./walk/leg { Tug }
+
+// The walker goes on alone until the player takes the leg.
+pub var is_watching = true
+
+var hand = Hand()
+
+// Only the first finger holds the leg.
+var pointer_id: Int? = none
+
+pub fn next_tug(crossing: Crossing) -> Tug {
+  if @is_watching { autopilot.tug(crossing) } else { @hand.tug() }
+}
+
+pub fn press(event: PointerEvent) {
+  if event.button != 0 or @pointer_id is not none { return }
+  (@pointer_id, @is_watching) = (event.id, false)
+  @hand.press(place_of(event))
+}
+
+pub fn move(event: PointerEvent) {
+  if @pointer_id == event.id { @hand.move(place_of(event)) }
+}
+
+pub fn lift(event: PointerEvent) {
+  if @pointer_id == event.id { let_go() }
+}
+
+fn let_go() {
+  @pointer_id = none
+  @hand.let_go()
+}
+
+fn place_of(event: PointerEvent) -> Vec2 {
+  vec2(F32(event.x), F32(event.y)) * camera.close_scale(F32(event.width), F32(event.height))
+}
+
+table arrow_of(key: Str) -> Arrow? {
+  "ArrowUp"    => :up
+  "ArrowDown"  => :down
+  "ArrowLeft"  => :left
+  "ArrowRight" => :right
+  else         => none
+}
+
+pub fn key_down(event: KeyEvent) {
+  arrow = arrow_of(event.key) else return
+  if event.alt or event.ctrl or event.meta { return }
+  event.prevent_default()
+  @is_watching = false
+  @hand.set_arrow(arrow, true)
+}
+
+pub fn key_up(event: KeyEvent) {
+  if arrow_of(event.key) is some(arrow) { @hand.set_arrow(arrow, false) }
+}
+
+// A key that's let go in another window is never reported.
+task let_go_on_leaving {
+  loop {
+    await Window.wait_for(["blur"])
+    let_go()
+  }
+}
