@@ -3,6 +3,7 @@ import browser
 import gpu
 import graphics
 import ./controls
+import ./panel { Gauges, Invitation, Journey }
 import ./world { World }
 
 const step_seconds = 1.0 / 60.0
@@ -15,6 +16,7 @@ var has_gpu: Bool? = none
 
 // The world keeps nothing on the GPU, so it outlasts one that's taken away.
 var world = World(1)
+live readout = @world.readout()
 
 // A browser may take its GPU away, as after a long sleep, and then have none for a while.
 task find_gpu {
@@ -44,13 +46,14 @@ task play {
       unspent -= step_seconds
     }
 
+    if controls.is_watching and @world.is_stale() { @world.next_flat() }
     graphics.resize_to_display(canvas, most_pixels)
     @world.draw(canvas)
   }
 }
 
 view Page() {
-  <main on.keydown={controls.key_down(event)} on.keyup={controls.key_up(event)}>
+  <main class="light" on.keydown={controls.key_down(event)} on.keyup={controls.key_up(event)}>
     <canvas
       role="img"
       aria-label="A walker whose red boots are stuck in a mudflat, which is cut away to show its sand, ooze and clay."
@@ -60,6 +63,17 @@ view Page() {
       on.pointerup={controls.lift(event)}
       on.pointercancel={controls.lift(event)}
     ></canvas>
-    if @has_gpu == false { <p>"This page needs WebGPU."</p> }
+    if @has_gpu == false {
+      <p class="panel no-gpu">"This page needs WebGPU."</p>
+    } else {
+      <Gauges readout={@readout}/>
+      <Journey
+        readout={@readout}
+        is_watching={controls.is_watching}
+        on.watch={controls.toggle_watching()}
+        on.restart={@world.next_flat()}
+      />
+      if controls.is_watching { <Invitation/> }
+    }
   </main>
 }

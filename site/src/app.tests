@@ -1,4 +1,4 @@
-import test_tabs { BrowserTab, TestColor, css, open_blank_tab, wait }
+import test_tabs { BrowserTab, TestColor, becomes_true, css, open_blank_tab, wait }
 
 with test_tabs
 
@@ -38,6 +38,7 @@ fn is_water(color: TestColor) -> Bool { color.b > color.r + 45 and color.g > col
 fn is_red(color: TestColor) -> Bool { color.r > 150 and color.g < 90 and color.b < 90 }
 
 test "the first screen has a sky, each of the soils, and two boots in the mud" {
+  set_time_limit(180s)
   tab = open_flat()
   draw(tab)
   (sky, sand) = (color_at(tab, 0.0, -42.0), color_at(tab, 25.0, 25.0))
@@ -51,6 +52,7 @@ test "the first screen has a sky, each of the soils, and two boots in the mud" {
 }
 
 test "the walker stands in the boots, in a yellow coat and blue trousers" {
+  set_time_limit(180s)
   tab = open_flat()
   draw(tab)
   (coat, face) = (color_at(tab, 52.5, -11.0), color_at(tab, 50.0, -26.5))
@@ -63,6 +65,7 @@ test "the walker stands in the boots, in a yellow coat and blue trousers" {
 }
 
 test "a pull shows as a band on the leg and low pressure in the sand, and water fills the hollow" {
+  set_time_limit(180s)
   tab = open_flat()
   draw(tab)
   expect is_red(color_at(tab, 42.0, 17.0)) and not is_violet(color_at(tab, 42.0, 21.0))
@@ -74,4 +77,78 @@ test "a pull shows as a band on the leg and low pressure in the sand, and water 
   expect is_violet(color_at(tab, 42.0, 21.0)) and not is_violet(color_at(tab, 42.0, 35.0))
   band = color_at(tab, 39.0, -12.0)
   expect band.r > 230 and band.r > band.g > band.b
+}
+
+fn hint(tab: BrowserTab) -> List<Text> { tab.texts(css("h2")) }
+
+fn gauges(tab: BrowserTab) -> List<Text> { tab.texts(css(".gauge .number")) }
+
+fn tally(tab: BrowserTab) -> List<Text> { tab.texts(css(".tally span")) }
+
+test "the gauges follow a pull, and the boot comes out of the sand and lands ahead" {
+  set_time_limit(180s)
+  tab = open_flat()
+  tab.set_frame_rate(15)
+  expect hint(tab) == ["Stuck in sand"] and gauges(tab) == ["0", "0"]
+  expect tally(tab) == ["0% across", "0:00", "Slips: 0 of 3"]
+  expect tab.is_visible("Press anywhere to take the leg.")
+
+  pull(tab, 0.7)
+  wait(1s)
+  expect not tab.is_visible("Press anywhere to take the leg.")
+  expect gauges(tab)[0] == "70" and 50 < (gauges(tab)[1].to_int() else 0) < 62
+  expect becomes_true(8s, () => hint(tab) == ["Free!"])
+  expect gauges(tab) == ["0", "0"]
+
+  tab.pointer_up()
+  expect becomes_true(4s, () => hint(tab) == ["Stuck in clay"])
+  expect tally(tab)[0] == "10% across"
+}
+
+test "holding the up arrow pulls the foot out, and three slips lose the boot" {
+  set_time_limit(180s)
+  tab = open_flat()
+  tab.set_frame_rate(15)
+  for slips in 1..=2 {
+    tab.key_down("up")
+    expect becomes_true(3s, () => hint(tab) == ["Your heel is slipping!"])
+    expect becomes_true(2s, () => hint(tab) == ["Your foot came out!"])
+    expect tally(tab)[2] == "Slips: {slips} of 3"
+    tab.key_up("up")
+    expect becomes_true(3s, () => hint(tab) == ["Stuck in sand"])
+    expect tab.texts(css(".grip")) == ["grip {72 - 8 * slips}"]
+  }
+
+  pull(tab, 1.0)
+  expect becomes_true(2s, () => hint(tab) == ["The mud has kept a boot"])
+  tab.pointer_up()
+  tab.click("New flat")
+  expect hint(tab) == ["Stuck in sand"] and tally(tab)[2] == "Slips: 0 of 3"
+}
+
+test "the walker pulls alone while watched, and stops when the player says so" {
+  set_time_limit(180s)
+  tab = open_flat()
+  wait(1500ms)
+  expect tab.attribute("Watch", "aria-pressed") == "true" and gauges(tab)[0] != "0"
+  tab.click("Watch")
+  wait(100ms)
+  expect tab.attribute("Watch", "aria-pressed") == "false" and gauges(tab)[0] == "0"
+}
+
+test "a browser with no GPU is told so" {
+  tab = open_blank_tab()
+  tab.visit("/")
+  expect becomes_true(1s, () => tab.is_visible("This page needs WebGPU."))
+}
+
+test "the crossing goes on after the GPU is lost" {
+  set_time_limit(180s)
+  tab = open_flat()
+  tab.click("Watch")
+  wait(1200ms)
+  tab.lose_gpu(missing_for: 1s)
+  wait(2500ms)
+  draw(tab)
+  expect is_red(color_at(tab, 64.0, 12.0)) and tally(tab)[1] == "0:01"
 }

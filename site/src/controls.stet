@@ -18,6 +18,11 @@ pub fn next_tug(crossing: Crossing) -> Tug {
   if @is_watching { autopilot.tug(crossing) } else { @hand.tug() }
 }
 
+pub fn toggle_watching() {
+  @is_watching = not @is_watching
+  @hand = Hand()
+}
+
 pub fn press(event: PointerEvent) {
   if event.button != 0 or @pointer_id is not none { return }
   (@pointer_id, @is_watching) = (event.id, false)

@@ -13,6 +13,7 @@ import ./picture/scene { Scene }
 import ./picture/stroke
 import ./picture/tether
 import ./picture/walker
+import ./readout { Readout }
 import ./walk/crossing { Crossing }
 import ./walk/leg { Tug }
 
@@ -47,6 +48,16 @@ pub fn World.step(edit self, tug: Tug) {
   @posture.follow(@crossing, tug)
 }
 
+pub fn World.readout(self) -> Readout { Readout.of(@crossing, @tug) }
+
+// Starts again on the next flat, at the same time of day.
+pub fn World.next_flat(edit self) { self = World(@crossing.seed +% 1, time: @time) }
+
+// Whether the crossing ended long enough ago for a watcher to have seen the holes close.
+pub fn World.is_stale(self) -> Bool {
+  @crossing.is_over() and @crossing.tick - @crossing.since > 25 * 60
+}
+
 fn World.scene(self, width: F32, height: F32) -> Scene {
   view = @camera.view(width / height)
   Scene {
@@ -68,7 +79,9 @@ pub fn World.draw(self, canvas: HTMLCanvasElement) {
     pass.fill(pixel => backdrop.color_at(pixel.position_2d(), scene))
     cut.draw(edit pass, scene)
     @draw_walker(edit pass, scene)
-    if not @crossing.is_foot_out() and not @crossing.is_over() { stroke.draw(edit pass, tether.strokes(@crossing.held, @tug), scene) }
+    if not @crossing.is_foot_out() and not @crossing.is_over() {
+      stroke.draw(edit pass, tether.strokes(@crossing.held, @tug), scene)
+    }
   })
 }
 
@@ -90,7 +103,8 @@ fn World.draw_leg(self, edit pass: RenderPass, scene: Scene, is_held: Bool, is_f
   lift = if is_held { @posture.foot_lift } else { 0.0 }
   look = BootLook { pose, dirt: min(4.0 + F32(@crossing.strides), 11.0) }
 
-  // The near side of the boot turns clear while the foot is on its way out, so it can be seen to go.
+  // The near side of the boot turns clear while the foot is on its way out, so it can be seen to
+  // go.
   clearness = smoothstep(0.0, 0.6, lift)
   if clearness > 0.0 { look.draw(edit pass, scene) }
   stroke.draw(edit pass, walker.leg(pose, lift, @posture.hip, is_far), scene)

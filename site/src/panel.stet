@@ -1,0 +1,66 @@
+// The words, gauges and buttons that lie over the picture.
+import icons { Icon }
+import widgets/shortcuts { KeyCaps }
+import ./readout { Readout }
+import ./walk/crossing { most_slips }
+
+pub view Gauges(readout: Readout) {
+  <section class="panel gauges hint-{readout.hint.name}" aria-label="The held boot">
+    <div role="status">
+      <h2>{readout.hint.title}</h2>
+      <p>{readout.hint.advice}</p>
+    </div>
+    <Gauge name="Pull" value={readout.pull} limit={readout.grip}/>
+    <Gauge name="Suction" value={readout.suction} limit={none}/>
+  </section>
+}
+
+// A gauge with a `limit` marks it as the boot's grip.
+view Gauge(name: Str, value: Int, limit: Int?) {
+  <div class="gauge" class.strain={limit is not none} class.over={value > (limit else 100)}>
+    <span>{name}</span>
+    <div
+      class="track"
+      role="meter"
+      aria-label={name}
+      aria-valuemin="0"
+      aria-valuemax="100"
+      aria-valuenow={value}
+    >
+      <div class="fill" style.width="{value}%"></div>
+      if limit is some(grip) { <div class="grip" style.left="{grip}%">"grip {grip}"</div> }
+    </div>
+    <span class="number">"{value}"</span>
+  </div>
+}
+
+pub view Journey(readout: Readout, is_watching: Bool, on.watch, on.restart) {
+  <section class="panel journey" aria-label="The crossing">
+    <h1>"Boot in the Mud"</h1>
+    <progress aria-label="Way across" max="100" value={readout.progress}></progress>
+    <p class="tally">
+      <span>"{readout.progress}% across"</span>
+      <span>{readout.clock()}</span>
+      <span>"Slips: {readout.slips} of {most_slips}"</span>
+    </p>
+    <div class="row">
+      <button class="small" aria-pressed={is_watching} on.click={on.watch()}>
+        <Icon name={icons.eye}/>"Watch"
+      </button>
+      <button class="small" on.click={on.restart()}>
+        <Icon name={icons.rotate_ccw}/>"New flat"
+      </button>
+    </div>
+  </section>
+}
+
+pub view Invitation() {
+  <p class="panel invitation">
+    <strong>"Press anywhere to take the leg."</strong>
+    " Drag up to pull, and sideways to rock."
+    <span class="wide-only">
+      " Or use "
+      <KeyCaps keys="up"/> <KeyCaps keys="down"/> <KeyCaps keys="left"/> <KeyCaps keys="right"/>
+    </span>
+  </p>
+}
