@@ -35,6 +35,23 @@ fn is_violet(color: TestColor) -> Bool { color.b > color.g + 35 and color.r > co
 
 fn is_water(color: TestColor) -> Bool { color.b > color.r + 45 and color.g > color.r + 25 }
 
+// Whether any of the colors in a box of the world passes a test. It's for things that move about.
+fn any_color(
+  tab: BrowserTab,
+  x: F64,
+  y: F64,
+  width: F64,
+  height: F64,
+  passes: fn(TestColor) -> Bool,
+) -> Bool {
+  for k in 0..150 {
+    (across, down) = ((F64(k) * 0.618) % 1.0, F64(k) / 150.0)
+    if passes(color_at(tab, x + across * width, y + down * height)) { return true }
+  }
+
+  false
+}
+
 fn is_red(color: TestColor) -> Bool { color.r > 150 and color.g < 90 and color.b < 90 }
 
 test "the first screen has a sky, each of the soils, and two boots in the mud" {
@@ -75,6 +92,7 @@ test "a pull shows as a band on the leg and low pressure in the sand, and water 
   draw(tab)
   expect is_water(color_at(tab, 42.0, 18.8))
   expect is_violet(color_at(tab, 42.0, 21.0)) and not is_violet(color_at(tab, 42.0, 35.0))
+  expect any_color(tab, 34.0, 21.5, 16.0, 3.0, color => color.g > 205 and color.b > 215)
   band = color_at(tab, 39.0, -12.0)
   expect band.r > 230 and band.r > band.g > band.b
 }

@@ -10,6 +10,7 @@ import ./picture/cutaway { Cutaway }
 import ./picture/lip { Lip }
 import ./picture/posture { Posture }
 import ./picture/scene { Scene }
+import ./picture/specks { Specks }
 import ./picture/stroke
 import ./picture/tether
 import ./picture/walker
@@ -23,6 +24,7 @@ pub type World {
   camera: Camera,
   lip: Lip,
   posture: Posture,
+  specks: Specks = Specks(),
   tug: Tug = Tug {},
   time: F64,
 }
@@ -45,6 +47,7 @@ pub fn World.step(edit self, tug: Tug) {
   @crossing.step(tug)
   @camera.follow(@crossing)
   @lip.follow(@crossing)
+  @specks.step(@crossing)
   @posture.follow(@crossing, tug)
 }
 
@@ -79,6 +82,7 @@ pub fn World.draw(self, canvas: HTMLCanvasElement) {
     pass.fill(pixel => backdrop.color_at(pixel.position_2d(), scene))
     cut.draw(edit pass, scene)
     @draw_walker(edit pass, scene)
+    stroke.draw(edit pass, @specks.strokes(), scene)
     if not @crossing.is_foot_out() and not @crossing.is_over() {
       stroke.draw(edit pass, tether.strokes(@crossing.held, @tug), scene)
     }

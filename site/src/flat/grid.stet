@@ -1,5 +1,6 @@
 // The cut through the mudflat is a grid of square cells. A cell's side is the unit of length for
 // the whole world, with x running to the right and y running down.
+import shading { Vec2, vec2 }
 
 pub const columns = 320
 pub const rows = 38
@@ -21,3 +22,7 @@ pub fn row_of(at: Place) -> Row { at / columns }
 pub fn column_at(x: F32) -> Column { x.floor().to_int_clamped(0, columns - 1) }
 
 pub fn row_at(y: F32) -> Row { y.floor().to_int_clamped(0, rows - 1) }
+
+pub fn place_at(point: Vec2) -> Place { place(column_at(point.x), row_at(point.y)) }
+
+pub fn center_of(at: Place) -> Vec2 { vec2(F32(column_of(at)), F32(row_of(at))) + 0.5 }

@@ -14,7 +14,7 @@ const draw_per_row = 70
 // How many thousandths of a difference in pressure cross in a step. Above 250, water would slosh.
 const fastest = 240
 
-fn permeability(cell: Cell) -> Int {
+pub fn permeability(cell: Cell) -> Int {
   if is_open(cell) { fastest } else { cell.blend(sand: fastest, ooze: 5, clay: 1) }
 }
 

@@ -50,7 +50,7 @@ fn upload(edit frame: Frame, cells: [u32]) -> Texture {
   packed = gpu.Buffer.of(cells)
   frame.render_to_texture(grid.columns, grid.rows, shading.transparent, (edit pass) => {
     pass.fill_with_alpha(:replace, pixel => {
-      Rgba.from_bytes(packed.items()[grid.place(grid.column_at(pixel.x), grid.row_at(pixel.y))])
+      Rgba.from_bytes(packed.items()[grid.place_at(vec2(pixel.x, pixel.y))])
     })
   })
 }

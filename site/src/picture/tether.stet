@@ -5,8 +5,8 @@ import ../walk/boot
 import ../walk/leg { Leg, Tug }
 import ./stroke { Stroke, dot, line, outlined }
 
-const slack = srgb(0xffffff)
-const taut = srgb(0xff8a1e)
+const slack = srgb(0x50d060)
+const taut = srgb(0xff8a00)
 const too_taut = srgb(0xff2040)
 
 pub fn strokes(leg: Leg, tug: Tug) -> List<Stroke> {

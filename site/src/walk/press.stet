@@ -1,7 +1,7 @@
 // Moves a boot through the ground, pushing aside whatever is in its way.
-import shading { Vec2, random, saturate, vec2 }
+import shading { random, saturate, vec2 }
 import ../flat/cell { Cell, full }
-import ../flat/grid { Place }
+import ../flat/grid { Place, center_of }
 import ../flat/ground { Ground }
 import ../flat/shove { shove }
 import ./boot { Pose }
@@ -26,8 +26,6 @@ pub fn move_boot(edit ground: Ground, from: Pose, to: Pose, other: Pose) -> Int 
   for at in crowded { shove(edit ground, at, run(to, at, is_burying_toe)) }
   displaced
 }
-
-fn center_of(at: Place) -> Vec2 { vec2(F32(grid.column_of(at)), F32(grid.row_of(at))) + 0.5 }
 
 fn room_taken(pose: Pose, at: Place) -> cell.Units {
   if (center_of(at).x - pose.at.x).abs() > 13.0 { return 0 }
