@@ -170,3 +170,12 @@ test "the crossing goes on after the GPU is lost" {
   draw(tab)
   expect is_red(color_at(tab, 64.0, 12.0)) and tally(tab)[1] == "0:01"
 }
+
+test "the flat has grass on its bank, a boat, and birds on the mud" {
+  set_time_limit(180s)
+  tab = open_flat()
+  draw(tab)
+  expect any_color(tab, -2.0, 4.0, 12.0, 6.0, color => color.g > 175 and color.g > color.b + 70)
+  expect any_color(tab, 88.0, -2.5, 6.0, 1.5, color => color.r < 60 and color.b > 130)
+  expect any_color(tab, 18.0, 4.0, 5.0, 3.0, color => color.r + color.g + color.b < 130)
+}

@@ -4,12 +4,14 @@ import graphics { Frame, RenderPass }
 import shading { black, smoothstep }
 import ./flat/tide
 import ./picture/backdrop
+import ./picture/birds
 import ./picture/boots { BootLook }
 import ./picture/camera { Camera }
 import ./picture/cutaway { Cutaway }
 import ./picture/lip { Lip }
 import ./picture/posture { Posture }
 import ./picture/scene { Scene }
+import ./picture/shore
 import ./picture/specks { Specks }
 import ./picture/stroke
 import ./picture/tether
@@ -80,6 +82,7 @@ pub fn World.draw(self, canvas: HTMLCanvasElement) {
   frame.render_to_screen(black, (edit pass) => {
     pass.camera = scene.view
     pass.fill(pixel => backdrop.color_at(pixel.position_2d(), scene))
+    stroke.draw(edit pass, birds.strokes(scene) + shore.strokes(scene), scene)
     cut.draw(edit pass, scene)
     @draw_walker(edit pass, scene)
     stroke.draw(edit pass, @specks.strokes(), scene)

@@ -5,14 +5,14 @@ import ../walk/crossing { Crossing }
 // The least that's shown, in the world's units, however the window is shaped.
 const close_height: F32 = 86.0
 const close_width: F32 = 68.0
-const whole_flat: F32 = 300.0
+const whole_flat: F32 = 320.0
 
 // `x` is the middle of the picture, and `width` is the least width that it shows. It looks up by
 // `lift` when the walker is on high ground.
 pub data Camera { x: F32, width: F32, lift: F32 = 0.0 }
 
 pub fn Camera.on(crossing: Crossing) -> Camera {
-  if crossing.phase == :across { return Camera { x: 172.0, width: whole_flat } }
+  if crossing.phase == :across { return Camera { x: 183.0, width: whole_flat } }
   Camera {
     x: mix(crossing.held.pose.at.x, crossing.other.pose.at.x, 0.45),
     width: close_width,
@@ -36,7 +36,7 @@ pub fn close_scale(width: F32, height: F32) -> F32 {
 // `aspect` is the window's width over its height. Any room to spare goes mostly to the sky.
 pub fn Camera.view(self, aspect: F32) -> Camera2d {
   height = max(close_height, @width / aspect)
-  bottom = 42.0 - @lift + (height - close_height) * 0.36
+  bottom = 42.0 - @lift + (height - close_height) * 0.27
   size = vec2(height * aspect, height)
   Camera2d { top_left: vec2(@x - size.x / 2.0, bottom - height), size }
 }

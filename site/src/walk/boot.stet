@@ -31,7 +31,10 @@ pub fn Pose.up(self) -> Vec2 { vec2(0.0, -1.0).rotate(direction(@tilt)) }
 
 // The cells that the underside of the sole is in, and those just below them.
 pub fn Pose.sole(self) -> List<Place> {
-  List.filled_by(28, k => grid.place_at(@to_world(vec2(F32(k / 2) + 0.5 - half_length, F32(k % 2)))))
+  List.filled_by(
+    28,
+    k => grid.place_at(@to_world(vec2(F32(k / 2) + 0.5 - half_length, F32(k % 2)))),
+  )
 }
 
 // How far a point in the boot's own coordinates is from its outline. It's negative inside.
