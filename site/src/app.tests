@@ -15,7 +15,7 @@ fn open_flat() -> BrowserTab {
 // Drawing is slow without a real GPU, so it's only turned on for a moment before each look.
 fn draw(tab: BrowserTab) {
   tab.set_gpu_drawing(true)
-  wait(40ms)
+  wait(70ms)
   tab.set_gpu_drawing(false)
 }
 
@@ -178,4 +178,48 @@ test "the flat has grass on its bank, a boat, and birds on the mud" {
   expect any_color(tab, -2.0, 4.0, 12.0, 6.0, color => color.g > 175 and color.g > color.b + 70)
   expect any_color(tab, 88.0, -2.5, 6.0, 1.5, color => color.r < 60 and color.b > 130)
   expect any_color(tab, 18.0, 4.0, 5.0, 3.0, color => color.r + color.g + color.b < 130)
+}
+
+// The color at a point of the world, once the camera has drawn back to show the whole flat.
+fn color_from_afar(tab: BrowserTab, x: F64, y: F64) -> TestColor {
+  scale = 700.0 / 320.0
+  tab.color_at(css("canvas"), 350.0 + (x - 183.0) * scale, 430.0 + (y - 71.85) * scale)
+}
+
+// How many separate stretches along a row of the cut have a color that passes a test.
+fn stretches(tab: BrowserTab, y: F64, passes: fn(TestColor) -> Bool) -> Int {
+  row = List.filled_by(80, k => passes(color_from_afar(tab, 30.0 + F64(k) * 3.0, y)))
+  List.filled_by(79, k => row[k + 1] and not row[k]).count(is_start => is_start)
+}
+
+fn is_dark(color: TestColor) -> Bool { color.r + color.g + color.b < 150 }
+
+test "a whole crossing leaves a row of holes, which the tide fills, and then another begins" {
+  set_time_limit(10m)
+  tab = open_flat()
+  tab.set_frame_rate(15)
+  wait(55s)
+  expect becomes_true(60s, () => hint(tab) == ["Across, with both boots!"])
+  expect tally(tab)[0] == "100% across" and tally(tab)[2] == "Slips: 0 of 3"
+
+  tab.click("Watch")
+  finished = tally(tab)
+  wait(9s)
+  draw(tab)
+  expect stretches(tab, 16.5, is_dark) >= 4
+  expect is_red(color_from_afar(tab, 319.0, -3.0))  // This is the hut's door.
+  expect tally(tab) == finished
+
+  wait(45s)
+  draw(tab)
+  expect stretches(tab, 15.0, is_water) >= 6
+
+  tab.click("Watch")
+  expect becomes_true(1s, () => hint(tab) == ["Stuck in sand"])
+  expect tally(tab)[0] == "0% across"
+
+  // The tide is still in on the new flat.
+  wait(500ms)
+  draw(tab)
+  expect is_water(color_at(tab, 120.0, 13.2))
 }

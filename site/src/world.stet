@@ -20,7 +20,6 @@ import ./readout { Readout }
 import ./walk/crossing { Crossing }
 import ./walk/leg { Tug }
 
-// `time` is in seconds, and goes on from one crossing to the next.
 pub type World {
   pub readonly crossing: Crossing,
   camera: Camera,
@@ -28,23 +27,20 @@ pub type World {
   posture: Posture,
   specks: Specks = Specks(),
   tug: Tug = Tug {},
-  time: F64,
 }
 
-pub fn World.new(seed: u16, time: F64 = 0.0) -> World {
-  crossing = Crossing(seed)
+pub fn World.new(seed: u16, tick: Size = 0) -> World {
+  crossing = Crossing(seed, tick: tick)
   World {
     camera: Camera.on(crossing),
     lip: Lip.of(crossing),
     posture: Posture.of(crossing, Tug {}),
     crossing,
-    time,
   }
 }
 
 // Moves on by a sixtieth of a second.
 pub fn World.step(edit self, tug: Tug) {
-  @time += 1.0 / 60.0
   @tug = tug
   @crossing.step(tug)
   @camera.follow(@crossing)
@@ -55,8 +51,8 @@ pub fn World.step(edit self, tug: Tug) {
 
 pub fn World.readout(self) -> Readout { Readout.of(@crossing, @tug) }
 
-// Starts again on the next flat, at the same time of day.
-pub fn World.next_flat(edit self) { self = World(@crossing.seed +% 1, time: @time) }
+// Starts again on the next flat, at the same time of day and state of the tide.
+pub fn World.next_flat(edit self) { self = World(@crossing.seed +% 1, tick: @crossing.tick) }
 
 // Whether the crossing ended long enough ago for a watcher to have seen the holes close.
 pub fn World.is_stale(self) -> Bool {
@@ -64,14 +60,15 @@ pub fn World.is_stale(self) -> Bool {
 }
 
 fn World.scene(self, width: F32, height: F32) -> Scene {
+  time = F32(@crossing.tick) / 60.0
   view = @camera.view(width / height)
   Scene {
     view,
     pixel: view.size.y / height,
-    time: F32(@time),
+    time,
     seed: @crossing.seed,
     tide: tide.level(@crossing.tick),
-    evening: scene.evening_at(F32(@time)),
+    evening: scene.evening_at(time),
   }
 }
 

@@ -4,9 +4,8 @@ import ../flat/tide
 // The second walk begins as the tide comes in, when water has to do the work of air.
 test "the walker gets across with both boots, and the mud always fits where it's pushed" {
   set_time_limit(120s)
-  (seed, wait) = each((u16(1), 0), (2, tide.period * 55 / 100))
-  var crossing = Crossing.new(seed)
-  for _ in 0..wait { crossing.step(Tug {}) }
+  (seed, start) = each((u16(1), 0), (2, tide.period * 55 / 100))
+  var crossing = Crossing.new(seed, tick: start)
   for step in 0..150 * 60 {
     crossing.step(tug(crossing))
     if step % 20 == 0 { expect everything_fits(crossing.ground) }

@@ -38,7 +38,10 @@ pub type Crossing {
   pub readonly slips: Size = 0,
 }
 
-pub fn Crossing.new(seed: u16) -> Crossing { Crossing.over(terrain.lay(seed), seed) }
+// The `tick` that it begins at sets the state of the tide.
+pub fn Crossing.new(seed: u16, tick: Size = 0) -> Crossing {
+  Crossing { ..Crossing.over(terrain.lay(seed), seed), tick, since: tick }
+}
 
 // Begins with both boots already stuck.
 pub fn Crossing.over(take ground: Ground, seed: u16) -> Crossing {
