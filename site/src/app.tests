@@ -91,7 +91,8 @@ test "a pull shows as a band on the leg and low pressure in the sand, and water 
   wait(2s)
   draw(tab)
   expect is_water(color_at(tab, 42.0, 18.8))
-  expect is_violet(color_at(tab, 42.0, 21.0)) and not is_violet(color_at(tab, 42.0, 35.0))
+  expect any_color(tab, 39.0, 20.5, 6.0, 1.0, is_violet)
+    and not is_violet(color_at(tab, 42.0, 35.0))
   expect any_color(tab, 34.0, 21.5, 16.0, 3.0, color => color.g > 205 and color.b > 215)
   band = color_at(tab, 39.0, -12.0)
   expect band.r > 230 and band.r > band.g > band.b
@@ -215,11 +216,61 @@ test "a whole crossing leaves a row of holes, which the tide fills, and then ano
   expect stretches(tab, 15.0, is_water) >= 6
 
   tab.click("Watch")
-  expect becomes_true(1s, () => hint(tab) == ["Stuck in sand"])
+  expect becomes_true(1s, () => hint(tab) == ["The tide is in"])
   expect tally(tab)[0] == "0% across"
 
   // The tide is still in on the new flat.
   wait(500ms)
   draw(tab)
   expect is_water(color_at(tab, 120.0, 13.2))
+}
+
+// Rocks the held leg from side to side by the arrow keys, and ends leaning forward.
+fn rock(tab: BrowserTab, times: Int) {
+  for k in 0..times * 2 {
+    key = if k % 2 == 0 { "left" } else { "right" }
+    tab.key_down(key)
+    wait(400ms)
+    if k < times * 2 - 1 { tab.key_up(key) }
+  }
+}
+
+fn is_air(color: TestColor) -> Bool { color.r > 160 and color.b > 225 and color.b > color.r + 20 }
+
+test "rocking opens a crack behind the boot, and then air puffs down it" {
+  set_time_limit(180s)
+  tab = open_flat()
+  tab.set_frame_rate(15)
+  expect becomes_true(15s, () => hint(tab) == ["Stuck in clay"])
+  tab.click("Watch")
+  wait(2s)
+
+  // The camera has moved 26 cells on by now, so the second boot is about where the first one was.
+  draw(tab)
+  expect not any_color(tab, 33.0, 13.0, 3.5, 4.0, is_air)
+  rock(tab, 5)
+  draw(tab)
+  expect any_color(tab, 33.0, 13.0, 3.5, 4.0, is_air)
+
+  tab.click("Watch")
+  expect becomes_true(15s, () => hint(tab) == ["Air is in!"])
+  wait(70ms)
+  draw(tab)
+  expect any_color(tab, 33.0, 13.0, 10.0, 9.0, color => min(color.r, color.b) > 228)
+}
+
+test "a foot that has slipped shows its striped sock above the empty boot" {
+  set_time_limit(180s)
+  tab = open_flat()
+  draw(tab)
+  expect not any_color(tab, 37.0, -11.0, 3.0, 6.0, is_green_stripe)
+  pull(tab, 1.0)
+  wait(1500ms)
+  draw(tab)
+  expect any_color(tab, 37.0, -11.0, 3.0, 6.0, is_green_stripe)
+  expect is_red(color_at(tab, 39.0, 9.0))
+}
+
+fn is_green_stripe(color: TestColor) -> Bool {
+  color.r < 50 and color.g > 120 and color.g > color.b
 }

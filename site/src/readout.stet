@@ -2,7 +2,6 @@
 import ./flat/cell { Cell }
 import ./flat/terrain
 import ./flat/tide
-import ./walk/boot
 import ./walk/crossing { Crossing }
 import ./walk/grip { Force }
 import ./walk/leg { Tug }
@@ -53,19 +52,13 @@ fn hint(crossing: Crossing) -> Hint {
   match crossing.phase {
     :stuck if crossing.held.foot.slide > 0 => :sliding
     :stuck if crossing.hold.vent is not none => :vented
-    :stuck if is_flooded(crossing) => :flooded
+    :stuck if tide.level(crossing.tick) < terrain.level => :flooded
     :stuck => main_soil(press.soil_near(crossing.ground, pose.at.x, crossing.held.bed + 0.5))
     :slipped => :slipped
     :swinging(_) | :treading(_) => :free
     :across => :across
     :boot_lost => :boot_lost
   }
-}
-
-// Whether the sea is over the mud at the heel, where a crack would open.
-fn is_flooded(crossing: Crossing) -> Bool {
-  x = crossing.held.pose.at.x - boot.half_length - 3.0
-  tide.level(crossing.tick) < min(press.surface_at(crossing.ground, x), terrain.level)
 }
 
 fn main_soil(soil: Cell) -> Hint {

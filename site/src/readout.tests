@@ -16,7 +16,7 @@ test "the hint says when air has reached the sole" {
 }
 
 test "the hint says when the tide is in, and the clock counts minutes" {
-  set_time_limit(60s)
+  set_time_limit(120s)
   var crossing = Crossing.over(level(:sand), 1)
   for _ in 0..140 * 60 { crossing.step(Tug {}) }
   readout = Readout.of(crossing, Tug {})

@@ -17,6 +17,9 @@ const bank_height: F32 = 4.0
 const patch_width: F32 = 27.0
 const bed_top: F32 = 32.0
 
+// A cell's soil is sampled at four points, so that the edge of a patch doesn't go in steps.
+const quarters = [vec2(-0.38, -0.12), vec2(0.12, -0.38), vec2(0.38, 0.12), vec2(-0.12, 0.38)]
+
 // The y of the surface before anyone has stepped on it. A bank rises at each end.
 pub fn surface(seed: u16, x: F32) -> F32 {
   ripples = (noise(vec2(x / 19.0, F32(seed))) - 0.5) * 2.0
@@ -24,20 +27,17 @@ pub fn surface(seed: u16, x: F32) -> F32 {
   level + ripples * (1.0 - bank) - bank * bank_height
 }
 
-pub fn lay(seed: u16) -> Ground { lay_patches(seed, patches(seed)) }
-
-// Each soil takes a patch, from left to right, and the last one runs on to the end.
-pub fn lay_patches(seed: u16, soils: [Soil]) -> Ground {
-  require not soils.is_empty()
-
+pub fn lay(seed: u16) -> Ground {
+  soils = patches(seed)
   Ground(List.filled_by(grid.size, at => {
     (x, y) = (F32(grid.column_of(at)) + 0.5, F32(grid.row_of(at)) + 0.5)
     mud = ((y + 0.5 - surface(seed, x)) * F32(full)).to_int_clamped(0, full)
-    soaked(soil_at(seed, soils, x, y), mud)
+    soaked(mud, quarters.map(offset => soil_at(seed, soils, x + offset.x, y + offset.y)))
   }))
 }
 
-// Every flat begins with one of each soil, easiest first, and ends on sand.
+// The soil of each patch, from left to right. Every flat begins with one of each, easiest first,
+// and ends on sand.
 fn patches(seed: u16) -> List<Soil> {
   var rng = random.new(seed)
   var soils: List<Soil> = [:sand, :sand, :clay, :ooze]
@@ -58,12 +58,10 @@ fn soil_at(seed: u16, soils: [Soil], x: F32, y: F32) -> Soil {
   soils[(along / patch_width).to_int_clamped(0, soils.size - 1)]
 }
 
-fn soaked(soil: Soil, mud: cell.Units) -> Cell {
-  dry = match soil {
-    :sand => Cell { sand: mud }
-    :ooze => Cell { ooze: mud }
-    :clay => Cell { clay: mud }
-  }
-
+// A cell of mud with full pores, which has equal parts of four soils.
+fn soaked(mud: cell.Units, soils: [Soil]) -> Cell {
+  ooze = mud * soils.count(soil => soil == :ooze) / 4
+  clay = mud * soils.count(soil => soil == :clay) / 4
+  dry = Cell { sand: mud - ooze - clay, ooze, clay }
   Cell { ..dry, water: dry.pores() }
 }

@@ -19,6 +19,7 @@ const ooze = srgb(0x5c4030)
 const clay = srgb(0x8795a0)
 const shell = srgb(0xf3e6d0)
 const water = srgb(0x3fb4cf)
+const fresh_air = srgb(0xc4e6ff)
 const suction = srgb(0x8a2be2)
 
 // The mud's outline is drawn where this much of a cell is solid, so a gap that's wide enough for
@@ -80,7 +81,9 @@ fn Cutaway.color_at(self, at: Vec2, scene: Scene) -> Rgba {
   is_mud = scene.coverage(outline - total(solids))
 
   // A hollow that's under suction glows, and any water in it lies on top of that.
-  wall = back_wall(at, fluids.b * 16.0 - 2.0, scene)
+  below_lip = fluids.b * 16.0 - 2.0
+  crack = @crack_at(at) * smoothstep(-0.5, 2.0, below_lip)
+  wall = back_wall(at, below_lip, scene).mix(fresh_air.opaque(), crack)
   hollow = wall.mix(suction.opaque(), smoothstep(0.14, 0.6, fluids.g) * 0.9)
   wet = water_at(at, total(solids), fluids.r, scene)
   behind = wet + hollow * (1.0 - wet.a)
@@ -93,6 +96,14 @@ fn Cutaway.color_at(self, at: Vec2, scene: Scene) -> Rgba {
     + rgb(0.2, 0.19, 0.17) * smoothstep(0.3, 0.9, exposed)
   lit = face * scene.sunlight() * mix(1.0, 0.42, smoothstep(16.0, 52.0, at.y))
   behind.mix(with_pressure(lit, fluids.g, scene).opaque(), is_mud)
+}
+
+// How plainly a point is in a narrow gap beside a boot. The air there is drawn pale, so that the
+// player can watch it creep down.
+fn Cutaway.crack_at(self, at: Vec2) -> F32 {
+  left = @solids.sample(uv_of(at - vec2(2.6, 0.0)))
+  right = @solids.sample(uv_of(at + vec2(2.6, 0.0)))
+  smoothstep(0.3, 0.95, min(total(left), total(right))) * max(left.a, right.a)
 }
 
 // Wherever the mud has gone from the cut, the back of the hole shows.
@@ -138,12 +149,12 @@ fn soil_color(at: Vec2, solids: Rgba) -> Rgb {
 
 // Some squares of a coarse grid have a cockle in them. Deeper down, more have a pebble.
 fn with_shells(soil: Rgb, at: Vec2) -> Rgb {
-  luck = speckle(at / 5.0)
+  (luck, top) = (speckle(at / 5.0), (at.y / 5.0).floor() * 5.0)
   offset = ((at / 5.0).map(fract) - 0.5) * 5.0
     + vec2(fract(luck * 37.0) - 0.5, fract(luck * 91.0) - 0.5) * 2.0
   turned = offset.rotate(shading.direction(luck * 400.0)) / (0.6 + fract(luck * 13.0) * 0.6)
   inside = smoothstep(1.0, 0.88, (turned * vec2(1.0, 1.3)).length())
-  if luck < 0.05 and at.y > terrain.level + 2.0 {
+  if luck < 0.05 and top > terrain.level {
     ribs = sin(turned.x.atan2(turned.y + 1.0) * 14.0)
     return soil.mix(
       shell * (0.68 + ribs * 0.16),
@@ -152,5 +163,5 @@ fn with_shells(soil: Rgb, at: Vec2) -> Rgb {
   }
 
   pebble = rgb(0.3, 0.25, 0.21) * (0.5 + fract(luck * 53.0) - offset.y * 0.25)
-  soil.mix(pebble, if luck > 1.0 - saturate((at.y - 28.0) / 30.0) { inside } else { 0.0 })
+  soil.mix(pebble, if luck > 1.0 - saturate((top - 26.0) / 30.0) * 0.6 { inside } else { 0.0 })
 }

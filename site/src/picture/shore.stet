@@ -12,12 +12,12 @@ const pale_grass = srgb(0xb4c064)
 const dark_grass = srgb(0x3f6e38)
 
 pub fn strokes(scene: Scene) -> List<Stroke> {
-  var all = List<Stroke>()
+  var all = boat(scene)
   for k in reverse 0..7 {
     all.append(pole(140.0 + F32(k * k) * 15.0, 1.35 + F32(k * k) * 0.16, scene))
   }
 
-  all + boat(scene) + hut(scene) + grass(scene)
+  all + hut(scene) + grass(scene)
 }
 
 // It lies on its side while the tide is out, and rights itself as the sea lifts it.

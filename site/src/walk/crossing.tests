@@ -91,3 +91,23 @@ test "a free boot lands where the player lets go, and then the other one is held
   expect crossing.phase == :stuck and crossing.strides == 1
   expect crossing.other.pose.at.x == x and crossing.held.pose.at.x == 67.0
 }
+
+type Percent = Int where -100 <= it <= 100
+data Move { is_holding: Bool, pull: Force, lean: Percent }
+type Moves = List<Move> where it.size <= 12
+
+// Each move lasts a quarter of a second, and they're repeated so that rocking can build up.
+test "however the leg is handled, everything fits and the boots stay in the flat" (
+  seed: u16,
+  tick: u16,
+  moves: Moves,
+) {
+  set_time_limit(120s)
+  var crossing = Crossing.new(seed, tick: tick)
+  for move in moves + moves + moves {
+    tug = Tug { is_holding: move.is_holding, pull: move.pull, lean: F32(move.lean) / 100.0 }
+    for _ in 0..15 { crossing.step(tug) }
+    expect everything_fits(crossing.ground)
+    expect 0.0 < crossing.held.pose.at.y < 28.0 and 30.0 < crossing.held.pose.at.x < 310.0
+  }
+}
