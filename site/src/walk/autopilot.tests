@@ -14,4 +14,7 @@ test "the walker gets across with both boots, and the mud always fits where it's
 
   expect crossing.phase == :across and crossing.slips == 0
   expect stride.is_ashore(crossing.held.pose) and stride.is_ashore(crossing.other.pose)
+
+  // The last boot is down on the bank, and not perched on a mound.
+  expect crossing.other.pose.at.y > 10.0
 }

@@ -46,10 +46,10 @@ fn highest_mound(ground: Ground, from: F32, to: F32) -> F32 {
   max(highest, 6.0)
 }
 
-// The y that a boot sinks to at some x. The bank is firm.
+// The y that a boot sinks to at some x. The bank is firm, so there it only treads down any mound.
 pub fn bed(ground: Ground, x: F32) -> F32 {
   surface = press.surface_at(ground, x)
-  if is_ashore(Pose { at: vec2(x, surface) }) { return surface + 0.6 }
+  if is_ashore(Pose { at: vec2(x, surface) }) { return max(surface, terrain.level - 3.5) + 0.6 }
   depth = press.soil_near(ground, x, surface + 6.0).blend(sand: 55, ooze: 98, clay: 88)
   min(surface, terrain.level + 1.0) + F32(depth) / 10.0
 }
