@@ -107,8 +107,7 @@ fn World.draw_leg(self, edit pass: RenderPass, scene: Scene, is_held: Bool, is_f
   lift = if is_held { @posture.foot_lift } else { 0.0 }
   look = BootLook { pose, dirt: min(4.0 + F32(@crossing.strides), 11.0) }
 
-  // The near side of the boot turns clear while the foot is on its way out, so it can be seen to
-  // go.
+  // The near side of the boot turns clear, to show a foot that's on its way out.
   clearness = smoothstep(0.0, 0.6, lift)
   if clearness > 0.0 { look.draw(edit pass, scene) }
   stroke.draw(edit pass, walker.leg(pose, lift, @posture.hip, is_far), scene)

@@ -82,6 +82,10 @@ pub fn Crossing.step(edit self, tug: Tug) {
   // The foot only comes out, and a boot is only lost, in a step when the pull exceeds the grip.
   claim if @is_foot_out() and not (old self).is_foot_out() { tug.pull > @held.foot.grip }
   claim if @slips != old @slips { tug.pull > @held.foot.grip }
+  claim if @phase == :boot_lost and old @phase != :boot_lost { tug.pull > @held.foot.grip }
+
+  // A player is never punished for a gentle pull, or for any pull once air is under the sole.
+  claim if tug.pull <= 48 or @has_air() { @slips == old @slips }
 
   @tick += 1
   if not @is_over() { @walked += 1 }

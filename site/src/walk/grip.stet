@@ -12,6 +12,7 @@ const clean_grip = 72
 const muddiest_grip = 48
 
 pub type Foot { pub readonly grip: Force = clean_grip, pub readonly slide: Slide = 0 }
+  claim muddiest_grip <= @grip <= clean_grip
 
 pub fn Foot.new() -> Foot { Foot {} }
 

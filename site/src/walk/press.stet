@@ -6,11 +6,14 @@ import ../flat/ground { Ground }
 import ../flat/shove { shove }
 import ./boot { Pose }
 
+// A boot is never farther than this from the middle of its sole, to either side.
+const margin: F32 = 13.0
+
 // Returns how much mud had to move. `other` is the other boot, which may share some cells.
 pub fn move_boot(edit ground: Ground, from: Pose, to: Pose, other: Pose) -> Int {
   var crowded = List<Place>(), displaced = 0
   (top_left, bottom_right) =
-    (from.at.min(to.at) - vec2(13.0, 19.0), from.at.max(to.at) + vec2(10.0, 4.0))
+    (from.at.min(to.at) - vec2(margin, boot.height + 3.0), from.at.max(to.at) + vec2(margin, 4.0))
   for row in grid.row_at(top_left.y)..=grid.row_at(bottom_right.y) {
     for column in grid.column_at(top_left.x)..=grid.column_at(bottom_right.x) {
       at = grid.place(column, row)
@@ -28,7 +31,7 @@ pub fn move_boot(edit ground: Ground, from: Pose, to: Pose, other: Pose) -> Int 
 }
 
 fn room_taken(pose: Pose, at: Place) -> cell.Units {
-  if (center_of(at).x - pose.at.x).abs() > 13.0 { return 0 }
+  if (center_of(at).x - pose.at.x).abs() > margin { return 0 }
   share = saturate(0.5 - boot.distance(pose.to_local(center_of(at))))
   (share * F32(full)).round().to_int_clamped(0, full)
 }
