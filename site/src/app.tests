@@ -259,6 +259,65 @@ test "rocking opens a crack behind the boot, and then air puffs down it" {
   expect any_color(tab, 33.0, 13.0, 10.0, 9.0, color => min(color.r, color.b) > 228)
 }
 
+// Frees the first boot and steps, so that the second is held.
+fn open_in_clay() -> BrowserTab {
+  tab = open_flat()
+  pull(tab, 0.65)
+  expect becomes_true(8s, () => hint(tab) == ["Free!"])
+  tab.pointer_up()
+  expect becomes_true(4s, () => hint(tab) == ["Stuck in clay"])
+  tab
+}
+
+// Calls `lean` with -1.0 and 1.0 in turn, once in each `side`. Returns the last two hints that the
+// page has given when the boot comes free or the time is up.
+fn hints_while_rocking(
+  tab: BrowserTab,
+  side: Duration,
+  limit: Duration,
+  lean: fn(F64) -> (),
+) -> List<Text> {
+  var hints = hint(tab) + hint(tab)
+  for k in 0..limit.ms() / side.ms() {
+    lean(if k % 2 == 0 { -1.0 } else { 1.0 })
+    for _ in 0..4 {
+      wait(side / 4)
+      if hint(tab) != [hints[1]] { hints = [hints[1]] + hint(tab) }
+      if hints[1] == "Free!" { return hints }
+    }
+  }
+
+  hints
+}
+
+test "rocking by the pointer lets air in and frees a boot from clay, quickly or at an easy pace" {
+  set_time_limit(180s)
+  (side, limit) = each((250ms, 15s), (400ms, 6s))
+  tab = open_in_clay()
+  pull(tab, 0.65)
+  hints = hints_while_rocking(tab, side, limit, way => {
+    tab.point_at(css("canvas"), 500.0 + way * 45.0, 300.0 - 0.65 * 130.0)
+  })
+
+  expect hints == ["Air is in!", "Free!"] and tally(tab)[2] == "Slips: 0 of 3"
+}
+
+test "quick rocking by the arrow keys frees a boot from clay" {
+  set_time_limit(180s)
+  tab = open_in_clay()
+  tab.key_down("up")
+  wait(910ms)
+  expect 58 <= (gauges(tab)[0].to_int() else 0) <= 62
+  var held = "up"
+  hints = hints_while_rocking(tab, 167ms, 15s, way => {
+    tab.key_up(held)
+    held = if way < 0.0 { "left" } else { "right" }
+    tab.key_down(held)
+  })
+
+  expect hints == ["Air is in!", "Free!"] and tally(tab)[2] == "Slips: 0 of 3"
+}
+
 test "a foot that has slipped shows its striped sock above the empty boot" {
   set_time_limit(180s)
   tab = open_flat()

@@ -12,6 +12,11 @@ fn rocking(crossing: Crossing, pull: Force, period: F32) -> Tug {
   Tug { ..pulling(pull), lean: (F32(crossing.tick) * 6.283 / period).sin() }
 }
 
+// Jumps from one side to the other every `side` steps.
+fn jerking(crossing: Crossing, pull: Force, side: Int, width: F32 = 1.0) -> Tug {
+  Tug { ..pulling(pull), lean: if crossing.tick / side % 2 == 0 { width } else { -width } }
+}
+
 // Plays until the phase changes, or the time is up. Returns whether air reached the sole while it
 // was still well below the surface.
 fn play(edit crossing: Crossing, seconds: Int, tug: fn(Crossing) -> Tug) -> Bool {
@@ -43,6 +48,22 @@ test "a steady pull barely moves a boot in clay, and neither does leaning one wa
   expect 0.5 < crossing.held.bed - crossing.held.pose.at.y < 2.0
 }
 
+test "a hand that trembles doesn't do the work of rocking" {
+  var crossing = stuck_in(:clay)
+  has_vented = play(edit crossing, 10, now => jerking(now, 70, 6, width: 0.05))
+  expect crossing.phase == :stuck and not has_vented and crossing.hold.suction > 40
+}
+
+test "nor does leaning one way over and over, without going past upright" {
+  (side, way) = (each(6, 24), each(F32(-1.0), 1.0))
+  var crossing = stuck_in(:clay)
+  has_vented = play(edit crossing, 10, now => {
+    Tug { ..pulling(70), lean: max(jerking(now, 70, side).lean, 0.0) * way }
+  })
+
+  expect crossing.phase == :stuck and not has_vented and crossing.hold.suction > 40
+}
+
 test "a boot that's let go sinks back" {
   var crossing = stuck_in(:clay)
   _ = play(edit crossing, 2, _ => pulling(70))
@@ -62,6 +83,28 @@ test "ooze slumps back faster than slow rocking can open it" {
   var slow = stuck_in(:ooze), brisk = stuck_in(:ooze)
   expect not play(edit slow, 20, now => rocking(now, 60, 200.0))
   expect play(edit brisk, 8, now => rocking(now, 60, 45.0)) and brisk.phase is :swinging(_)
+}
+
+test "quick rocking frees a boot from clay and from ooze" {
+  set_time_limit(60s)
+  (soil, side) = (each(Soil.clay, :ooze), each(30, 18, 15, 12, 6))
+  var crossing = stuck_in(soil)
+  has_vented = play(edit crossing, 15, now => jerking(now, 56, side))
+  expect crossing.phase is :swinging(_) and has_vented
+}
+
+test "a walker who sways quickly and takes the longest strides is across in two minutes" {
+  set_time_limit(180s)
+  var crossing = Crossing.new(each(u16(1), 5, 6, 7))
+  while not crossing.is_over() and crossing.tick < 120 * 60 {
+    crossing.step(match crossing.phase {
+      :stuck => rocking(crossing, 56, 30.0)
+      :swinging(_) if crossing.tick - crossing.since < 30 => Tug { ..pulling(0), lean: 1.0 }
+      else => Tug {}
+    })
+  }
+
+  expect crossing.phase == :across and crossing.slips == 0
 }
 
 test "a hard pull takes the foot out, and the third slip loses the boot" {
