@@ -1,3 +1,8 @@
+import math { pi }
+import ./flat/helpers { everything_fits, level }
+import ./walk/crossing { Crossing }
+import ./walk/grip { Force }
+
 fn after(steps: Int, edit hand: Hand) -> Tug {
   for _ in 1..steps { _ = hand.tug() }
   hand.tug()
@@ -35,4 +40,62 @@ test "the up arrow builds a pull, which lasts while rocking and fades once let g
   hand.let_go()
   resting = after(60, edit hand)
   expect resting.pull == 0 and not resting.is_holding
+}
+
+// The pointer can jump from side to side or sway smoothly, or the arrows can be held in turn.
+type Style = jumps | sways | arrows
+
+// The time that's spent on each side, in milliseconds.
+type Pace = Int where 50 <= it <= 500
+
+data Rocking { style: Style, pace: Pace, pull: Force, starts_forward: Bool }
+
+// Sets the hand for a step of rocking. The arrows have to build their pull first.
+fn Rocking.move(self, edit hand: Hand, step: Int) {
+  sides = (F32(step) + 0.5) * 1000.0 / 60.0 / F32(@pace) + if @starts_forward { 0.0 } else { 1.0 }
+  sway = (sides * pi).sin()
+  if @style == :arrows {
+    is_building = step < @pull * 10 / 11
+    hand.set_arrow(:up, is_building)
+    hand.set_arrow(:right, not is_building and sway > 0.0)
+    hand.set_arrow(:left, not is_building and sway <= 0.0)
+    return
+  }
+
+  lean = if @style == :sways { sway } else if sway > 0.0 { 1.0 } else { -1.0 }
+  hand.press(vec2(0.0, 0.0))
+  hand.move(vec2(lean, F32(-@pull) / 100.0) * reach)
+}
+
+fn Rocking.frees(self, take crossing: Crossing, seconds: Int) -> Bool {
+  var hand = Hand()
+  for step in 0..seconds * 60 {
+    @move(edit hand, step)
+    crossing.step(hand.tug())
+    if crossing.phase != :stuck { break }
+  }
+
+  expect everything_fits(crossing.ground) and crossing.slips == 0
+  crossing.phase is :swinging(_)
+}
+
+type FirmPull = Int where 56 <= it <= 72
+
+test "rocking fully frees a boot within 15 seconds, at any brisk pace and by either control" (
+  is_ooze: Bool,
+  style: Style,
+  pace: Pace,
+  pull: FirmPull,
+  starts_forward: Bool,
+) {
+  set_time_limit(120s)
+  crossing = Crossing.over(level(if is_ooze { :ooze } else { :clay }), 1)
+  expect Rocking { style, pace, pull, starts_forward }.frees(crossing, 15)
+}
+
+test "the quickest paces work by either control, at the gentlest of those pulls" {
+  set_time_limit(120s)
+  crossing = Crossing.over(level(each(:clay, :ooze)), 1)
+  (style, pace) = (each(Style.all), each(50, 100))
+  expect Rocking { style, pace, pull: 56, starts_forward: true }.frees(crossing, 15)
 }
