@@ -10,7 +10,8 @@ pub type Arrow = up | down | left | right
 
 data Drag { from: Vec2, to: Vec2 }
 
-// `pull` runs from 0.0 to 1.0. Both it and `lean` take a moment to follow the player.
+// `pull` runs from 0.0 to 1.0, and takes a moment to follow the player. `lean` changes sides at
+// once, since any delay would narrow quick strokes.
 pub type Hand { drag: Drag? = none, arrows: List<Arrow> = [], pull: F32 = 0.0, lean: F32 = 0.0 }
 
 pub fn Hand.new() -> Hand { Hand {} }
@@ -38,7 +39,7 @@ pub fn Hand.tug(edit self) -> Tug {
 
 fn Hand.follow(edit self, offset: Vec2) {
   @pull = mix(@pull, (-offset.y).clamp(0.0, 1.0), 0.25)
-  @lean = mix(@lean, offset.x.clamp(-1.0, 1.0), 0.35)
+  @lean = offset.x.clamp(-1.0, 1.0)
 }
 
 // The pull stays where it's been set for as long as any arrow is down, so one hand can rock as
@@ -46,7 +47,11 @@ fn Hand.follow(edit self, offset: Vec2) {
 fn Hand.follow_arrows(edit self) {
   change = if @arrows.is_empty() { -0.012 } else { @push(:up) * 0.011 - @push(:down) * 0.03 }
   @pull = (@pull + change).clamp(0.0, 1.0)
-  @lean = mix(@lean, @push(:right) - @push(:left), 0.2)
+
+  // A lean takes a moment to build up, and the other arrow swings all of it across.
+  side = @push(:right) - @push(:left)
+  if side * @lean < 0.0 { @lean = -@lean }
+  @lean = mix(@lean, side, 0.2)
 }
 
 fn Hand.push(self, arrow: Arrow) -> F32 {

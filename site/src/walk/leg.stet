@@ -14,7 +14,11 @@ pub data Tug { is_holding: Bool = false, pull: Force = 0, lean: F32 = 0.0 }
 pub data Leg { pose: Pose, bed: F32, foot: Foot = Foot(), packed: Int = 0, trapped_air: Int = 0 }
 
 const widest_tilt: F32 = 0.24
-const fastest_turn: F32 = 0.016
+
+// In a step, a boot can turn far enough to go from side to side in a twentieth of a second. It
+// turns by nudges, so that packed mud stops a quick stroke where it would stop a slow one.
+const longest_nudge: F32 = 0.016
+const most_nudges = 10
 
 // Each unit of suction stretches the hollow under the sole by this many units of room.
 const stretch = full * 3 / 10
@@ -32,15 +36,21 @@ pub fn Leg.move_to(edit self, edit ground: Ground, pose: Pose, other: Pose) -> I
 // Mud packs in front of a leaning boot until it stops it. So leaning one way only opens a shallow
 // crack, and each stroke from side to side takes it a little deeper.
 pub fn Leg.rock(edit self, edit ground: Ground, lean: F32, other: Pose) {
-  turn = ((lean * widest_tilt - @pose.tilt) * 0.25).clamp(-fastest_turn, fastest_turn)
-  is_outward = turn * @pose.tilt > 0.0
+  // It stops just short of the lean, so that coming back upright doesn't count as changing sides.
+  turn = (lean * widest_tilt - @pose.tilt) * 0.9
+  if turn.abs() < 0.0002 { return }
+  nudges = (turn.abs() / longest_nudge).ceil().to_int_clamped(1, most_nudges)
+  nudge = (turn / F32(nudges)).clamp(-longest_nudge, longest_nudge)
   soil = press.soil_near(ground, @pose.at.x, @pose.at.y - 2.0)
   give = F32(soil.blend(sand: 12_000, ooze: 26_000, clay: 19_000)) * lean.abs()
-  if turn.abs() < 0.0002 or (is_outward and F32(@packed) >= give) { return }
+  for _ in 0..nudges {
+    is_outward = nudge * @pose.tilt > 0.0
+    if is_outward and F32(@packed) >= give { return }
 
-  tilt = @pose.tilt + turn
-  if tilt * @pose.tilt <= 0.0 { @packed = 0 }
-  @packed += @move_to(edit ground, Pose { ..@pose, tilt }, other)
+    tilt = @pose.tilt + nudge
+    if tilt * @pose.tilt <= 0.0 { @packed = 0 }
+    @packed += @move_to(edit ground, Pose { ..@pose, tilt }, other)
+  }
 }
 
 // A sealed boot rises until the hollow under it has stretched as far as the suction allows. After
