@@ -93,6 +93,13 @@ test "quick rocking frees a boot from clay and from ooze" {
   expect crossing.phase is :swinging(_) and has_vented
 }
 
+test "strokes of two thirds the width free a boot from ooze, quickly as well as at an easy pace" {
+  side = each(21, 8)
+  var crossing = stuck_in(:ooze)
+  _ = play(edit crossing, 15, now => jerking(now, 56, side, width: 0.65))
+  expect crossing.phase is :swinging(_)
+}
+
 test "a walker who sways quickly and takes the longest strides is across in two minutes" {
   set_time_limit(180s)
   var crossing = Crossing.new(each(u16(1), 5, 6, 7))
