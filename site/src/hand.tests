@@ -48,7 +48,8 @@ type Style = jumps | sways | arrows
 // The time that's spent on each side, in milliseconds.
 type Pace = Int where 50 <= it <= 500
 
-data Rocking { style: Style, pace: Pace, pull: Force, starts_forward: Bool }
+// `width` is the share of a full lean that the pointer goes to.
+data Rocking { style: Style, pace: Pace, pull: Force, starts_forward: Bool, width: F32 = 1.0 }
 
 // Sets the hand for a step of rocking. The arrows have to build their pull first.
 fn Rocking.move(self, edit hand: Hand, step: Int) {
@@ -64,7 +65,7 @@ fn Rocking.move(self, edit hand: Hand, step: Int) {
 
   lean = if @style == :sways { sway } else if sway > 0.0 { 1.0 } else { -1.0 }
   hand.press(vec2(0.0, 0.0))
-  hand.move(vec2(lean, F32(-@pull) / 100.0) * reach)
+  hand.move(vec2(lean * @width, F32(-@pull) / 100.0) * reach)
 }
 
 fn Rocking.frees(self, take crossing: Crossing, seconds: Int) -> Bool {
@@ -98,4 +99,24 @@ test "the quickest paces work by either control, at the gentlest of those pulls"
   crossing = Crossing.over(level(each(:clay, :ooze)), 1)
   (style, pace) = (each(Style.all), each(50, 100))
   expect Rocking { style, pace, pull: 56, starts_forward: true }.frees(crossing, 15)
+}
+
+type Quick = Int where 50 <= it <= 300
+type Easy = Int where 400 <= it <= 500
+
+// The widths are those around the narrowest that works, where the pace could tip the balance.
+test "quick rocking never leaves a boot stuck that an easy pace would free in seconds" (
+  is_ooze: Bool,
+  style: Style,
+  quick: Quick,
+  easy: Easy,
+  pull: FirmPull,
+  starts_forward: Bool,
+) {
+  set_time_limit(180s)
+  crossing = Crossing.over(level(if is_ooze { :ooze } else { :clay }), 1)
+  for percent in 50..=80 by 5 {
+    rocking = Rocking { style, pace: quick, pull, starts_forward, width: F32(percent) / 100.0 }
+    expect rocking.frees(crossing, 15) or not Rocking { ..rocking, pace: easy }.frees(crossing, 12)
+  }
 }
