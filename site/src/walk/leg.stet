@@ -1,4 +1,5 @@
 // One leg, and how its boot moves while it's stuck.
+import shading { smoothstep }
 import ../flat/cell { full }
 import ../flat/ground { Ground }
 import ./boot { Pose }
@@ -10,8 +11,16 @@ import ./suction { Hold }
 pub data Tug { is_holding: Bool = false, pull: Force = 0, lean: F32 = 0.0 }
 
 // `bed` is the y that the sole sinks to. `packed` is the mud that this stroke of rocking has pushed
-// ahead of it, and `trapped_air` is what was under the sole when it was last sealed.
-pub data Leg { pose: Pose, bed: F32, foot: Foot = Foot(), packed: Int = 0, trapped_air: Int = 0 }
+// ahead of it, and `trapped_air` is what was under the sole when it was last sealed. `pace` is
+// how far the boot has turned in a step, on average over about the last second.
+pub data Leg {
+  pose: Pose,
+  bed: F32,
+  foot: Foot = Foot(),
+  packed: Int = 0,
+  trapped_air: Int = 0,
+  pace: F32 = 0.0,
+}
 
 const widest_tilt: F32 = 0.24
 
@@ -19,6 +28,9 @@ const widest_tilt: F32 = 0.24
 // turns by nudges, so that packed mud stops a quick stroke where it would stop a slow one.
 const longest_nudge: F32 = 0.016
 const most_nudges = 10
+
+// The share of `pace` that comes from the latest step.
+const pace_share: F32 = 0.02
 
 // Each unit of suction stretches the hollow under the sole by this many units of room.
 const stretch = full * 3 / 10
@@ -36,8 +48,11 @@ pub fn Leg.move_to(edit self, edit ground: Ground, pose: Pose, other: Pose) -> I
 // Mud packs in front of a leaning boot until it stops it. So leaning one way only opens a shallow
 // crack, and each stroke from side to side takes it a little deeper.
 pub fn Leg.rock(edit self, edit ground: Ground, lean: F32, other: Pose) {
-  // It stops just short of the lean, so that coming back upright doesn't count as changing sides.
-  turn = (lean * widest_tilt - @pose.tilt) * 0.9
+  goal = (lean * @carry()).clamp(-1.0, 1.0) * widest_tilt
+  @pace *= 1.0 - pace_share
+
+  // It stops just short of the goal, so that coming back upright doesn't count as changing sides.
+  turn = (goal - @pose.tilt) * 0.9
   if turn.abs() < 0.0002 { return }
   nudges = (turn.abs() / longest_nudge).ceil().to_int_clamped(1, most_nudges)
   nudge = (turn / F32(nudges)).clamp(-longest_nudge, longest_nudge)
@@ -50,8 +65,13 @@ pub fn Leg.rock(edit self, edit ground: Ground, lean: F32, other: Pose) {
     tilt = @pose.tilt + nudge
     if tilt * @pose.tilt <= 0.0 { @packed = 0 }
     @packed += @move_to(edit ground, Pose { ..@pose, tilt }, other)
+    @pace += nudge.abs() * pace_share
   }
 }
+
+// Quick strokes carry a boot up to half as far again as the lean. They leave no time for water to
+// gather under the sole and raise it, so they need a wider crack than easy ones do.
+fn Leg.carry(self) -> F32 { 1.0 + 0.5 * smoothstep(0.011, 0.02, @pace) }
 
 // A sealed boot rises until the hollow under it has stretched as far as the suction allows. After
 // that it can only follow the water that seeps in, and it sinks back if it's let go.

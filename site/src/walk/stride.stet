@@ -59,6 +59,6 @@ pub fn tread(edit leg: Leg, edit ground: Ground, x: F32, other: Pose) -> Bool {
   drop = ((leg.bed - leg.pose.at.y) * 0.06).clamp(0.06, 0.7)
   at = vec2(x, min(leg.pose.at.y + drop, leg.bed))
   _ = leg.move_to(edit ground, Pose { at }, other)
-  (leg.packed, leg.trapped_air) = (0, 0)
+  (leg.packed, leg.trapped_air, leg.pace) = (0, 0, 0.0)
   at.y == leg.bed
 }
