@@ -318,6 +318,31 @@ test "quick rocking by the arrow keys frees a boot from clay" {
   expect hints == ["Air is in!", "Free!"] and tally(tab)[2] == "Slips: 0 of 3"
 }
 
+test "at a tenth of a second a side, the boot is seen to rock and a crack opens behind it" {
+  set_time_limit(180s)
+  tab = open_in_clay()
+  wait(1500ms)
+  pull(tab, 0.65)
+  for stroke in 0..9 {
+    is_forward = stroke % 2 == 1
+    tab.point_at(css("canvas"), if is_forward { 545.0 } else { 455.0 }, 300.0 - 0.65 * 130.0)
+    wait(30ms)
+    if stroke < 7 {
+      wait(70ms)
+      continue
+    }
+
+    // These points are at the front and the back of the boot's shaft, near its cuff.
+    draw(tab)
+    expect is_red(color_at(tab, 41.7, 8.4)) == is_forward
+    expect is_red(color_at(tab, 34.5, 10.0)) != is_forward
+
+    // This one is in the crack, which the boot swings back into. Trickles are as pale as air, but
+    // they keep to the mud.
+    expect is_air(color_at(tab, 34.7, 14.5)) == is_forward
+  }
+}
+
 test "a foot that has slipped shows its striped sock above the empty boot" {
   set_time_limit(180s)
   tab = open_flat()
