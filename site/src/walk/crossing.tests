@@ -1,6 +1,7 @@
 import ../flat/helpers { everything_fits, level }
 import ../flat/terrain { Soil }
 import ./grip { Force }
+import ./plain { aired, is_by_sole, is_under_sole }
 import ./press
 
 fn stuck_in(soil: Soil) -> Crossing { Crossing.over(level(soil), 1) }
@@ -76,6 +77,25 @@ test "rocking lets air under a boot in clay, and then a gentle pull is enough" {
   var crossing = stuck_in(:clay)
   has_vented = play(edit crossing, 12, now => rocking(now, 45, 70.0))
   expect crossing.phase is :swinging(_) and has_vented
+}
+
+test "air breaks the suction in the step when a plain search finds it under the leaning sole" {
+  set_time_limit(120s)
+  (soil, period) = (each(Soil.all), each(F32(12.0), 30.0, 45.0, 60.0))
+  var crossing = stuck_in(soil), steps_with_air = 0
+  for _ in 0..15 * 60 {
+    crossing.step(rocking(crossing, 45, period))
+    if crossing.phase != :stuck { break }
+    (pose, reached) = (crossing.held.pose, aired(crossing.ground.cells))
+    if reached.any(at => is_under_sole(pose, at)) {
+      expect crossing.hold.vent is not none and crossing.hold.suction == 0
+      steps_with_air += 1
+    } else if not reached.any(at => is_by_sole(pose, at)) {
+      expect crossing.hold.vent is none and crossing.hold.suction >= 45 - 28
+    }
+  }
+
+  expect steps_with_air > 0 and crossing.phase is :swinging(_)
 }
 
 test "ooze slumps back faster than slow rocking can open it" {

@@ -1,4 +1,6 @@
+import shading { vec2 }
 import ../flat/helpers { level, top, with_pit }
+import ./boot { Pose }
 
 const sole: List<Place> = [grid.place(100, top + 5), grid.place(101, top + 5)]
 
@@ -14,6 +16,13 @@ test "a crack has to go all the way down to break the suction" {
 
   vented = hold(with_pit(:clay, 1, 6), sole, 90, 20)
   expect vented.suction == 0 and vented.tension == 20
+}
+
+test "a crack behind the boot needn't go as deep to a raised heel as to a lowered one" {
+  (tilt, depth) = each((F32(0.24), 5), (0.0, 7), (-0.24, 9))
+  leaning = Pose { at: vec2(107.0, 20.5), tilt }.sole()
+  expect hold(with_pit(:clay, 1, depth - 1), leaning, 90, 20).suction == 70
+  expect hold(with_pit(:clay, 1, depth), leaning, 90, 20).suction == 0
 }
 
 test "the hollow runs from the sole down to the floor" {
