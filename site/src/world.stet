@@ -41,6 +41,15 @@ pub fn World.new(seed: u16, tick: Size = 0) -> World {
 
 // Moves on by a sixtieth of a second.
 pub fn World.step(edit self, tug: Tug) {
+  // The page says "Air is in!" just when it is, unless it has to warn that the heel is slipping.
+  claim if @readout() returns shown {
+    (shown.hint == :vented)
+      == (@crossing.has_air() and @crossing.phase is :stuck and @crossing.held.foot.slide == 0)
+  }
+
+  // Its gauge shows no suction once air is in.
+  claim if @readout() returns shown { shown.suction == 0 or not @crossing.has_air() }
+
   @tug = tug
   @crossing.step(tug)
   @camera.follow(@crossing)

@@ -33,7 +33,14 @@ pub fn Cell.gap(self) -> Int { max(full - @mud() - @boot, 0) }
 
 pub fn Cell.air(self) -> Int { max(@gap() - @free_water(), 0) }
 
-pub fn Cell.lets_air_through(self) -> Bool { @air() >= narrowest_gap }
+pub fn Cell.lets_air_through(self) -> Bool {
+  // The claims about air rest on this, so it's spelled out: mud, boot and any water that the pores
+  // can't hold fill no more than 65% of the cell.
+  spec mud = @sand + @ooze + @clay
+  claim result == (mud + @boot + max(@water - mud / 2, 0) <= 6500)
+
+  @air() >= narrowest_gap
+}
 
 // How much has to leave before the rest fits.
 pub fn Cell.overflow(self) -> Int { max(@mud() + @boot + @free_water() - full, 0) }

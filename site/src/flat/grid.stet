@@ -18,6 +18,11 @@ pub fn column_of(at: Place) -> Column { at % columns }
 
 pub fn row_of(at: Place) -> Row { at / columns }
 
+// Each place is just one column and row, which the claims about neighbors rely on.
+pub proof fn places_are_cells(at: Place, column: Column, row: Row) {
+  claim (at == place(column, row)) == (column_of(at) == column and row_of(at) == row)
+}
+
 // These two give the column or the row that a point is in, or the nearest one if it's outside.
 pub fn column_at(x: F32) -> Column { x.floor().to_int_clamped(0, columns - 1) }
 

@@ -1,5 +1,6 @@
 // One walk across the flat, a sixtieth of a second at a time. It has no picture, and no clock.
 import shading { vec2 }
+import ../flat/air
 import ../flat/grid
 import ../flat/ground { Ground }
 import ../flat/runoff
@@ -65,7 +66,7 @@ pub fn Crossing.is_over(self) -> Bool { @phase is :across | :boot_lost }
 
 pub fn Crossing.is_foot_out(self) -> Bool { @phase is :slipped | :boot_lost }
 
-spec fn Crossing.has_air(self) -> Bool { suction.is_vented(@ground, @held.pose.sole()) }
+pub spec fn Crossing.has_air(self) -> Bool { suction.is_vented(@ground, @held.pose.sole()) }
 
 // The hold is worked out after everything has moved, so that air breaks it in the same step.
 pub fn Crossing.step(edit self, tug: Tug) {
@@ -77,6 +78,15 @@ pub fn Crossing.step(edit self, tug: Tug) {
   claim if @has_air() or @phase is not :stuck { @hold.suction == 0 }
   claim if not @has_air() and @phase is :stuck {
     @hold.suction == max(tug.pull - @held.drag(@ground), 0)
+  }
+
+  // The vent, which lets the boot rise, is a real path of air. It's there whenever one is.
+  claim (@hold.vent is not none) == (@has_air() and @phase is :stuck)
+  claim if @hold.vent is some(path) { air.is_path(@ground, @held.pose.sole(), path) }
+
+  // The water feels the suction that the last step left, and nothing draws on it once that's gone.
+  claim before seep.pressures(_, hollow, in_hollow) {
+    in_hollow == (old @hold).pressure() and (old @hold.suction > 0 or hollow.is_empty())
   }
 
   // The foot only comes out, and a boot is only lost, in a step when the pull exceeds the grip.

@@ -36,6 +36,9 @@ const pace_share: F32 = 0.02
 const stretch = full * 3 / 10
 
 pub fn Leg.drag(self, ground: Ground) -> Force {
+  // That's well below any grip, so a boot that has air under it can always be pulled.
+  claim result <= 28
+
   (8.0 + press.depth(ground, @pose) * 1.2).to_int_clamped(0, 28)
 }
 

@@ -17,6 +17,7 @@ pub spec fn is_vented(ground: Ground, sole: [Place]) -> Bool {
 // the drag.
 pub fn hold(ground: Ground, sole: [Place], pull: Force, drag: Force) -> Hold {
   claim (result.vent is not none) == is_vented(ground, sole)
+  claim if result.vent is some(path) { air.is_path(ground, sole, path) }
   claim result.suction == if is_vented(ground, sole) { 0 } else { max(pull - drag, 0) }
   claim result.tension == if is_vented(ground, sole) { min(pull, drag) } else { pull }
 
@@ -28,6 +29,12 @@ pub fn hold(ground: Ground, sole: [Place], pull: Force, drag: Force) -> Hold {
 
 // The pressure of the water under the sole.
 pub fn Hold.pressure(self) -> Pressure { -@suction * 52 }
+
+// There's a low pressure only while there's suction, and more suction always lowers it.
+pub proof fn suction_lowers_pressure(gentle: Hold, hard: Hold) {
+  claim (gentle.pressure() == 0) == (gentle.suction == 0)
+  claim if hard.suction > gentle.suction { hard.pressure() < gentle.pressure() }
+}
 
 // The cells under a sole that aren't full of mud, from the sole down to the floor.
 pub fn hollow(ground: Ground, sole: [Place]) -> List<Place> {
