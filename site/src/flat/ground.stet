@@ -47,7 +47,7 @@ pub fn Ground.at(self, column: Column, row: Row) -> read Cell { @cells[grid.plac
 // Moves some mud, with the water in its pores.
 pub fn Ground.move_mud(edit self, from: Place, to: Place, amount: Units) {
   require from != to and amount <= @cells[from].mud()
-  claim @stock == old @stock
+  claim @stock == old @stock and @sea == old @sea
   claim @cells[from].mud() == (old @cells)[from].mud() - amount
   claim @cells[to].mud() == (old @cells)[to].mud() + amount
 
@@ -64,7 +64,7 @@ pub fn Ground.move_mud(edit self, from: Place, to: Place, amount: Units) {
 
 pub fn Ground.move_water(edit self, from: Place, to: Place, amount: Units) {
   require from != to and amount <= @cells[from].water
-  claim @stock == old @stock
+  claim @stock == old @stock and @sea == old @sea
   claim @cells[from].water == (old @cells)[from].water - amount
   claim @cells[to].water == (old @cells)[to].water + amount
 
@@ -91,7 +91,7 @@ pub fn Ground.drain_to_sea(edit self, from: Place, amount: Units) {
 
 // Whatever is in the boot's way stays in the cell until it's pushed aside.
 pub fn Ground.set_boot(edit self, at: Place, room: Units) {
-  claim @stock == old @stock
+  claim @stock == old @stock and @sea == old @sea
 
   @cells[at].boot = room
 }

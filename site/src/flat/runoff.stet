@@ -4,6 +4,8 @@ import ./grid { Column, Row }
 import ./ground { Ground }
 
 pub fn step(edit ground: Ground, tick: Size) {
+  claim ground.sea == old ground.sea
+
   for row in reverse 0..grid.rows - 1 {
     for k in 0..grid.columns {
       // Going along the row each way in turn keeps pools from drifting to one side.

@@ -51,7 +51,19 @@ pub fn step(edit ground: Ground, field: [Pressure]) {
     if field[at] != field[at + grid.columns] { even_out(edit ground, field, at, at + grid.columns) }
   }
 
-  // The bed of sand runs out under the sea, which keeps it soaked.
+  soak_bed(edit ground, field)
+}
+
+// The bed of sand runs out under the sea, which keeps it soaked.
+pub fn soak_bed(edit ground: Ground, field: [Pressure]) {
+  require field.size == grid.size
+
+  // It only feeds the bottom row, and gives a cell no more than its pressure asks for.
+  claim every at, before in old ground.cells {
+    spec most = if grid.row_of(at) == grid.rows - 1 { -field[at] } else { 0 }
+    before.water <= ground.cells[at].water <= before.water + most
+  }
+
   for at in grid.size - grid.columns..grid.size {
     if field[at] < 0 { ground.draw_from_sea(at, -field[at]) }
   }

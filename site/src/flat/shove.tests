@@ -1,4 +1,4 @@
-import ./cell { full }
+import ./cell { Cell, full }
 import ./helpers { everything_fits, heave, level, top }
 
 test "mud that's pushed aside comes up on the side that it was pushed to" {
@@ -25,6 +25,17 @@ test "a puddle is pushed aside too" {
   ground.set_boot(at, full)
   shove(edit ground, at, 6)
   expect ground.cells[at].water == 0 and ground.at(101, top - 1).water == full
+}
+
+test "the water on a cell's mud is pushed aside before the mud, and none goes to the sea" {
+  at = grid.place(100, top - 1)
+  var cells = level(:clay).cells
+  cells[at] = Cell { clay: 4000, water: 8000, boot: 5000 }
+  var ground = Ground(cells)
+  sea = ground.sea
+  shove(edit ground, at, 6)
+  expect ground.cells[at] == Cell { clay: 4000, water: 3000, boot: 5000 }
+  expect ground.cells[at + 1] == Cell { water: 5000 } and ground.sea == sea
 }
 
 test "mud that's pushed against another boot doesn't go up inside it" {

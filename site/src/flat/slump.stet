@@ -21,6 +21,8 @@ const farthest_feed = 13
 fn softness(cell: Cell) -> Int { cell.blend(sand: 36, ooze: 80, clay: 18) }
 
 pub fn step(edit ground: Ground, tick: Size) {
+  claim ground.sea == old ground.sea
+
   for column in tick % turns..grid.columns by turns {
     for row in reverse 0..grid.rows - 1 {
       if ground.at(column, row).mud() == 0 { continue }

@@ -1,7 +1,7 @@
 // The tide comes in over the flat from behind the cut, and goes out again, leaving the holes full.
 import math { tau }
-import ./cell { full }
-import ./grid { Column }
+import ./cell { Cell, full }
+import ./grid { Column, Place }
 import ./ground { Ground }
 import ./terrain
 
@@ -18,16 +18,44 @@ pub fn level(tick: Size) -> F32 {
   terrain.level + 9.0 - (phase * tau).cos() * 11.5
 }
 
+// Whether there's no solid mud or boot in a cell, or anywhere above it.
+spec fn is_under_sky(cells: [Cell], at: Place) -> Bool {
+  every row in 0..=grid.row_of(at) { cells[grid.place(grid.column_of(at), row)].gap() > 0 }
+}
+
+// Whether all that has come or gone is water, with none taken from the pores and none forced in.
+spec fn is_washed(before: Cell, after: Cell) -> Bool {
+  after == Cell { ..before, water: after.water }
+    and after.water >= min(before.water, before.pores())
+    and after.overflow() <= before.overflow()
+}
+
+// The tide can't reach under a boot, or into anything that's buried.
+spec fn is_only_washed(before: [Cell], after: [Cell]) -> Bool {
+  before.size == grid.size and after.size == grid.size and every at: Place {
+    is_washed(before[at], after[at]) and (after[at] == before[at] or is_under_sky(before, at))
+  }
+}
+
 pub fn step(edit ground: Ground, seed: u16, tick: Size) {
+  claim is_only_washed(old ground.cells, ground.cells)
+
   sea = level(tick)
   for column in tick % turns..grid.columns by turns {
+    invariant is_only_washed(old ground.cells, ground.cells)
+
     wash(edit ground, column, sea, terrain.surface(seed, F32(column) + 0.5) + 1.5)
   }
 }
 
 // The sea can only come and go above `rim`, so what's in a hole below that stays there.
 fn wash(edit ground: Ground, column: Column, sea: F32, rim: F32) {
+  claim is_only_washed(old ground.cells, ground.cells)
+
   for row in 0..=grid.row_at(rim) {
+    invariant is_only_washed(old ground.cells, ground.cells)
+    invariant every above in 0..row { (old ground).at(column, above).gap() > 0 }
+
     (at, here) = (grid.place(column, row), ground.at(column, row))
     if here.gap() == 0 { return }
     air_above_sea = ((min(sea, rim) - F32(row)) * F32(full)).to_int_clamped(0, full)

@@ -73,6 +73,11 @@ pub fn Crossing.step(edit self, tug: Tug) {
   // Not a unit of sand, ooze, clay or water is lost or made.
   claim @ground.count() == (old @ground).count()
 
+  // The water's total includes the sea, so it can't show a leak. These rule one out: only the tide
+  // takes water away, and only the tide and the bed of sand bring any.
+  claim never uses Ground.drain_to_sea except [tide.step]
+  claim never uses Ground.draw_from_sea except [tide.step, seep.soak_bed]
+
   // There's no suction once air has a path to the sole. Until then, it takes all of the pull that
   // the mud's drag doesn't.
   claim if @has_air() or @phase is not :stuck { @hold.suction == 0 }
@@ -107,6 +112,9 @@ pub fn Crossing.step(edit self, tug: Tug) {
 fn Crossing.enter(edit self, phase: Phase) { (@phase, @since) = (phase, @tick) }
 
 fn Crossing.move_leg(edit self, tug: Tug) {
+  // All the water that a boot pushes aside stays in the grid.
+  claim @ground.sea == old @ground.sea
+
   match @phase {
     :stuck => @wiggle(tug)
     :slipped => if not tug.is_holding and @tick - @since >= wobble_ticks {
