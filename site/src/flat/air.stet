@@ -38,6 +38,8 @@ pub fn find_path(ground: Ground, starts: [Place]) -> List<Place>? {
   }
 
   while pending.pop() is some(at) {
+    // A cell is only put in `pending` when it's first found.
+    decreases grid.size - trails.size + pending.size
     invariant every start in starts { is_found(ground, trails, start) }
     invariant every end in pending { trails.has(end) }
     invariant every end, trail in trails {
@@ -46,10 +48,13 @@ pub fn find_path(ground: Ground, starts: [Place]) -> List<Place>? {
 
     invariant every end, _ in trails { pending.has(end) or is_dead_end(ground, trails, end) }
 
+    proof pigeonhole_in_range(trails.keys(), end => end, 0, grid.size)
     trail = copy trails[at]
     if at < grid.columns { return trail }
     around = neighbors(at)
+    spec searched = trails.size - pending.size
     for k, next in around {
+      invariant trails.size - pending.size == searched
       invariant every seen in around[..k] { is_found(ground, trails, seen) }
       invariant every end, _ in trails {
         end == at or pending.has(end) or is_dead_end(ground, trails, end)

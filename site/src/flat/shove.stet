@@ -10,6 +10,8 @@ import ./ground { Ground }
 pub fn shove(edit ground: Ground, from: Place, run: Int) {
   var here = from, travelled = 0
   while ground.cells[here].overflow() > 0 {
+    decreases way_left(here, run)
+
     next = next_on_route(ground, here, run, travelled) else return
     pass_overflow(edit ground, here, next)
     here = next
@@ -17,9 +19,17 @@ pub fn shove(edit ground: Ground, from: Place, run: Int) {
   }
 }
 
+// A route only goes up and to one side, so it can't have more cells left than this.
+spec fn way_left(here: Place, run: Int) -> Int {
+  grid.row_of(here)
+    + if run < 0 { grid.column_of(here) } else { grid.columns - grid.column_of(here) }
+}
+
 // A route stays level through a boot, and along the top of the grid. It only ends in a top corner,
 // where the overflow would have to stay.
 fn next_on_route(ground: Ground, here: Place, run: Int, travelled: Int) -> Place? {
+  claim if result is some(next) { way_left(next, run) < way_left(here, run) }
+
   (column, row) = (grid.column_of(here), grid.row_of(here))
   side = if run < 0 { -1 } else if run > 0 or row == 0 { 1 } else { 0 }
   next_column = grid.Column.of(column + side) else column

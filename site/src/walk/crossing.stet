@@ -70,6 +70,8 @@ pub spec fn Crossing.has_air(self) -> Bool { suction.is_vented(@ground, @held.po
 
 // The hold is worked out after everything has moved, so that air breaks it in the same step.
 pub fn Crossing.step(edit self, tug: Tug) {
+  claim terminates
+
   // Not a unit of sand, ooze, clay or water is lost or made.
   claim @ground.count() == (old @ground).count()
 
