@@ -1,12 +1,20 @@
 // What one cell of the flat holds. Everything is counted in whole units, so that none is lost to
 // rounding.
+import ./grid
 
 // This many units fill a cell.
 pub const full = 10_000
 
+// This many fill the whole grid.
+pub const gridful = grid.size * full
+
 // A cell only holds more than `full` for a moment, while it's being pushed aside. The limit is here
-// because a page does sums faster on numbers that are known to be small.
-pub type Units = Int where 0 <= it <= 1000 * full
+// because a page does sums faster on numbers that are known to be small. It leaves room for all of
+// the flat to be in one cell, and for that to be sampled five times, so nothing can reach it.
+pub type Units = Int where 0 <= it <= 5 * gridful
+
+// Something that depends on the kind of mud, such as how soft it is.
+pub type Property = Int where 0 <= it <= 3 * full
 
 // Mud is a mixture of sand, ooze and clay. `boot` is the room that a boot takes up. Whatever room
 // is left over is air.
@@ -46,7 +54,9 @@ pub fn Cell.lets_air_through(self) -> Bool {
 pub fn Cell.overflow(self) -> Int { max(@mud() + @boot + @free_water() - full, 0) }
 
 // The average of three values, each weighted by how much of that kind of mud the cell has.
-pub fn Cell.blend(self, sand: Units, ooze: Units, clay: Units) -> Int {
+pub fn Cell.blend(self, sand: Property, ooze: Property, clay: Property) -> Int {
+  claim 0 <= result <= max(sand, max(ooze, clay))
+
   (@sand * sand + @ooze * ooze + @clay * clay) / max(@mud(), 1)
 }
 

@@ -1,9 +1,11 @@
 // All of the flat's mud and water. Other modules can only change a Ground through these methods, so
 // whatever they do, they can't lose a unit or make one.
-import ./cell { Cell, Units }
+import ./cell { Cell, Units, gridful }
 import ./grid { Column, Place, Row }
 
-pub data Stock { sand: Int, ooze: Int, clay: Int, water: Int }
+// There's no more mud than fills the grid. Nor is there more water, apart from the sea's.
+pub data Stock { sand: Size, ooze: Size, clay: Size, water: Size }
+  where sand + ooze + clay <= gridful and water <= gridful + sea_at_first
 
 // `sea` is the water that's out of the picture. `stock` is what there was to begin with.
 pub type Ground {
@@ -17,7 +19,7 @@ pub type Ground {
   claim @cells.sum(cell => cell.water) + @sea == @stock.water
 
 // The sea begins with enough water to fill every cell.
-const sea_at_first = grid.size * cell.full
+const sea_at_first = gridful
 
 pub fn Ground.new(take cells: List<Cell>) -> Ground {
   require cells.size == grid.size
@@ -40,6 +42,11 @@ pub spec fn Ground.count(self) -> (Int, Int, Int, Int) {
     @cells.sum(cell => cell.clay),
     @cells.sum(cell => cell.water) + @sea,
   )
+}
+
+// No cell holds more than there is, which is why moving mud and water can't overflow one.
+pub proof fn within_stock(ground: Ground, at: Place) {
+  claim ground.cells[at].mud() <= gridful and ground.cells[at].water <= 2 * gridful
 }
 
 pub fn Ground.at(self, column: Column, row: Row) -> read Cell { @cells[grid.place(column, row)] }

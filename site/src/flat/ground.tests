@@ -26,3 +26,10 @@ test "what the sea gives it can take back" {
   ground.drain_to_sea(0, 200)
   expect ground.cells[0].water == 500 and ground.sea == sea_at_first - 500
 }
+
+test "all of a flat's mud can be heaped in one cell" {
+  var ground = Ground(List.filled(grid.size, Cell { clay: full, water: full / 2 }))
+  for at in 1..grid.size { ground.move_mud(at, 0, full) }
+  ground.draw_from_sea(0, sea_at_first)
+  expect ground.cells[0] == Cell { clay: gridful, water: gridful / 2 + sea_at_first }
+}

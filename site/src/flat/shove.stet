@@ -2,15 +2,18 @@
 import ./grid { Place }
 import ./ground { Ground }
 
+pub type Run = Int where -grid.columns <= it <= grid.columns
+
 // The overflow goes `run` columns to the right, or to the left if that's negative, and then slants
 // up to the surface, as a slip in real mud does. With a run of zero it goes straight up.
 //
 // Each cell on the way takes in what the last one passed on, and passes on as much of its own. So
 // the layers bend, and the surface heaves where the route comes out.
-pub fn shove(edit ground: Ground, from: Place, run: Int) {
+pub fn shove(edit ground: Ground, from: Place, run: Run) {
   var here = from, travelled = 0
   while ground.cells[here].overflow() > 0 {
     decreases way_left(here, run)
+    invariant travelled + way_left(here, run) <= way_left(from, run)
 
     next = next_on_route(ground, here, run, travelled) else return
     pass_overflow(edit ground, here, next)
@@ -27,7 +30,7 @@ spec fn way_left(here: Place, run: Int) -> Int {
 
 // A route stays level through a boot, and along the top of the grid. It only ends in a top corner,
 // where the overflow would have to stay.
-fn next_on_route(ground: Ground, here: Place, run: Int, travelled: Int) -> Place? {
+fn next_on_route(ground: Ground, here: Place, run: Run, travelled: Int) -> Place? {
   claim if result is some(next) { way_left(next, run) < way_left(here, run) }
 
   (column, row) = (grid.column_of(here), grid.row_of(here))

@@ -71,6 +71,7 @@ pub spec fn Crossing.has_air(self) -> Bool { suction.is_vented(@ground, @held.po
 // The hold is worked out after everything has moved, so that air breaks it in the same step.
 pub fn Crossing.step(edit self, tug: Tug) {
   claim terminates
+  claim never panics except [count_up]
 
   // Not a unit of sand, ooze, clay or water is lost or made.
   claim @ground.count() == (old @ground).count()
@@ -104,12 +105,15 @@ pub fn Crossing.step(edit self, tug: Tug) {
   // A player is never punished for a gentle pull, or for any pull once air is under the sole.
   claim if tug.pull <= 48 or @has_air() { @slips == old @slips }
 
-  @tick += 1
-  if not @is_over() { @walked += 1 }
+  count_up(edit @tick)
+  if not @is_over() { count_up(edit @walked) }
   @move_leg(tug)
   @move_ground()
   @take_strain(tug)
 }
+
+// This is the one place where a step may panic, which would take 38 million years of play.
+pub fn count_up(edit count: Size) { count += 1 }
 
 fn Crossing.enter(edit self, phase: Phase) { (@phase, @since) = (phase, @tick) }
 
@@ -147,7 +151,7 @@ fn Crossing.swing(edit self, tug: Tug, aim: F32) {
 
 fn Crossing.change_legs(edit self) {
   swap(edit @held, edit @other)
-  @strides += 1
+  count_up(edit @strides)
   @enter(if stride.is_ashore(@held.pose) { :across } else { :stuck })
 }
 
@@ -174,7 +178,7 @@ fn Crossing.take_strain(edit self, tug: Tug) {
 
   @held.foot.strain(@hold.tension)
   if not @held.foot.is_out() { return }
-  @slips += 1
+  count_up(edit @slips)
   @hold = Hold {}
   @enter(if @slips < most_slips { :slipped } else { :boot_lost })
 }

@@ -17,10 +17,15 @@ pub data Leg {
   pose: Pose,
   bed: F32,
   foot: Foot = Foot(),
-  packed: Int = 0,
-  trapped_air: Int = 0,
+  packed: Packed = 0,
+  trapped_air: Size = 0,
   pace: F32 = 0.0,
 }
+
+// This much packed mud stops a boot in any soil, so there's no need to count more.
+const most_give = 26_000
+
+pub type Packed = Int where 0 <= it <= most_give
 
 const widest_tilt: F32 = 0.24
 
@@ -42,7 +47,7 @@ pub fn Leg.drag(self, ground: Ground) -> Force {
   (8.0 + press.depth(ground, @pose) * 1.2).to_int_clamped(0, 28)
 }
 
-pub fn Leg.move_to(edit self, edit ground: Ground, pose: Pose, other: Pose) -> Int {
+pub fn Leg.move_to(edit self, edit ground: Ground, pose: Pose, other: Pose) -> Size {
   displaced = press.move_boot(edit ground, @pose, pose, other)
   @pose = pose
   displaced
@@ -60,14 +65,15 @@ pub fn Leg.rock(edit self, edit ground: Ground, lean: F32, other: Pose) {
   nudges = (turn.abs() / longest_nudge).ceil().to_int_clamped(1, most_nudges)
   nudge = (turn / F32(nudges)).clamp(-longest_nudge, longest_nudge)
   soil = press.soil_near(ground, @pose.at.x, @pose.at.y - 2.0)
-  give = F32(soil.blend(sand: 12_000, ooze: 26_000, clay: 19_000)) * lean.abs()
+  give = F32(soil.blend(sand: 12_000, ooze: most_give, clay: 19_000)) * lean.abs()
   for _ in 0..nudges {
     is_outward = nudge * @pose.tilt > 0.0
     if is_outward and F32(@packed) >= give { return }
 
     tilt = @pose.tilt + nudge
     if tilt * @pose.tilt <= 0.0 { @packed = 0 }
-    @packed += @move_to(edit ground, Pose { ..@pose, tilt }, other)
+    displaced = @move_to(edit ground, Pose { ..@pose, tilt }, other)
+    @packed = min(@packed + displaced, most_give)
     @pace += nudge.abs() * pace_share
   }
 }

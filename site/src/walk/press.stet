@@ -1,8 +1,8 @@
 // Moves a boot through the ground, pushing aside whatever is in its way.
 import shading { random, saturate, vec2 }
-import ../flat/cell { Cell, full }
+import ../flat/cell { Cell, full, gridful }
 import ../flat/grid { Place, center_of }
-import ../flat/ground { Ground }
+import ../flat/ground { Ground, within_stock }
 import ../flat/shove { shove }
 import ./boot { Pose }
 
@@ -10,7 +10,7 @@ import ./boot { Pose }
 const margin: F32 = 13.0
 
 // Returns how much mud had to move. `other` is the other boot, which may share some cells.
-pub fn move_boot(edit ground: Ground, from: Pose, to: Pose, other: Pose) -> Int {
+pub fn move_boot(edit ground: Ground, from: Pose, to: Pose, other: Pose) -> Size {
   var crowded = List<Place>(), displaced = 0
   (top_left, bottom_right) =
     (from.at.min(to.at) - vec2(margin, boot.height + 3.0), from.at.max(to.at) + vec2(margin, 4.0))
@@ -75,8 +75,12 @@ pub fn depth(ground: Ground, pose: Pose) -> F32 {
 // A sample of the mud that a boot at this x is in, or would be in.
 pub fn soil_near(ground: Ground, x: F32, y: F32) -> Cell {
   var sample = Cell {}
-  for offset in [-10, -5, 0, 5, 10] {
-    cell = ground.at(grid.column_at(x + F32(offset)), grid.row_at(y))
+  for k, offset in [-10, -5, 0, 5, 10] {
+    invariant sample.mud() <= k * gridful
+
+    at = grid.place_at(vec2(x + F32(offset), y))
+    proof within_stock(ground, at)
+    cell = ground.cells[at]
     sample.sand += cell.sand
     sample.ooze += cell.ooze
     sample.clay += cell.clay

@@ -38,6 +38,8 @@ pub proof fn suction_lowers_pressure(gentle: Hold, hard: Hold) {
 
 // The cells under a sole that aren't full of mud, from the sole down to the floor.
 pub fn hollow(ground: Ground, sole: [Place]) -> List<Place> {
+  claim result.size <= sole.size * grid.rows
+
   var cells = List<Place>()
   for top in sole {
     for at in top..grid.size by grid.columns {
