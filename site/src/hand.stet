@@ -32,6 +32,8 @@ pub fn Hand.set_arrow(edit self, arrow: Arrow, is_down: Bool) {
 
 // Call this once for each step of the world.
 pub fn Hand.tug(edit self) -> Tug {
+  claim never panics
+
   if @drag is some(drag) { @follow((drag.to - drag.from) / reach) } else { @follow_arrows() }
   is_holding = @drag is not none or not @arrows.is_empty()
   Tug { is_holding, pull: (@pull * 100.0).round().to_int_clamped(0, 100), lean: @lean }

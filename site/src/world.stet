@@ -17,7 +17,7 @@ import ./picture/stroke
 import ./picture/tether
 import ./picture/walker
 import ./readout { Readout }
-import ./walk/crossing { Crossing }
+import ./walk/crossing { Crossing, count_up }
 import ./walk/leg { Tug }
 
 pub type World {
@@ -41,14 +41,15 @@ pub fn World.new(seed: u16, tick: Size = 0) -> World {
 
 // Moves on by a sixtieth of a second.
 pub fn World.step(edit self, tug: Tug) {
+  claim terminates
+  claim never panics except [count_up]
+
   // The page says "Air is in!" just when it is, unless it has to warn that the heel is slipping.
-  claim if @readout() returns shown {
-    (shown.hint == :vented)
-      == (@crossing.has_air() and @crossing.phase is :stuck and @crossing.held.foot.slide == 0)
-  }
+  claim (@readout().hint == :vented)
+    == (@crossing.has_air() and @crossing.phase is :stuck and @crossing.held.foot.slide == 0)
 
   // Its gauge shows no suction once air is in.
-  claim if @readout() returns shown { shown.suction == 0 or not @crossing.has_air() }
+  claim if @crossing.has_air() { @readout().suction == 0 }
 
   @tug = tug
   @crossing.step(tug)
@@ -58,7 +59,11 @@ pub fn World.step(edit self, tug: Tug) {
   @posture.follow(@crossing, tug)
 }
 
-pub fn World.readout(self) -> Readout { Readout.of(@crossing, @tug) }
+pub fn World.readout(self) -> Readout {
+  claim never panics
+
+  Readout.of(@crossing, @tug)
+}
 
 // Starts again on the next flat, at the same time of day and state of the tide.
 pub fn World.next_flat(edit self) { self = World(@crossing.seed +% 1, tick: @crossing.tick) }

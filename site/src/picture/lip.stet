@@ -10,7 +10,7 @@ import ../walk/press
 const span = 17
 
 // There's a y for each column.
-pub data Lip { heights: List<F32> }
+pub data Lip { heights: List<F32> } where heights.size == grid.columns
 
 pub fn Lip.of(crossing: Crossing) -> Lip {
   tops = List.filled_by(grid.columns, column => press.surface_at(crossing.ground, F32(column)))

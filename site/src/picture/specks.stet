@@ -19,6 +19,7 @@ pub table Kind | lifetime: Int | radius: F32 | color: u32 {
 pub data Speck { kind: Kind, at: Vec2, velocity: Vec2 = Vec2.zero(), age: Int = 0 }
 
 pub type Specks { pub readonly all: List<Speck> = [], seed: u32 = 0, was_down: Bool = true }
+  claim every speck in @all { speck.age < speck.kind.lifetime }
 
 pub fn Specks.new() -> Specks { Specks {} }
 

@@ -8,6 +8,8 @@ import ./press
 import ./stride
 
 pub fn tug(crossing: Crossing) -> Tug {
+  claim never panics
+
   seconds = F32(crossing.tick - crossing.since) / 60.0
   match crossing.phase {
     :stuck if seconds > 0.5 => work_loose(crossing, seconds - 0.5)

@@ -37,7 +37,7 @@ pub type Crossing {
   pub readonly walked: Size = 0,
   pub readonly strides: Size = 0,
   pub readonly slips: Size = 0,
-}
+} where pressures.size == grid.size
 
 // The `tick` that it begins at sets the state of the tide.
 pub fn Crossing.new(seed: u16, tick: Size = 0) -> Crossing {

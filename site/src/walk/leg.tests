@@ -20,7 +20,7 @@ fn rise(hold: Hold, pull: Force) -> F32 {
 }
 
 test "a vent lets a boot rise out, but only if the pull exceeds the drag" {
-  vented = Hold { vent: some([]) }
+  vented = Hold { vent: some([0]) }
   expect rise(vented, 48) > 9.0
   expect rise(vented, 15) == 0.0
 }

@@ -5,8 +5,11 @@ import ../flat/ground { Ground }
 import ../flat/seep { Pressure }
 import ./grip { Force }
 
-// `tension` is the pull that the leg carries. `vent` is the way that air gets to the sole, if any.
-pub data Hold { tension: Force = 0, suction: Force = 0, vent: List<Place>? = none }
+// The way that air gets to a sole, from there up to the sky.
+pub type Vent = List<Place> where it.size > 0
+
+// `tension` is the pull that the leg carries.
+pub data Hold { tension: Force = 0, suction: Force = 0, vent: Vent? = none }
 
 // Whether a connected path of air leads from the sky to the sole.
 pub spec fn is_vented(ground: Ground, sole: [Place]) -> Bool {
