@@ -155,6 +155,118 @@ test "the walker pulls alone while watched, and stops when the player says so" {
   expect tab.attribute("Watch", "aria-pressed") == "false" and gauges(tab)[0] == "0"
 }
 
+// The pull's gauge, once it has had time to follow the hand or to fade.
+fn settled_pull(tab: BrowserTab) -> Text {
+  wait(600ms)
+  gauges(tab)[0]
+}
+
+// Puts a finger down, and slides it up by some share of the hardest pull.
+fn pull_by_finger(tab: BrowserTab, finger: Int, share: F64) {
+  x = 400.0 + F64(finger) * 50.0
+  tab.finger_down(css("canvas"), x, 300.0, finger: finger)
+  tab.finger_move(css("canvas"), x, 300.0 - share * 130.0, finger: finger)
+}
+
+test "leaving the window lets go of the pointer, until it's pressed again" {
+  set_time_limit(180s)
+  tab = open_flat()
+  pull(tab, 0.2)
+  expect settled_pull(tab) == "20"
+
+  tab.hide()
+  tab.show()
+  tab.point_at(css("canvas"), 500.0, 250.0)
+  expect settled_pull(tab) == "0"
+
+  tab.pointer_up()
+  pull(tab, 0.3)
+  expect settled_pull(tab) == "30"
+}
+
+test "leaving the window lets go of an arrow, which would have pulled the foot out" {
+  set_time_limit(180s)
+  tab = open_flat()
+  tab.key_down("up")
+  expect settled_pull(tab) != "0"
+
+  tab.hide()
+  tab.show()
+  wait(2s)
+  expect gauges(tab)[0] == "0" and tally(tab)[2] == "Slips: 0 of 3"
+}
+
+test "a second finger can't take the leg from the first, move it or let it go" {
+  set_time_limit(180s)
+  tab = open_flat()
+  pull_by_finger(tab, 1, 0.2)
+  expect settled_pull(tab) == "20"
+
+  pull_by_finger(tab, 2, 0.9)
+  expect settled_pull(tab) == "20"
+  tab.finger_up(finger: 2)
+  expect settled_pull(tab) == "20"
+
+  tab.finger_move(css("canvas"), 450.0, 300.0 - 0.3 * 130.0, finger: 1)
+  expect settled_pull(tab) == "30"
+  tab.finger_up(finger: 1)
+  expect settled_pull(tab) == "0"
+
+  pull_by_finger(tab, 2, 0.1)
+  expect settled_pull(tab) == "10"
+}
+
+test "a touch that's canceled lets go, and the next one takes the leg" {
+  set_time_limit(180s)
+  tab = open_flat()
+  pull_by_finger(tab, 1, 0.2)
+  expect settled_pull(tab) == "20"
+
+  tab.cancel_touch()
+  expect settled_pull(tab) == "0"
+
+  pull_by_finger(tab, 2, 0.3)
+  expect settled_pull(tab) == "30"
+}
+
+test "a drag lets go even if it ends over a button, which it doesn't press" {
+  set_time_limit(180s)
+  tab = open_flat()
+  button = tab.bounding_box("Watch")
+  (x, y) = (button.x + button.width / 2.0, button.y + button.height / 2.0)
+  tab.point_at(css("canvas"), x, y + 39.0)
+  tab.pointer_down()
+  tab.point_at(css("canvas"), x, y)
+  expect settled_pull(tab) == "30"
+
+  tab.pointer_up()
+  expect settled_pull(tab) == "0" and tab.attribute("Watch", "aria-pressed") == "false"
+}
+
+test "the right button, other keys and the browser's shortcuts leave the walker alone" {
+  set_time_limit(180s)
+  tab = open_flat()
+  tab.right_click(css("canvas"))
+  for key in ["a", "ctrl+up", "alt+up", "meta+up"] { tab.press(key) }
+  expect tab.attribute("Watch", "aria-pressed") == "true"
+
+  tab.press("up")
+  expect tab.attribute("Watch", "aria-pressed") == "false"
+}
+
+test "the down arrow eases a pull that a side arrow is keeping up" {
+  set_time_limit(180s)
+  tab = open_flat()
+  tab.key_down("right")
+  tab.key_down("up")
+  wait(500ms)
+  tab.key_up("up")
+  expect 31 <= (settled_pull(tab).to_int() else 0) <= 35
+
+  tab.key_down("down")
+  expect settled_pull(tab) == "0"
+}
+
 test "a browser with no GPU is told so" {
   tab = open_blank_tab()
   tab.visit("/")
