@@ -15,12 +15,14 @@ test "soft mud slumps into a crack that stays open in clay" {
   expect is_open(after(6, with_pit(:clay, 1, 8)), 6)
 }
 
-test "a hole closes slowly, and its banks sink as it does" {
-  set_time_limit(60s)
-  soon = after(5, with_pit(:ooze, 13, 10))
+// A hole that's ten cells deep ends as a wide dip of about five.
+test "a hole closes slowly in each soil, soonest in ooze, and its banks sink as it does" {
+  set_time_limit(180s)
+  (soil, minutes) = each((Soil.ooze, 2), (:sand, 4), (:clay, 8))
+  soon = after(minutes * 15, with_pit(soil, 13, 10))
   expect heave(soon, 106) < -9 * full
 
-  later = after(115, soon)
+  later = after(minutes * 45, soon)
   expect -6 * full < heave(later, 106) < 0
   expect heave(later, 97) < -full
   expect everything_fits(later)

@@ -1,4 +1,5 @@
-import ../flat/helpers { everything_fits, level }
+import ../flat/cell { full }
+import ../flat/helpers { everything_fits, level, top }
 import ../flat/terrain { Soil }
 import ./grip { Force }
 import ./plain { aired, is_by_sole, is_under_sole }
@@ -160,6 +161,28 @@ test "a free boot lands where the player lets go, and then the other one is held
   for _ in 0..2 { _ = play(edit crossing, 2, _ => Tug {}) }
   expect crossing.phase == :stuck and crossing.strides == 1
   expect crossing.other.pose.at.x == x and crossing.held.pose.at.x == 67.0
+}
+
+// The room in the hole that the first boot leaves, from two cells below the surface down.
+fn hole(crossing: Crossing) -> Int {
+  List.filled_by(20 * 12, k => crossing.ground.at(32 + k % 20, top + 2 + k / 20).gap()).sum()
+}
+
+test "a boot leaves a hole in each soil, which goes on closing behind the walker" {
+  set_time_limit(180s)
+  var crossing = stuck_in(each(Soil.all))
+  _ = play(edit crossing, 15, now => rocking(now, 60, 45.0))
+  for _ in 0..2 { _ = play(edit crossing, 3, _ => Tug {}) }
+  fresh = hole(crossing)
+  expect crossing.strides == 1 and fresh > 40 * full
+
+  for _ in 0..6 {
+    before = hole(crossing)
+    _ = play(edit crossing, 10, _ => Tug {})
+    expect before * 2 / 3 < hole(crossing) < before
+  }
+
+  expect hole(crossing) < fresh * 4 / 5
 }
 
 type Percent = Int where -100 <= it <= 100
