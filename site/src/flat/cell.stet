@@ -53,6 +53,11 @@ pub fn Cell.lets_air_through(self) -> Bool {
 // How much has to leave before the rest fits.
 pub fn Cell.overflow(self) -> Int { max(@mud() + @boot + @free_water() - full, 0) }
 
+// Whether no cell has been given more than it had room for.
+pub spec fn fits_as_well(before: [Cell], after: [Cell]) -> Bool {
+  before.size == after.size and every at, cell in after { cell.overflow() <= before[at].overflow() }
+}
+
 // The average of three values, each weighted by how much of that kind of mud the cell has.
 pub fn Cell.blend(self, sand: Property, ooze: Property, clay: Property) -> Int {
   claim 0 <= result <= max(sand, max(ooze, clay))

@@ -1,13 +1,18 @@
 // Free water runs down into holes and cracks, and spreads out level.
-import ./cell { narrowest_gap }
+import ./cell { fits_as_well, narrowest_gap }
 import ./grid { Column, Row }
 import ./ground { Ground }
 
 pub fn step(edit ground: Ground, tick: Size) {
   claim ground.sea == old ground.sea
+  claim fits_as_well(old ground.cells, ground.cells)
 
   for row in reverse 0..grid.rows - 1 {
+    invariant fits_as_well(old ground.cells, ground.cells)
+
     for k in 0..grid.columns {
+      invariant fits_as_well(old ground.cells, ground.cells)
+
       // Going along the row each way in turn keeps pools from drifting to one side.
       column = if tick % 2 == 0 { k } else { grid.columns - 1 - k }
       here = ground.at(column, row)

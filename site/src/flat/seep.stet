@@ -1,5 +1,5 @@
 // Water seeps through the mud from high pressure to low: quickly in sand, and very slowly in clay.
-import ./cell { Cell, full, narrowest_gap }
+import ./cell { Cell, fits_as_well, full, narrowest_gap }
 import ./grid { Place }
 import ./ground { Ground }
 
@@ -42,8 +42,11 @@ pub fn pressures(ground: Ground, hollow: [Place], in_hollow: Pressure) -> List<P
 
 pub fn step(edit ground: Ground, field: [Pressure]) {
   require field.size == grid.size
+  claim fits_as_well(old ground.cells, ground.cells)
 
   for at in 0..grid.size - grid.columns {
+    invariant fits_as_well(old ground.cells, ground.cells)
+
     if field[at] != field[at + 1] and grid.column_of(at + 1) != 0 {
       even_out(edit ground, field, at, at + 1)
     }
@@ -57,6 +60,7 @@ pub fn step(edit ground: Ground, field: [Pressure]) {
 // The bed of sand runs out under the sea, which keeps it soaked.
 pub fn soak_bed(edit ground: Ground, field: [Pressure]) {
   require field.size == grid.size
+  claim fits_as_well(old ground.cells, ground.cells)
 
   // It only feeds the bottom row, and gives a cell no more than its pressure asks for.
   claim every at, before in old ground.cells {
@@ -65,11 +69,19 @@ pub fn soak_bed(edit ground: Ground, field: [Pressure]) {
   }
 
   for at in grid.size - grid.columns..grid.size {
-    if field[at] < 0 { ground.draw_from_sea(at, -field[at]) }
+    invariant fits_as_well(old ground.cells, ground.cells)
+
+    // The cell above may have given it some since its pressure was taken.
+    if field[at] < 0 {
+      ground.draw_from_sea(at, min(-field[at], thirst(ground.cells[at])))
+    }
   }
 }
 
 fn even_out(edit ground: Ground, field: [Pressure], a: Place, b: Place) {
+  require field.size == grid.size
+  claim fits_as_well(old ground.cells, ground.cells)
+
   (from, to) = if field[a] > field[b] { (a, b) } else { (b, a) }
   (giver, taker) = (ground.cells[from], ground.cells[to])
   if is_open(giver) and is_open(taker) { return }

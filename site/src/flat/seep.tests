@@ -30,3 +30,21 @@ test "a hole in sand fills from the bottom, but not past the water table" {
   expect ground.at(100, top + 8).air() == 0
   expect ground.at(100, water_table - 1).water == 0
 }
+
+test "the sea makes up what's drawn from the bed of sand" {
+  var cells = level(:sand).cells
+  cells[grid.place(100, grid.rows - 1)].water -= 3000
+  var ground = Ground(cells)
+  sea = ground.sea
+  for _ in 0..60 { step(edit ground, pressures(ground, [], 0)) }
+  expect ground.sea < sea - 2000 and ground.at(100, grid.rows - 1).water == full / 2
+}
+
+test "water doesn't seep from one end of the flat round to the other" {
+  var cells = level(:sand).cells
+  cells[grid.place(0, top + 5)].water = 0
+  var ground = Ground(cells)
+  step(edit ground, pressures(ground, [], 0))
+  expect ground.at(0, top + 5).water > 0
+  expect ground.at(grid.columns - 1, top + 4) == solid(:sand)
+}

@@ -20,3 +20,10 @@ test "the tide covers the flat, and leaves a pool in a hole when it goes out" {
   expect ground.at(200, top - 1).water == 0
   expect ground.at(101, top + 3).water == full
 }
+
+test "the tide is over the flat once in every 200 seconds, for about a fifth of them" {
+  for second in 0..600 {
+    is_in = level(second * 60) < terrain.level
+    expect is_in == (119 <= second % 200 <= 161)
+  }
+}
