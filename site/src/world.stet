@@ -51,6 +51,9 @@ pub fn World.step(edit self, tug: Tug) {
   // Its gauge shows no suction once air is in.
   claim if @crossing.has_air() { @readout().suction == 0 }
 
+  // A slip is never counted for a pull that's within the grip that's marked on the gauge.
+  claim if @readout().slips != old @crossing.slips { tug.pull > @readout().grip }
+
   @tug = tug
   @crossing.step(tug)
   @camera.follow(@crossing)

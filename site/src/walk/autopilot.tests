@@ -1,5 +1,24 @@
+import ../flat/cell { full }
+import ../flat/grid
 import ../flat/helpers { everything_fits }
 import ../flat/tide
+import ./boot
+
+// Whether the cells that are well inside either boot are taken up, and those well outside aren't.
+// The mud, the water and the air only know where the boots are from that.
+fn boots_are_in_place(crossing: Crossing) -> Bool {
+  for at, cell in crossing.ground.cells {
+    point = grid.center_of(at)
+    distance = min(
+      boot.distance(crossing.held.pose.to_local(point)),
+      boot.distance(crossing.other.pose.to_local(point)),
+    )
+
+    if (distance < -0.5 and cell.boot < full) or (distance > 0.5 and cell.boot > 0) { return false }
+  }
+
+  true
+}
 
 // The second walk begins as the tide comes in, when water has to do the work of air.
 test "the walker gets across with both boots, and the mud always fits where it's pushed" {
@@ -9,6 +28,7 @@ test "the walker gets across with both boots, and the mud always fits where it's
   for step in 0..150 * 60 {
     crossing.step(tug(crossing))
     if step % 20 == 0 { expect everything_fits(crossing.ground) }
+    if step % 20 == 10 { expect boots_are_in_place(crossing) }
     if crossing.is_over() { break }
   }
 

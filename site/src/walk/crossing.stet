@@ -102,6 +102,21 @@ pub fn Crossing.step(edit self, tug: Tug) {
   claim if @slips != old @slips { tug.pull > @held.foot.grip }
   claim if @phase == :boot_lost and old @phase != :boot_lost { tug.pull > @held.foot.grip }
 
+  // A pull that does exceed the grip slides the heel, unless air is under the sole.
+  claim if old @phase is :stuck
+      and @phase is :stuck
+      and not @has_air()
+      and tug.pull > @held.foot.grip {
+    @held.foot.slide > old @held.foot.slide
+  }
+
+  // Slips are counted one at a time, the third loses the boot, and a crossing that's over stays so.
+  claim if @slips != old @slips {
+    @slips == old @slips + 1 and @phase == if @slips < 3 { :slipped } else { :boot_lost }
+  }
+
+  claim if (old self).is_over() { @phase == old @phase }
+
   // A player is never punished for a gentle pull, or for any pull once air is under the sole.
   claim if tug.pull <= 48 or @has_air() { @slips == old @slips }
 

@@ -152,6 +152,32 @@ test "a hard pull takes the foot out, and the third slip loses the boot" {
   expect crossing.phase == :boot_lost
 }
 
+test "a pull just over the grip takes the foot out, which stays out for a second and a half" {
+  var crossing = stuck_in(:clay)
+  _ = play(edit crossing, 3, _ => pulling(72))
+  expect crossing.phase == :stuck and crossing.held.foot.slide == 0
+
+  _ = play(edit crossing, 3, _ => pulling(73))
+  expect crossing.phase == :slipped and crossing.tick == 180 + 100
+
+  _ = play(edit crossing, 3, _ => Tug {})
+  expect crossing.phase == :stuck and crossing.tick == 180 + 100 + 90
+}
+
+test "air under a boot doesn't lift it without a pull that exceeds the drag" {
+  var crossing = stuck_in(:clay)
+  has_vented = play(edit crossing, 10, now => rocking(now, 5, 45.0))
+  expect has_vented and crossing.phase == :stuck
+  expect crossing.held.pose.at.y == crossing.held.bed
+}
+
+test "the tide comes in over a crossing" {
+  var crossing = Crossing.new(1, tick: 140 * 60)
+  expect crossing.ground.at(150, top - 2).water == 0
+  _ = play(edit crossing, 1, _ => Tug {})
+  expect crossing.ground.at(150, top - 2).water == full
+}
+
 test "a free boot lands where the player lets go, and then the other one is held" {
   (lean, x) = each((F32(-1.0), F32(87.0)), (1.0, 97.0))
   var crossing = stuck_in(:sand)

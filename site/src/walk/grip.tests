@@ -25,3 +25,11 @@ test "a foot that has been out slips more easily" {
   foot.put_back()
   expect steps_to_slip(foot, 70) is not none
 }
+
+test "each slip takes 8 from the grip, down to 48" {
+  var foot = Foot()
+  for grip in [64, 56, 48, 48] {
+    foot.put_back()
+    expect foot.grip == grip and foot.slide == 0
+  }
+}
