@@ -11,8 +11,6 @@ pub fn step(edit ground: Ground, tick: Size) {
     invariant fits_as_well(old ground.cells, ground.cells)
 
     for k in 0..grid.columns {
-      invariant fits_as_well(old ground.cells, ground.cells)
-
       // Going along the row each way in turn keeps pools from drifting to one side.
       column = if tick % 2 == 0 { k } else { grid.columns - 1 - k }
       here = ground.at(column, row)

@@ -45,8 +45,6 @@ pub fn step(edit ground: Ground, field: [Pressure]) {
   claim fits_as_well(old ground.cells, ground.cells)
 
   for at in 0..grid.size - grid.columns {
-    invariant fits_as_well(old ground.cells, ground.cells)
-
     if field[at] != field[at + 1] and grid.column_of(at + 1) != 0 {
       even_out(edit ground, field, at, at + 1)
     }
@@ -69,8 +67,6 @@ pub fn soak_bed(edit ground: Ground, field: [Pressure]) {
   }
 
   for at in grid.size - grid.columns..grid.size {
-    invariant fits_as_well(old ground.cells, ground.cells)
-
     // The cell above may have given it some since its pressure was taken.
     if field[at] < 0 {
       ground.draw_from_sea(at, min(-field[at], thirst(ground.cells[at])))

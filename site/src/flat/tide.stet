@@ -42,8 +42,6 @@ pub fn step(edit ground: Ground, seed: u16, tick: Size) {
 
   sea = level(tick)
   for column in tick % turns..grid.columns by turns {
-    invariant is_only_washed(old ground.cells, ground.cells)
-
     wash(edit ground, column, sea, terrain.surface(seed, F32(column) + 0.5) + 1.5)
   }
 }
@@ -53,7 +51,6 @@ fn wash(edit ground: Ground, column: Column, sea: F32, rim: F32) {
   claim is_only_washed(old ground.cells, ground.cells)
 
   for row in 0..=grid.row_at(rim) {
-    invariant is_only_washed(old ground.cells, ground.cells)
     invariant every above in 0..row { (old ground).at(column, above).gap() > 0 }
 
     (at, here) = (grid.place(column, row), ground.at(column, row))

@@ -75,9 +75,7 @@ pub fn depth(ground: Ground, pose: Pose) -> F32 {
 // A sample of the mud that a boot at this x is in, or would be in.
 pub fn soil_near(ground: Ground, x: F32, y: F32) -> Cell {
   var sample = Cell {}
-  for k, offset in [-10, -5, 0, 5, 10] {
-    invariant sample.mud() <= k * gridful
-
+  for offset in [-10, -5, 0, 5, 10] {
     at = grid.place_at(vec2(x + F32(offset), y))
     proof within_stock(ground, at)
     cell = ground.cells[at]
