@@ -135,6 +135,30 @@ test "a walker who sways quickly and takes the longest strides is across in two 
   expect crossing.phase == :across and crossing.slips == 0
 }
 
+// Rocks each boot free and steps, until the crossing is over. `lean` gives the lean for a stride,
+// from the number that have been taken.
+fn cross(edit crossing: Crossing, lean: fn(Int) -> F32) {
+  while not crossing.is_over() and crossing.walked < 180 * 60 {
+    crossing.step(match crossing.phase {
+      :stuck => rocking(crossing, 60, 20.0)
+      :swinging(_) if crossing.tick - crossing.since < 30 => {
+        Tug { ..pulling(0), lean: lean(crossing.strides) }
+      }
+      else => Tug {}
+    })
+
+    expect everything_fits(crossing.ground)
+  }
+
+  expect crossing.phase == :across
+}
+
+test "strides of the middle length get across the first flat without overfilling a cell" {
+  set_time_limit(120s)
+  var crossing = Crossing.new(1)
+  cross(edit crossing, _ => 0.0)
+}
+
 test "a hard pull takes the foot out, and the third slip loses the boot" {
   var crossing = stuck_in(:clay)
   for slips in 1..most_slips {
