@@ -1,5 +1,5 @@
 import ../flat/cell { full }
-import ../flat/helpers { everything_fits, level, top }
+import ../flat/helpers { everything_fits, heave, level, top }
 import ../flat/terrain { Soil }
 import ./grip { Force }
 import ./plain { aired, is_by_sole, is_under_sole }
@@ -135,28 +135,54 @@ test "a walker who sways quickly and takes the longest strides is across in two 
   expect crossing.phase == :across and crossing.slips == 0
 }
 
-// Rocks each boot free and steps, until the crossing is over. `lean` gives the lean for a stride,
-// from the number that have been taken.
-fn cross(edit crossing: Crossing, lean: fn(Int) -> F32) {
+// Rocks each boot free and steps with this lean, until the crossing is over.
+//
+// The picture carries the last column on to the right, so mud that got there would show as a wall.
+fn cross(take crossing: Crossing, lean: F32) {
+  far_end = heave(crossing.ground, grid.columns - 1)
   while not crossing.is_over() and crossing.walked < 180 * 60 {
     crossing.step(match crossing.phase {
       :stuck => rocking(crossing, 60, 20.0)
-      :swinging(_) if crossing.tick - crossing.since < 30 => {
-        Tug { ..pulling(0), lean: lean(crossing.strides) }
-      }
+      :swinging(_) if crossing.tick - crossing.since < 30 => Tug { ..pulling(0), lean }
       else => Tug {}
     })
 
     expect everything_fits(crossing.ground)
   }
 
-  expect crossing.phase == :across
+  expect crossing.phase == :across and heave(crossing.ground, grid.columns - 1) == far_end
 }
 
-test "strides of the middle length get across the first flat without overfilling a cell" {
+test "strides of each length get across the first flat without overfilling a cell" {
   set_time_limit(120s)
-  var crossing = Crossing.new(1)
-  cross(edit crossing, _ => 0.0)
+  cross(Crossing.new(1), each(F32(-1.0), 0.0, 1.0))
+}
+
+type NearBank = Int where 245 <= it <= 269
+type Length = Int where 20 <= it <= 30
+
+// A crossing whose front boot has landed at `front`, after a stride of this length.
+fn stuck_at(seed: u16, tick: Size, front: NearBank, length: Length) -> Crossing {
+  var ground = terrain.lay(seed)
+  held = plant(edit ground, F32(front - length), Pose { at: vec2(0.0, -50.0) })
+  other = plant(edit ground, F32(front), held.pose)
+  Crossing { seed, pressures: List.filled(grid.size, 0), ground, held, other, tick, since: tick }
+}
+
+test "wherever the last steps land, they overfill no cell and push no mud to the far end" (
+  seed: u16,
+  tick: u16,
+  front: NearBank,
+  length: Length,
+  lean: Percent,
+) {
+  set_time_limit(120s)
+  cross(stuck_at(seed, tick, front, length), F32(lean) / 100.0)
+}
+
+test "nor do the farthest steps that there can be, from just short of the bank" {
+  set_time_limit(120s)
+  cross(stuck_at(1, 0, 269, 20), 1.0)
 }
 
 test "a hard pull takes the foot out, and the third slip loses the boot" {
