@@ -2,7 +2,8 @@
 // the whole world, with x running to the right and y running down.
 import shading { Vec2, vec2 }
 
-pub const columns = 320
+// The last boot can land at 312, and the mud that it pushes can come up 45 columns farther on.
+pub const columns = 360
 pub const rows = 38
 pub const size = columns * rows
 

@@ -42,7 +42,9 @@ fn run(pose: Pose, at: Place, is_burying_toe: Bool) -> Int {
   local = pose.to_local(center_of(at))
   if is_burying_toe and local.x > boot.shaft_middle + boot.shaft_radius { return 0 }
 
-  scatter = random(at + ((pose.at.y + pose.tilt) * 1000.0).to_int_clamped(-99_999, 99_999) * 7919)
+  // It goes by the row and the column, so that it doesn't depend on the grid's width.
+  salt = ((pose.at.y + pose.tilt) * 1000.0).to_int_clamped(-99_999, 99_999)
+  scatter = random(grid.row_of(at) * 320 + grid.column_of(at) + salt * 7919)
   past_edge = 1.0 + scatter * 26.0
   end = if local.x < boot.shaft_middle {
     -boot.half_length - past_edge
