@@ -42,6 +42,30 @@ test "the up arrow builds a pull, which lasts while rocking and fades once let g
   expect resting.pull == 0 and not resting.is_holding
 }
 
+// Drags up as hard as can be, until `is_enough` says to let go.
+fn yank(edit crossing: Crossing, edit hand: Hand, is_enough: fn(Crossing) -> Bool) {
+  hand.press(vec2(0.0, 0.0))
+  hand.move(vec2(0.0, -reach.y))
+  while not is_enough(crossing) { crossing.step(hand.tug()) }
+  hand.let_go()
+}
+
+test "letting go saves a foot whose heel is most of the way out" {
+  var crossing = Crossing.over(level(:clay), 1), hand = Hand()
+  yank(edit crossing, edit hand, now => now.held.foot.slide >= 70)
+  for _ in 0..60 { crossing.step(hand.tug()) }
+  expect crossing.slips == 0 and crossing.held.foot.slide == 0
+}
+
+test "a foot that's put back by letting go doesn't start to slide out again" {
+  var crossing = Crossing.over(level(:clay), 1), hand = Hand()
+  yank(edit crossing, edit hand, now => now.slips == 1 and now.tick - now.since > 90)
+  for _ in 0..60 {
+    crossing.step(hand.tug())
+    expect crossing.phase == :stuck and crossing.held.foot.slide == 0
+  }
+}
+
 // The pointer can jump from side to side or sway smoothly, or the arrows can be held in turn.
 type Style = jumps | sways | arrows
 
