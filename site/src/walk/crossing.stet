@@ -120,6 +120,10 @@ pub fn Crossing.step(edit self, tug: Tug) {
   // A player is never punished for a gentle pull, or for any pull once air is under the sole.
   claim if tug.pull <= 48 or @has_air() { @slips == old @slips }
 
+  // Letting go always saves the foot, whatever is left of the pull.
+  claim if not tug.is_holding { @slips == old @slips }
+  claim if not tug.is_holding and old @phase is :stuck { @held.foot.slide <= old @held.foot.slide }
+
   count_up(edit @tick)
   if not @is_over() { count_up(edit @walked) }
   @move_leg(tug)
