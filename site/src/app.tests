@@ -196,6 +196,20 @@ test "leaving the window lets go of an arrow, which would have pulled the foot o
   expect gauges(tab)[0] == "0" and tally(tab)[2] == "Slips: 0 of 3"
 }
 
+test "letting go of a hard pull brings its gauge within the grip at once, and saves the foot" {
+  set_time_limit(180s)
+  tab = open_flat()
+  pull(tab, 1.0)
+  wait(550ms)
+  expect hint(tab) == ["Your heel is slipping!"] and gauges(tab)[0] == "100"
+
+  tab.pointer_up()
+  wait(50ms)
+  expect gauges(tab)[0] == "72"
+  wait(1500ms)
+  expect hint(tab) == ["Stuck in sand"] and tally(tab)[2] == "Slips: 0 of 3"
+}
+
 test "a second finger can't take the leg from the first, move it or let it go" {
   set_time_limit(180s)
   tab = open_flat()

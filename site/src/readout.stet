@@ -36,7 +36,7 @@ pub fn Readout.of(crossing: Crossing, tug: Tug) -> Readout {
   share = (middle - 55.0) / (terrain.far_bank - 30.0)
   Readout {
     hint: hint(crossing),
-    pull: if crossing.phase == :stuck { tug.pull } else { 0 },
+    pull: if crossing.phase == :stuck { crossing.held.pull(tug) } else { 0 },
     grip: crossing.held.foot.grip,
     suction: crossing.hold.suction,
     progress: if crossing.phase == :across { 100 } else { (share * 100.0).to_int_clamped(0, 99) },

@@ -85,7 +85,7 @@ pub fn Crossing.step(edit self, tug: Tug) {
   // the mud's drag doesn't.
   claim if @has_air() or @phase is not :stuck { @hold.suction == 0 }
   claim if not @has_air() and @phase is :stuck {
-    @hold.suction == max(tug.pull - @held.drag(@ground), 0)
+    @hold.suction == max(@held.pull(tug) - @held.drag(@ground), 0)
   }
 
   // The vent, which lets the boot rise, is a real path of air. It's there whenever one is.
@@ -102,10 +102,11 @@ pub fn Crossing.step(edit self, tug: Tug) {
   claim if @slips != old @slips { tug.pull > @held.foot.grip }
   claim if @phase == :boot_lost and old @phase != :boot_lost { tug.pull > @held.foot.grip }
 
-  // A pull that does exceed the grip slides the heel, unless air is under the sole.
+  // A held pull that does exceed the grip slides the heel, unless air is under the sole.
   claim if old @phase is :stuck
       and @phase is :stuck
       and not @has_air()
+      and tug.is_holding
       and tug.pull > @held.foot.grip {
     @held.foot.slide > old @held.foot.slide
   }
@@ -154,7 +155,7 @@ fn Crossing.move_leg(edit self, tug: Tug) {
 
 fn Crossing.wiggle(edit self, tug: Tug) {
   @held.rock(edit @ground, tug.lean, @other.pose)
-  @held.lift(edit @ground, @hold, tug.pull, @other.pose)
+  @held.lift(edit @ground, @hold, @held.pull(tug), @other.pose)
   if @held.is_free(@ground) { @enter(:swinging(stride.landing(@other.pose, 0.0))) }
 }
 
@@ -190,7 +191,7 @@ fn Crossing.take_strain(edit self, tug: Tug) {
   }
 
   @hold = if @phase is :stuck {
-    suction.hold(@ground, @held.pose.sole(), tug.pull, @held.drag(@ground))
+    suction.hold(@ground, @held.pose.sole(), @held.pull(tug), @held.drag(@ground))
   } else {
     Hold {}
   }

@@ -40,6 +40,14 @@ const pace_share: F32 = 0.02
 // Each unit of suction stretches the hollow under the sole by this many units of room.
 const stretch = full * 3 / 10
 
+// A pull takes a moment to fade, so that it lasts from one arrow key to the next. But once the
+// player has let go, it's no more than the boot can hold.
+pub fn Leg.pull(self, tug: Tug) -> Force {
+  claim if tug.is_holding or tug.pull <= @foot.grip { result == tug.pull }
+
+  if tug.is_holding { tug.pull } else { min(tug.pull, @foot.grip) }
+}
+
 pub fn Leg.drag(self, ground: Ground) -> Force {
   // That's well below any grip, so a boot that has air under it can always be pulled.
   claim result <= 28
