@@ -99,6 +99,18 @@ test "air breaks the suction in the step when a plain search finds it under the 
   expect steps_with_air > 0 and crossing.phase is :swinging(_)
 }
 
+test "the low pressure under a sole has gone in the step when air gets there" {
+  var crossing = stuck_in(:clay), suction = 0
+  while crossing.hold.vent is none and crossing.tick < 900 {
+    suction = crossing.hold.suction
+    crossing.step(rocking(crossing, 70, 45.0))
+  }
+
+  // A hollow begins to glow violet at -470.
+  path = crossing.hold.vent else panic("no air got in")
+  expect suction > 40 and crossing.pressures[path[0]] > -470
+}
+
 test "ooze slumps back faster than slow rocking can open it" {
   set_time_limit(60s)
   var slow = stuck_in(:ooze), brisk = stuck_in(:ooze)
