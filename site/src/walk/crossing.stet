@@ -92,6 +92,13 @@ pub fn Crossing.step(edit self, tug: Tug) {
   claim (@hold.vent is not none) == (@has_air() and @phase is :stuck)
   claim if @hold.vent is some(path) { air.is_path(@ground, @held.pose.sole(), path) }
 
+  // The pressures, which the picture shows, are never behind the suction. With none, they're those
+  // of a flat that nobody is pulling on.
+  claim if @hold.suction == 0 { @pressures == seep.pressures(@ground, [], 0) }
+  claim if @hold.suction > 0 {
+    every at in suction.hollow(@ground, @held.pose.sole()) { @pressures[at] == @hold.pressure() }
+  }
+
   // The water feels the suction that the last step left, and nothing draws on it once that's gone.
   claim before seep.pressures(_, hollow, in_hollow) {
     in_hollow == (old @hold).pressure() and (old @hold.suction > 0 or hollow.is_empty())
