@@ -22,6 +22,9 @@ fn is_open(cell: Cell) -> Bool { cell.gap() >= narrowest_gap }
 
 // The pressure in every cell, when a boot holds the `hollow` under it at `in_hollow`.
 pub fn pressures(ground: Ground, hollow: [Place], in_hollow: Pressure) -> List<Pressure> {
+  claim result.size == grid.size
+  claim every at in hollow { result[at] == in_hollow }
+
   var field = List<Pressure>()
   for at, cell in ground.cells {
     field.push(

@@ -68,7 +68,8 @@ pub fn Crossing.is_foot_out(self) -> Bool { @phase is :slipped | :boot_lost }
 
 pub spec fn Crossing.has_air(self) -> Bool { suction.is_vented(@ground, @held.pose.sole()) }
 
-// The hold is worked out after everything has moved, so that air breaks it in the same step.
+// The hold and the pressures are worked out after everything has moved, so that air breaks the
+// suction in the same step.
 pub fn Crossing.step(edit self, tug: Tug) {
   claim terminates
   claim never panics except [count_up]
@@ -99,10 +100,8 @@ pub fn Crossing.step(edit self, tug: Tug) {
     every at in suction.hollow(@ground, @held.pose.sole()) { @pressures[at] == @hold.pressure() }
   }
 
-  // The water feels the suction that the last step left, and nothing draws on it once that's gone.
-  claim before seep.pressures(_, hollow, in_hollow) {
-    in_hollow == (old @hold).pressure() and (old @hold.suction > 0 or hollow.is_empty())
-  }
+  // The water seeps by those pressures, so nothing draws on it once the suction has gone.
+  claim before seep.step(_, field) { field == old @pressures }
 
   // The foot only comes out, and a boot is only lost, in a step when the pull exceeds the grip.
   claim if @is_foot_out() and not (old self).is_foot_out() { tug.pull > @held.foot.grip }
@@ -134,9 +133,12 @@ pub fn Crossing.step(edit self, tug: Tug) {
 
   count_up(edit @tick)
   if not @is_over() { count_up(edit @walked) }
+  seep.step(edit @ground, @pressures)
   @move_leg(tug)
   @move_ground()
   @take_strain(tug)
+  hollow = if @hold.suction > 0 { suction.hollow(@ground, @held.pose.sole()) } else { [] }
+  @pressures = seep.pressures(@ground, hollow, @hold.pressure())
 }
 
 // This is the one place where a step may panic, which would take 38 million years of play.
@@ -183,9 +185,6 @@ fn Crossing.change_legs(edit self) {
 }
 
 fn Crossing.move_ground(edit self) {
-  hollow = if @hold.suction > 0 { suction.hollow(@ground, @held.pose.sole()) } else { [] }
-  @pressures = seep.pressures(@ground, hollow, @hold.pressure())
-  seep.step(edit @ground, @pressures)
   runoff.step(edit @ground, @tick)
   slump.step(edit @ground, @tick)
   tide.step(edit @ground, @seed, @tick)
