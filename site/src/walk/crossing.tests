@@ -1,4 +1,4 @@
-import ../flat/cell { full }
+import ../flat/cell { Cell, full }
 import ../flat/helpers { everything_fits, heave, level, top }
 import ../flat/terrain { Soil }
 import ./grip { Force }
@@ -231,6 +231,39 @@ test "air under a boot doesn't lift it without a pull that exceeds the drag" {
   has_vented = play(edit crossing, 10, now => rocking(now, 5, 45.0))
   expect has_vented and crossing.phase == :stuck
   expect crossing.held.pose.at.y == crossing.held.bed
+}
+
+test "a sealed boot isn't free just because there's a deep hole behind it" {
+  var cells = stuck_in(:clay).ground.cells
+  for k in 0..12 * 26 { cells[grid.place(21 + k % 12, k / 12)] = Cell {} }
+  var crossing = Crossing { ..stuck_in(:clay), ground: Ground(cells) }
+  _ = play(edit crossing, 2, _ => pulling(70))
+  expect crossing.phase == :stuck and crossing.hold.suction > 40
+
+  _ = play(edit crossing, 10, now => rocking(now, 60, 45.0))
+  expect crossing.phase is :swinging(_)
+}
+
+test "nor is one whose bank has been worn down by a minute of rocking" {
+  set_time_limit(120s)
+  var crossing = Crossing.new(1)
+  while crossing.strides < 2 or crossing.phase == :stuck {
+    steps = crossing.tick - crossing.since
+    crossing.step(match crossing.phase {
+      :stuck if crossing.strides == 0 => pulling(65)
+      :stuck if steps < 60 * 60 => rocking(crossing, 0, 20.0)
+      :stuck if steps < 70 * 60 => Tug { ..pulling(70), lean: 1.0 }
+      :stuck => rocking(crossing, 60, 20.0)
+      :swinging(_) if steps < 30 => pulling(0)
+      else => Tug {}
+    })
+  }
+
+  (pose, cells) = (crossing.held.pose, crossing.ground.cells)
+  hollow = suction.hollow(crossing.ground, pose.sole())
+  expect crossing.phase is :swinging(_)
+  expect aired(cells).any(at => is_by_sole(pose, at))
+    or hollow.sum(at => cells[at].free_water()) > hollow.sum(at => cells[at].air())
 }
 
 test "the tide comes in over a crossing" {
