@@ -89,6 +89,15 @@ pub fn Crossing.step(edit self, tug: Tug) {
     @hold.suction == max(@held.pull(tug) - @held.drag(@ground), 0)
   }
 
+  // The mud only gives up a boot that has air or water under its sole, and no other moves on.
+  claim if @phase is :swinging(_) and old @phase is not :swinging(_) {
+    @has_air() or suction.is_flooded(@ground, @held.pose.sole())
+  }
+
+  claim if old @phase is :stuck | :slipped {
+    @phase is :stuck | :slipped | :boot_lost | :swinging(_)
+  }
+
   // The vent, which lets the boot rise, is a real path of air. It's there whenever one is.
   claim (@hold.vent is not none) == (@has_air() and @phase is :stuck)
   claim if @hold.vent is some(path) { air.is_path(@ground, @held.pose.sole(), path) }

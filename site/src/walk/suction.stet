@@ -39,6 +39,12 @@ pub proof fn suction_lowers_pressure(gentle: Hold, hard: Hold) {
   claim if hard.suction > gentle.suction { hard.pressure() < gentle.pressure() }
 }
 
+// Whether water fills more than half of the hollow under a sole.
+pub fn is_flooded(ground: Ground, sole: [Place]) -> Bool {
+  cells = hollow(ground, sole)
+  cells.sum(at => ground.cells[at].free_water()) > cells.sum(at => ground.cells[at].air())
+}
+
 // The cells under a sole that aren't full of mud, from the sole down to the floor.
 pub fn hollow(ground: Ground, sole: [Place]) -> List<Place> {
   claim result.size <= sole.size * grid.rows

@@ -1,4 +1,5 @@
 import shading { vec2 }
+import ../flat/cell { full }
 import ../flat/helpers { level, top, with_pit }
 import ./boot { Pose }
 
@@ -27,4 +28,13 @@ test "a crack behind the boot needn't go as deep to a raised heel as to a lowere
 
 test "the hollow runs from the sole down to the floor" {
   expect hollow(with_pit(:clay, 1, 7), sole) == [grid.place(100, top + 5), grid.place(100, top + 6)]
+}
+
+test "a hollow is flooded once it's more than half water, and solid mud never is" {
+  var ground = with_pit(:clay, 1, 7)
+  ground.draw_from_sea(grid.place(100, top + 6), full)
+  expect not is_flooded(ground, sole)
+
+  ground.draw_from_sea(grid.place(100, top + 5), 1)
+  expect is_flooded(ground, sole) and not is_flooded(level(:sand), sole)
 }
