@@ -89,9 +89,10 @@ pub fn Crossing.step(edit self, tug: Tug) {
     @hold.suction == max(@held.pull(tug) - @held.drag(@ground), 0)
   }
 
-  // The mud only gives up a boot that has air or water under its sole, and no other moves on.
+  // The mud only gives up a boot that has air or water under its sole, as the step begins or ends.
+  // There's no other way for one to move on.
   claim if @phase is :swinging(_) and old @phase is not :swinging(_) {
-    @has_air() or suction.is_flooded(@ground, @held.pose.sole())
+    old @hold.vent is not none or @has_air() or suction.is_flooded(@ground, @held.pose.sole())
   }
 
   claim if old @phase is :stuck | :slipped {
@@ -174,7 +175,6 @@ fn Crossing.move_leg(edit self, tug: Tug) {
 fn Crossing.wiggle(edit self, tug: Tug) {
   @held.rock(edit @ground, tug.lean, @other.pose)
   @held.lift(edit @ground, @hold, @held.pull(tug), @other.pose)
-  if @held.is_free(@ground) { @enter(:swinging(stride.landing(@other.pose, 0.0))) }
 }
 
 // The player steers the boot for as long as they hold it, and it lands where they let go.
@@ -205,10 +205,16 @@ fn Crossing.take_strain(edit self, tug: Tug) {
     return
   }
 
+  had_air = @hold.vent is not none
   @hold = if @phase is :stuck {
     suction.hold(@ground, @held.pose.sole(), @held.pull(tug), @held.drag(@ground))
   } else {
     Hold {}
+  }
+
+  if @phase is :stuck and @is_free(had_air) {
+    @hold = Hold {}
+    @enter(:swinging(stride.landing(@other.pose, 0.0)))
   }
 
   @held.foot.strain(@hold.tension)
@@ -216,4 +222,11 @@ fn Crossing.take_strain(edit self, tug: Tug) {
   count_up(edit @slips)
   @hold = Hold {}
   @enter(if @slips < most_slips { :slipped } else { :boot_lost })
+}
+
+// A bank can be low while the sole is still sealed, so being level with it isn't enough. The air
+// that lifted a boot in this step counts, even if the same stroke has pinched the crack shut.
+fn Crossing.is_free(self, had_air: Bool) -> Bool {
+  @held.is_up(@ground)
+    and (had_air or @hold.vent is not none or suction.is_flooded(@ground, @held.pose.sole()))
 }

@@ -110,4 +110,5 @@ pub fn Leg.lift(edit self, edit ground: Ground, hold: Hold, pull: Force, other: 
   _ = @move_to(edit ground, Pose { ..@pose, at: @pose.at + @pose.up() * rise }, other)
 }
 
-pub fn Leg.is_free(self, ground: Ground) -> Bool { press.depth(ground, @pose) < 0.5 }
+// Whether the sole is about level with the mud beside it.
+pub fn Leg.is_up(self, ground: Ground) -> Bool { press.depth(ground, @pose) < 0.5 }

@@ -39,8 +39,8 @@ test "the deeper a boot is, the more the mud drags on it" {
   expect 8 <= drags[0] < drags[1] < drags[2]
 }
 
-test "a boot is only free once its sole is about level with the mud" {
-  (depth, is_free) = each((F32(0.4), true), (F32(0.6), false), (F32(9.0), false))
+test "a boot is only up once its sole is about level with the mud" {
+  (depth, is_up) = each((F32(0.4), true), (F32(0.6), false), (F32(9.0), false))
   leg = Leg { pose: Pose { at: vec2(100.0, F32(top) + depth) }, bed: 23.0 }
-  expect leg.is_free(level(:clay)) == is_free
+  expect leg.is_up(level(:clay)) == is_up
 }
