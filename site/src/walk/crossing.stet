@@ -157,7 +157,7 @@ pub fn count_up(edit count: Size) { count += 1 }
 fn Crossing.enter(edit self, phase: Phase) { (@phase, @since) = (phase, @tick) }
 
 fn Crossing.move_leg(edit self, tug: Tug) {
-  // All the water that a boot pushes aside stays in the grid.
+  // A boot pushes water aside within the grid, and sends none to the sea.
   claim @ground.sea == old @ground.sea
 
   match @phase {
