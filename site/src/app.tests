@@ -196,6 +196,21 @@ test "leaving the window lets go of an arrow, which would have pulled the foot o
   expect gauges(tab)[0] == "0" and tally(tab)[2] == "Slips: 0 of 3"
 }
 
+test "Command lets go of an arrow whose release is never heard, and the next press works" {
+  set_time_limit(180s)
+  tab = open_flat()
+  tab.key_down("up")
+  wait(500ms)
+  tab.press("meta")
+  wait(3s)
+  expect gauges(tab)[0] == "0" and hint(tab) == ["Stuck in sand"]
+  expect tally(tab)[2] == "Slips: 0 of 3"
+
+  // The tab has had no release either, so this is the only way that it can press the key again.
+  tab.key_repeat("up")
+  expect 38 <= (settled_pull(tab).to_int() else 0) <= 42
+}
+
 test "letting go of a hard pull brings its gauge within the grip at once, and saves the foot" {
   set_time_limit(180s)
   tab = open_flat()
