@@ -1,3 +1,4 @@
+import random
 import test_tabs { BrowserTab, TestColor, becomes_true, css, open_blank_tab, wait }
 
 with test_tabs
@@ -209,6 +210,56 @@ test "Command lets go of an arrow whose release is never heard, and the next pre
   // The tab has had no release either, so this is the only way that it can press the key again.
   tab.key_repeat("up")
   expect 38 <= (settled_pull(tab).to_int() else 0) <= 42
+}
+
+type Key = up | down | left | right | meta | alt | shift
+
+fn Key.is_arrow(self) -> Bool { self is :up | :down | :left | :right }
+
+// A Mac's keyboard, which doesn't report an arrow that's released while Command is down. `held` has
+// the keys that are really down, and `heard` those that the page has had no release of.
+type Mac { held: List<Key> = [], heard: List<Key> = [] }
+
+// Presses a key, or releases it if it's down.
+fn Mac.flip(edit self, tab: BrowserTab, key: Key) {
+  if not @held.has(key) {
+    @held.push(key)
+    if @heard.has(key) { return tab.key_repeat(key.name) }
+    @heard.push(key)
+    return tab.key_down(key.name)
+  }
+
+  @held.retain(other => other != key)
+  if key.is_arrow() and @held.has(:meta) { return }
+  @heard.retain(other => other != key)
+  tab.key_up(key.name)
+}
+
+test "once no arrow is down on a Mac, the leg isn't held, whatever keys came before" {
+  set_time_limit(180s)
+  tab = open_flat()
+  tab.set_frame_rate(15)
+  var mac = Mac {}, rng = random.new(1)
+  for _ in 0..40 {
+    // A stray arrow would keep this pull up, or keep the next one down.
+    mac.flip(tab, :up)
+    wait(200ms)
+    expect gauges(tab)[0] != "0"
+
+    for _ in 0..rng.below(8) { mac.flip(tab, Key.all[rng.below(Key.all.size)]) }
+    for key in mac.held.filter(key => key.is_arrow()) { mac.flip(tab, key) }
+    wait(400ms)
+    expect gauges(tab)[0] == "0"
+    for key in copy mac.held { mac.flip(tab, key) }
+  }
+}
+
+test "Command leaves a drag alone" {
+  set_time_limit(180s)
+  tab = open_flat()
+  pull(tab, 0.2)
+  tab.press("meta")
+  expect settled_pull(tab) == "20"
 }
 
 test "letting go of a hard pull brings its gauge within the grip at once, and saves the foot" {
