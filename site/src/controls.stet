@@ -55,6 +55,9 @@ table arrow_of(key: Str) -> Arrow? {
 }
 
 pub fn key_down(event: KeyEvent) {
+  // A Mac doesn't report an arrow that's let go while Command is down.
+  if event.key == "Meta" { @hand.release_arrows() }
+
   arrow = arrow_of(event.key) else return
   if event.alt or event.ctrl or event.meta { return }
   event.prevent_default()

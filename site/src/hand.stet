@@ -25,6 +25,8 @@ pub fn Hand.move(edit self, at: Vec2) {
 
 pub fn Hand.let_go(edit self) { (@drag, @arrows) = (none, []) }
 
+pub fn Hand.release_arrows(edit self) { @arrows = [] }
+
 pub fn Hand.set_arrow(edit self, arrow: Arrow, is_down: Bool) {
   @arrows.retain(other => other != arrow)
   if is_down { @arrows.push(arrow) }
