@@ -254,12 +254,17 @@ test "once no arrow is down on a Mac, the leg isn't held, whatever keys came bef
   }
 }
 
-test "Command leaves a drag alone" {
+// A page test can't see whether the menu opens, so test/menu.py checks that.
+test "a drag goes on through Command and a call for the browser's menu, until it's released" {
   set_time_limit(180s)
   tab = open_flat()
   pull(tab, 0.2)
   tab.press("meta")
   expect settled_pull(tab) == "20"
+  tab.fire_event(css("canvas"), "contextmenu")
+  expect settled_pull(tab) == "20"
+  tab.pointer_up()
+  expect settled_pull(tab) == "0"
 }
 
 test "letting go of a hard pull brings its gauge within the grip at once, and saves the foot" {

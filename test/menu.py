@@ -1,0 +1,115 @@
+#!/usr/bin/env python3
+"""Asks for the browser's menu on the built page, in Chromium.
+
+This is a script because a page test can't right-click during a drag, or see whether a menu opens.
+"""
+import functools, http.server, json, os, shutil, subprocess, tempfile, threading, time
+
+WIDTH, HEIGHT = 640, 360
+
+# The hardest pull is a drag of 26 cells, and this window is 86 cells high.
+FULL_PULL = 26 * HEIGHT / 86
+
+
+class QuietFiles(http.server.SimpleHTTPRequestHandler):
+    def log_message(self, *_):
+        pass
+
+
+class Tab:
+    """Drives Chromium by its DevTools protocol, which it reads from fd 3 and answers on fd 4."""
+
+    def __init__(self, profile):
+        chromium = os.environ.get("CHROME_PATH") or shutil.which("chromium") or "google-chrome"
+        flags = ["--headless", "--remote-debugging-pipe", f"--user-data-dir={profile}"]
+        flags += ["--enable-unsafe-webgpu", "--use-webgpu-adapter=swiftshader"]
+        flags += ["--enable-features=Vulkan", "--use-vulkan=swiftshader", "--use-angle=swiftshader"]
+        if os.environ.get("STET_NO_BROWSER_SANDBOX") == "1":
+            flags.append("--no-sandbox")
+        self.process = subprocess.Popen(
+            ["sh", "-c", 'exec "$@" 3<&0 4>&1 >/dev/null 2>&1', "sh", chromium, *flags],
+            stdin=subprocess.PIPE,
+            stdout=subprocess.PIPE,
+        )
+        self.session = {}
+        target = self.call("Target.createTarget", url="about:blank")
+        self.session = self.call("Target.attachToTarget", flatten=True, **target)
+
+    def call(self, method, **params):
+        message = {"id": 1, "method": method, "params": params, **self.session}
+        self.process.stdin.write(json.dumps(message).encode() + b"\0")
+        self.process.stdin.flush()
+        while True:
+            text = b""
+            while (byte := self.process.stdout.read(1)) != b"\0":
+                assert byte, "Chromium has gone"
+                text += byte
+            reply = json.loads(text)
+            assert "error" not in reply, reply
+            if "id" in reply:
+                return reply["result"]
+
+    def evaluate(self, script):
+        return self.call("Runtime.evaluate", expression=script)["result"].get("value")
+
+    def mouse(self, kind, x, y, button, buttons):
+        self.call("Input.dispatchMouseEvent", type=kind, x=x, y=y, button=button, buttons=buttons)
+
+    def right_click(self, x, y, held=0):
+        self.mouse("mousePressed", x, y, "right", held | 2)
+        self.mouse("mouseReleased", x, y, "right", held)
+
+    def wait_until(self, script):
+        deadline = time.monotonic() + 60
+        while not self.evaluate(script):
+            assert time.monotonic() < deadline, f"never true: {script}"
+            time.sleep(0.1)
+
+    def opens_menu(self):
+        self.wait_until("menus.length == 1")
+        return self.evaluate("menus.pop()")
+
+
+PULL = "document.querySelector('.gauge .number')?.textContent"
+
+
+def open_page(tab, port):
+    size = {"width": WIDTH, "height": HEIGHT, "deviceScaleFactor": 0.25, "mobile": False}
+    tab.call("Emulation.setDeviceMetricsOverride", **size)
+    tab.call("Emulation.setFocusEmulationEnabled", enabled=True)
+    tab.call("Page.navigate", url=f"http://127.0.0.1:{port}/")
+    tab.wait_until(f"{PULL} > 0")
+
+    # This listener comes last. It notes whether the menu would open, and then keeps it shut.
+    tab.evaluate("""menus = []; addEventListener("contextmenu", event => {
+        menus.push(!event.defaultPrevented); event.preventDefault() })""")
+
+
+def check_drag(tab):
+    x, y = 400, 250 - 0.2 * FULL_PULL
+    tab.mouse("mousePressed", 400, 250, "left", 1)
+    tab.mouse("mouseMoved", x, y, "left", 1)
+    tab.wait_until(f"{PULL} == 20")
+    tab.right_click(x, y, held=1)
+    assert not tab.opens_menu(), "the menu opened during a drag"
+
+    # A pull that had been let go would be gone in a third of a second of the page's time.
+    for _ in range(2):
+        clock = "document.querySelectorAll('.tally span')[1].textContent"
+        tab.wait_until(f"{clock} != '{tab.evaluate(clock)}'")
+    assert tab.evaluate(PULL) == "20", "the drag didn't go on"
+    tab.mouse("mouseReleased", x, y, "left", 0)
+    tab.wait_until(f"{PULL} == 0")
+
+
+with tempfile.TemporaryDirectory(ignore_cleanup_errors=True) as profile:
+    files = functools.partial(QuietFiles, directory=os.environ["SITE"])
+    server = http.server.ThreadingHTTPServer(("127.0.0.1", 0), files)
+    threading.Thread(target=server.serve_forever, daemon=True).start()
+    tab = Tab(profile)
+    try:
+        open_page(tab, server.server_port)
+        check_drag(tab)
+    finally:
+        tab.process.terminate()
+        tab.process.wait()
