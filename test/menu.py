@@ -3,7 +3,8 @@
 
 This is a script because a page test can't right-click during a drag, or see whether a menu opens.
 """
-import functools, http.server, json, os, shutil, subprocess, tempfile, threading, time
+import http.server, json, os, shutil, subprocess, tempfile, threading, time
+from functools import partial
 
 WIDTH, HEIGHT = 640, 360
 
@@ -55,6 +56,13 @@ class Tab:
     def mouse(self, kind, x, y, button, buttons):
         self.call("Input.dispatchMouseEvent", type=kind, x=x, y=y, button=button, buttons=buttons)
 
+    def key(self, key, code, *kinds):
+        for kind in kinds:
+            self.call("Input.dispatchKeyEvent", type=kind, key=key, windowsVirtualKeyCode=code)
+
+    def touch(self, kind, *points):
+        self.call("Input.dispatchTouchEvent", type=kind, touchPoints=points)
+
     def right_click(self, x, y, held=0):
         self.mouse("mousePressed", x, y, "right", held | 2)
         self.mouse("mouseReleased", x, y, "right", held)
@@ -78,7 +86,7 @@ def open_page(tab, port):
     tab.call("Emulation.setDeviceMetricsOverride", **size)
     tab.call("Emulation.setFocusEmulationEnabled", enabled=True)
     tab.call("Page.navigate", url=f"http://127.0.0.1:{port}/")
-    tab.wait_until(f"{PULL} > 0")
+    tab.wait_until(f"!window.menus && {PULL} > 0")
 
     # This listener comes last. It notes whether the menu would open, and then keeps it shut.
     tab.evaluate("""menus = []; addEventListener("contextmenu", event => {
@@ -102,14 +110,52 @@ def check_drag(tab):
     tab.wait_until(f"{PULL} == 0")
 
 
+def check_every_hold(tab):
+    """However it's asked for, the menu stays shut just while something holds the leg."""
+    holds = {
+        "the mouse": (
+            lambda: tab.mouse("mousePressed", 400, 250, "left", 1),
+            lambda: tab.mouse("mouseReleased", 400, 250, "left", 0),
+        ),
+        "a finger": (
+            lambda: tab.touch("touchStart", {"x": 400, "y": 250}),
+            lambda: tab.touch("touchEnd"),
+        ),
+    }
+    for code, arrow in enumerate(["ArrowLeft", "ArrowUp", "ArrowRight", "ArrowDown"], 37):
+        holds[arrow] = [partial(tab.key, arrow, code, kind) for kind in ["rawKeyDown", "keyUp"]]
+
+    box = "document.querySelector('button').getBoundingClientRect()"
+    button = tab.evaluate(f"{box}.x") + 10, tab.evaluate(f"{box}.y") + 10
+    asks = {
+        "a right click": lambda held: tab.right_click(400, 250, held),
+        "a right click on a button": lambda held: tab.right_click(*button, held),
+        "the menu key": lambda _: tab.key("ContextMenu", 93, "rawKeyDown", "keyUp"),
+    }
+
+    wrong = []
+    for hold, (press, release) in holds.items():
+        for name, ask in asks.items():
+            press()
+            ask(1 if hold == "the mouse" else 0)
+            if tab.opens_menu():
+                wrong.append(f"{name} opens the menu while {hold} holds the leg")
+            release()
+            ask(0)
+            if not tab.opens_menu():
+                wrong.append(f"{name} opens no menu after {hold} has let go")
+    assert not wrong, "\n".join(wrong)
+
+
 with tempfile.TemporaryDirectory(ignore_cleanup_errors=True) as profile:
-    files = functools.partial(QuietFiles, directory=os.environ["SITE"])
+    files = partial(QuietFiles, directory=os.environ["SITE"])
     server = http.server.ThreadingHTTPServer(("127.0.0.1", 0), files)
     threading.Thread(target=server.serve_forever, daemon=True).start()
     tab = Tab(profile)
     try:
-        open_page(tab, server.server_port)
-        check_drag(tab)
+        for check in [check_every_hold, check_drag]:
+            open_page(tab, server.server_port)
+            check(tab)
     finally:
         tab.process.terminate()
         tab.process.wait()
