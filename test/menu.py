@@ -136,6 +136,7 @@ def check_every_hold(tab):
     wrong = []
     for hold, (press, release) in holds.items():
         for name, ask in asks.items():
+            tab.evaluate("document.activeElement.blur()")  # Players seldom have a button focused.
             press()
             ask(1 if hold == "the mouse" else 0)
             if tab.opens_menu():

@@ -53,7 +53,12 @@ task play {
 }
 
 view Page() {
-  <main class="light" on.keydown={controls.key_down(event)} on.keyup={controls.key_up(event)}>
+  <main
+    class="light"
+    on.keydown={controls.key_down(event)}
+    on.keyup={controls.key_up(event)}
+    on.contextmenu={controls.ask_for_menu(event)}
+  >
     <canvas
       role="img"
       aria-label="A walker whose red boots are stuck in a mudflat, which is cut away to show its sand, ooze and clay."

@@ -69,6 +69,11 @@ pub fn key_up(event: KeyEvent) {
   if arrow_of(event.key) is some(arrow) { @hand.set_arrow(arrow, false) }
 }
 
+// The browser's menu would swallow the release of a drag or an arrow.
+pub fn ask_for_menu(event: PointerEvent) {
+  if @hand.is_holding() { event.prevent_default() }
+}
+
 // A key that's let go in another window is never reported.
 task let_go_on_leaving {
   loop {

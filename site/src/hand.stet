@@ -32,13 +32,18 @@ pub fn Hand.set_arrow(edit self, arrow: Arrow, is_down: Bool) {
   if is_down { @arrows.push(arrow) }
 }
 
+pub fn Hand.is_holding(self) -> Bool { @drag is not none or not @arrows.is_empty() }
+
 // Call this once for each step of the world.
 pub fn Hand.tug(edit self) -> Tug {
   claim never panics
 
   if @drag is some(drag) { @follow((drag.to - drag.from) / reach) } else { @follow_arrows() }
-  is_holding = @drag is not none or not @arrows.is_empty()
-  Tug { is_holding, pull: (@pull * 100.0).round().to_int_clamped(0, 100), lean: @lean }
+  Tug {
+    is_holding: @is_holding(),
+    pull: (@pull * 100.0).round().to_int_clamped(0, 100),
+    lean: @lean,
+  }
 }
 
 fn Hand.follow(edit self, offset: Vec2) {
