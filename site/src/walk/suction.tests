@@ -1,5 +1,5 @@
 import shading { vec2 }
-import ../flat/cell { full }
+import ../flat/cell { Cell, full }
 import ../flat/helpers { level, top, with_pit }
 import ./boot { Pose }
 
@@ -28,6 +28,14 @@ test "a crack behind the boot needn't go as deep to a raised heel as to a lowere
 
 test "the hollow runs from the sole down to the floor" {
   expect hollow(with_pit(:clay, 1, 7), sole) == [grid.place(100, top + 5), grid.place(100, top + 6)]
+}
+
+test "a pocket of water that's buried below the floor isn't part of the hollow" {
+  var cells = with_pit(:clay, 1, 7).cells
+  for row in 24..=27 { cells[grid.place(100, row)] = Cell { water: full } }
+  ground = Ground(cells)
+  expect hollow(ground, sole) == [grid.place(100, 19), grid.place(100, 20)]
+  expect not is_flooded(ground, sole)
 }
 
 test "a hollow is flooded once it's more than half water, and solid mud never is" {
