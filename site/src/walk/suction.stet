@@ -45,16 +45,55 @@ pub fn is_flooded(ground: Ground, sole: [Place]) -> Bool {
   cells.sum(at => ground.cells[at].free_water()) > cells.sum(at => ground.cells[at].air())
 }
 
+// Whether `at` is `top` or straight below it, with no full cell from the one down to the other.
+spec fn is_open_below(ground: Ground, top: Place, at: Place) -> Bool {
+  grid.column_of(at) == grid.column_of(top) and top <= at and every between: Place {
+    if grid.column_of(between) == grid.column_of(top) and top <= between <= at {
+      ground.cells[between].gap() > 0
+    }
+  }
+}
+
+// Whether `cells` has all that's open below `top`.
+spec fn reaches_floor(ground: Ground, cells: [Place], top: Place) -> Bool {
+  every at: Place {
+    if is_open_below(ground, top, at) { cells.has(at) }
+  }
+}
+
 // The cells under a sole that aren't full of mud, from the sole down to the floor.
 pub fn hollow(ground: Ground, sole: [Place]) -> List<Place> {
   claim result.size <= sole.size * grid.rows
 
+  // It goes all the way down to the floor, and nothing that's buried below that is part of it.
+  claim every top in sole { reaches_floor(ground, result, top) }
+  claim every at in result {
+    any top in sole { is_open_below(ground, top, at) }
+  }
+
   var cells = List<Place>()
-  for top in sole {
+  for k, top in sole {
+    invariant every done in sole[..k] { reaches_floor(ground, cells, done) }
+    invariant every done in cells { reaches_floor(ground, cells, done) }
+
+    spec earlier = cells
     for at in top..grid.size by grid.columns {
+      invariant every done in earlier { cells.has(done) }
+      invariant every done in cells {
+        earlier.has(done) or (done < at and is_open_below(ground, top, done))
+      }
+
+      invariant every above: Place {
+        if above < at and top <= above and grid.column_of(above) == grid.column_of(top) {
+          cells.has(above) and ground.cells[above].gap() > 0
+        }
+      }
+
       if ground.cells[at].gap() == 0 or cells.has(at) { break }
       cells.push(at)
     }
+
+    prove reaches_floor(ground, cells, top)
   }
 
   cells
