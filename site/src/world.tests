@@ -1,0 +1,163 @@
+// Tests that the panels leave the walker in sight.
+import shading { Camera2d, Vec2, vec2 }
+import test_tabs { BoundingBox, BrowserTab, becomes_true, css, open_blank_tab, wait }
+import ./walk/autopilot
+import ./walk/boot { Pose }
+
+type Screen = (Int, Int)
+
+const screens: List<Screen> = [
+  (320, 568), (360, 640), (390, 664), (390, 844), (640, 360), (960, 600),
+]
+
+// A box of the world, in cells.
+data Area { from: Vec2, to: Vec2 }
+
+fn Area.around(points: [Vec2]) -> Area {
+  var area = Area { from: points[0], to: points[0] }
+  for point in points {
+    area = Area { from: area.from.min(point), to: area.to.max(point) }
+  }
+
+  area
+}
+
+fn Area.in_pixels(self, camera: Camera, screen: Screen) -> BoundingBox {
+  view = camera.view(F32(screen.0) / F32(screen.1))
+  scale = F32(screen.1) / view.size.y
+  (corner, size) = ((@from - view.top_left) * scale, (@to - @from) * scale)
+  BoundingBox { x: F64(corner.x), y: F64(corner.y), width: F64(size.x), height: F64(size.y) }
+}
+
+// A boot, with this many cells under its sole.
+fn boot_area(pose: Pose, under: F32) -> Area {
+  (x, y) = (boot.half_length, -boot.height)
+  corners = [vec2(-x, 0.0), vec2(x, 0.0), vec2(-x, y), vec2(x, y)].map(at => pose.to_world(at))
+  area = Area.around(corners)
+  Area { ..area, to: area.to + vec2(0.0, under) }
+}
+
+fn World.boot_areas(self) -> List<Area> {
+  [boot_area(@crossing.held.pose, 5.0), boot_area(@crossing.other.pose, 0.0)]
+}
+
+// All of the head from its back to its nose, including what's under the hat.
+fn World.face_area(self) -> Area {
+  middle = @posture.place(0.8, -20.0)
+  Area { from: middle - vec2(5.6, 5.6), to: middle + vec2(6.5, 5.6) }
+}
+
+fn open_on(screen: Screen, is_touch: Bool) -> BrowserTab {
+  tab = open_blank_tab()
+  tab.add_gpu()
+  if is_touch { tab.add_touch_screen() }
+  tab.resize(screen.0, screen.1)
+  tab.visit("/")
+  tab.set_gpu_drawing(false)
+  tab
+}
+
+fn is_inside(inner: BoundingBox, outer: BoundingBox) -> Bool {
+  outer.x <= inner.x
+    and inner.x + inner.width <= outer.x + outer.width
+    and outer.y <= inner.y
+    and inner.y + inner.height <= outer.y + outer.height
+}
+
+fn are_apart(boxes: [BoundingBox]) -> Bool {
+  boxes.all(box => boxes.count(other => box.overlaps(other)) == 1)
+}
+
+// The panels are on the screen, and cover neither each other nor any of these boxes.
+fn expect_clear(tab: BrowserTab, screen: Screen, sights: [BoundingBox]) {
+  panels = tab.bounding_boxes(css(".panel"))
+  window = BoundingBox { x: 0.0, y: 0.0, width: F64(screen.0), height: F64(screen.1) }
+  expect panels.all(panel => is_inside(panel, window)) and are_apart(panels)
+  for sight in sights { expect panels.filter(panel => panel.overlaps(sight)) == [] }
+}
+
+// A test can't see into the page, so it steps a world of its own to learn where the walker is.
+fn World.watch(edit self, tab: BrowserTab, seconds: Int) {
+  wait(1s * seconds)
+  for _ in 0..seconds * 60 { @step(autopilot.tug(@crossing)) }
+  expect @crossing.phase == :stuck and tab.texts(css("h2")) == [@readout().hint.title]
+}
+
+fn World.sights(self, screen: Screen) -> List<BoundingBox> {
+  (@boot_areas() + [@face_area()]).map(area => area.in_pixels(@camera, screen))
+}
+
+// The picture has the boots and the face where this world does.
+fn World.expect_drawn(self, tab: BrowserTab, screen: Screen) {
+  tab.set_gpu_drawing(true)
+  wait(35ms)
+  tab.set_gpu_drawing(false)
+  shaft = vec2(boot.shaft_middle, -11.5)
+  points = [
+    @crossing.held.pose.to_world(shaft),
+    @crossing.other.pose.to_world(shaft),
+    @posture.place(2.5, -18.8),
+  ]
+  colors = points.map(point => {
+    at = Area.around([point]).in_pixels(@camera, screen)
+    tab.color_at(css("canvas"), at.x, at.y)
+  })
+
+  expect colors[..2].all(red => red.r > 150 and red.g < 90 and red.b < 90)
+  expect colors[2].r > 200 and colors[2].r > colors[2].g > colors[2].b > 90
+}
+
+const invitation = "Press anywhere to take the leg."
+
+test "a watcher is invited, and can see the boots, the face and under the sole" with test_tabs {
+  set_time_limit(180s)
+  screen = each(screens)
+  tab = open_on(screen, false)
+  var world = World(1)
+  for seconds in [2, 7] {
+    world.watch(tab, seconds)
+    expect tab.is_visible(invitation)
+    expect_clear(tab, screen, world.sights(screen))
+  }
+
+  world.expect_drawn(tab, screen)
+}
+
+test "a boot that's deep in ooze is in sight on the smallest phone, played or watched"
+    with test_tabs {
+  set_time_limit(180s)
+  tab = open_on(screens[0], true)
+  var world = World(1)
+  world.watch(tab, 16)
+  expect world.readout().hint == :ooze and world.crossing.held.pose.at.y > 22.0
+
+  tab.finger_down(css("canvas"), 160.0, 300.0)
+  wait(1s)
+  for _ in 0..60 { world.step(Tug { is_holding: true }) }
+  expect not tab.is_visible(invitation)
+  expect_clear(tab, screens[0], world.sights(screens[0]))
+
+  tab.finger_up()
+  tab.tap("Watch")
+  world.watch(tab, 1)
+  expect tab.is_visible(invitation)
+  expect_clear(tab, screens[0], world.sights(screens[0]))
+  world.expect_drawn(tab, screens[0])
+}
+
+test "a finger that rests on the invitation takes the leg, and then pulls it" with test_tabs {
+  set_time_limit(180s)
+  tab = open_on((390, 664), true)
+  box = tab.bounding_box(css(".invitation"))
+  (x, y) = (box.x + box.width / 2.0, box.y + box.height / 2.0)
+  tab.finger_down(css("canvas"), x, y)
+  wait(2s)
+  expect not tab.is_visible(invitation) and tab.texts(css(".gauge .number"))[0] == "0"
+
+  // The hardest pull is a drag of 26 cells, and this screen is 68 cells wide.
+  for pull in [20, 70] {
+    tab.finger_move(css("canvas"), x, y - F64(pull) / 100.0 * 26.0 * 390.0 / 68.0)
+    wait(600ms)
+    expect tab.texts(css(".gauge .number"))[0] == "{pull}"
+  }
+}
