@@ -1,6 +1,7 @@
 // Tests that the panels leave the walker in sight.
 import shading { Camera2d, Vec2, vec2 }
 import test_tabs { BoundingBox, BrowserTab, becomes_true, css, open_blank_tab, wait }
+import ./readout { Hint }
 import ./walk/autopilot
 import ./walk/boot { Pose }
 
@@ -160,4 +161,83 @@ test "a finger that rests on the invitation takes the leg, and then pulls it" wi
     wait(600ms)
     expect tab.texts(css(".gauge .number"))[0] == "{pull}"
   }
+}
+
+// While a boot is stuck, the boots and the face keep to these parts of what this camera shows. The
+// lowest that matters is under a tilted boot in ooze, while the camera looks up at the far bank.
+const still_camera = Camera { x: 0.0, width: 68.0 }
+const boots_room = Area { from: vec2(-27.0, -15.0), to: vec2(27.0, 37.5) }
+const face_room = Area { from: vec2(-20.0, -39.5), to: vec2(27.0, -10.0) }
+
+// Goes to every extreme in turn before freeing a boot. It rocks one that's still at its deepest,
+// pulls too hard while leaning each way, and steps as far as `stride` leans.
+fn tug_to_extremes(crossing: Crossing, stride: F32) -> Tug {
+  steps = crossing.tick - crossing.since
+  match crossing.phase {
+    :stuck if steps < 240 => Tug {
+      is_holding: true,
+      pull: if steps >= 120 and crossing.held.foot.slide < 80 { 100 } else { 0 },
+      lean: if steps / (if steps < 120 { 15 } else { 60 }) % 2 == 0 { 1.0 } else { -1.0 },
+    }
+    :swinging(_) => Tug { is_holding: steps < 2, lean: stride }
+    else => autopilot.tug(crossing)
+  }
+}
+
+test "a stuck walker keeps to the room that the panels leave, all the way across" {
+  set_time_limit(180s)
+  (seed, stride) = each((u16(1), F32(-1.0)), (13, -1.0), (1, 0.3), (4, 0.8), (5, 1.0), (7, 1.0))
+  var world = World(seed)
+  while not world.crossing.is_over() {
+    world.step(tug_to_extremes(world.crossing, stride))
+    if world.crossing.phase != :stuck { continue }
+    for screen in screens {
+      boxes = world.sights(screen)
+      expect boxes[..2].all(box => is_inside(box, boots_room.in_pixels(still_camera, screen)))
+      expect is_inside(boxes[2], face_room.in_pixels(still_camera, screen))
+    }
+  }
+
+  expect world.crossing.phase == :across
+}
+
+// Each of the words, gauges and buttons is within a panel, clear of the others, and at least as
+// high as a line of small type.
+fn expect_readable(tab: BrowserTab) {
+  panels = tab.bounding_boxes(css(".panel"))
+  words = tab.bounding_boxes(css("h2, [role=status] p, .gauge > span, .tally span, button"))
+  grip = tab.bounding_box(css(".grip"))
+  parts = words + tab.bounding_boxes(css(".track, progress"))
+  expect words.size == 11 and words.all(box => box.height >= 14.0)
+  expect are_apart(parts) and not grip.overlaps(tab.bounding_box(css("[role=status] p")))
+  expect (parts + [grip]).all(part => panels.any(panel => is_inside(part, panel)))
+  expect not tab.overflows_horizontally(css(".panel, .gauge > span"))
+}
+
+// Waits for a hint, and then tries each screen with the invitation up.
+fn expect_room_with(hint: Hint, tab: BrowserTab) {
+  expect becomes_true(2m, () => tab.texts(css("h2")) == [hint.title])
+  if not tab.is_visible(invitation) { tab.click("Watch") }
+  for screen in screens {
+    tab.resize(screen.0, screen.1)
+    expect_clear(
+      tab,
+      screen,
+      [boots_room, face_room].map(room => room.in_pixels(still_camera, screen)),
+    )
+    expect_readable(tab)
+  }
+
+  expect tab.is_visible(invitation) and tab.texts(css("h2")) == [hint.title]
+}
+
+test "the panels leave that room on each screen, with each hint for a stuck boot" with test_tabs {
+  set_time_limit(10m)
+  tab = open_on(screens[0], each(false, true))
+  tab.set_frame_rate(15)
+  for hint in [Hint.sand, :sliding, :clay, :vented, :ooze] { expect_room_with(hint, tab) }
+
+  // Left alone, the walker would be across before the tide came in.
+  tab.click("Watch")
+  expect_room_with(:flooded, tab)
 }
