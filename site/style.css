@@ -45,20 +45,42 @@ canvas:active { cursor: grabbing; }
 
 .invitation, .no-gpu { bottom: 1rem; left: 50%; width: max-content; max-width: calc(100% - 1rem); translate: -50%; padding-block: 0.5rem; text-align: center; }
 
+/* The panels leave room for a stuck walker, which site/src/world.tests measures. In a wide window
+   that takes nearly all of the height, and 32vh to each side of the middle. */
+@media (min-aspect-ratio: 3 / 2) {
+  .invitation { left: auto; right: 1rem; width: min(16rem, 50vw - 32vh - 1rem); translate: none; }
+}
+
+/* A narrow one has more room in the sky than under the soles, so the invitation goes there. */
 @media (max-width: 720px) {
-  .gauges { inset: 0.5rem 0.5rem auto; width: auto; }
+  .gauges, .invitation { position: relative; inset: auto; width: auto; max-width: none; margin: 0.5rem 0.5rem 0; translate: none; }
   .journey { inset: auto 0.5rem 0.5rem; width: auto; }
   .journey h1 { display: none; }
-  .invitation { bottom: 7.5rem; }
+}
+
+/* A short phone has only a strip above the face, and another under the soles. */
+@media (max-width: 720px) and (min-aspect-ratio: 1 / 2) and ((orientation: portrait) or (min-height: 481px)) {
+  .panel { padding: 0.25rem 0.6rem; border-radius: 0.6rem; font-size: 0.75rem; line-height: 1.25; }
+  .panel h2 { font-size: 0.95rem; line-height: 1.2; }
+  .panel button { padding-inline: 0.5rem; font-size: inherit; }
+  .gauges, .invitation { margin: 0.25rem 0.25rem 0; }
+  .gauges { display: grid; grid-template-columns: 1fr 1fr; column-gap: 0.75rem; }
+  .gauges [role="status"] { grid-column: span 2; min-height: 4rem; }
+  .gauge { grid-template-columns: auto 1fr 1.4rem; }
+  .journey { inset: auto 0.25rem 0.25rem; grid-template-columns: 1fr auto; gap: 0 0.5rem; align-items: center; }
+  .journey .row { grid-area: 1 / 2 / span 2; }
+  .tally { flex-wrap: wrap; column-gap: 0.5rem; font-size: inherit; }
 }
 
 /* A phone on its side has to leave the middle clear for the walker. */
 @media (max-height: 480px) and (orientation: landscape) {
-  .panel { padding: 0.4rem 0.6rem; font-size: 0.75rem; }
+  .panel { position: fixed; margin: 0; padding: 0.4rem 0.6rem; font-size: 0.75rem; }
   .panel h1, .panel h2 { font-size: 0.95rem; }
-  .gauges { inset: 0.5rem auto auto 0.5rem; width: 13.5rem; }
-  .gauges [role="status"] { min-height: 4.8rem; }
-  .journey { inset: 0.5rem 0.5rem auto auto; width: 13.5rem; }
+  .panel button { padding-inline: 0.5rem; font-size: inherit; }
+  .gauges, .journey, .invitation { width: 12.25rem; translate: none; }
+  .gauges { inset: 0.5rem auto auto 0.5rem; }
+  .gauges [role="status"] { min-height: 5.4rem; }
+  .journey { inset: 0.5rem 0.5rem auto auto; }
   .tally { font-size: 0.7rem; }
-  .invitation { bottom: 0.4rem; }
+  .invitation { inset: auto 0.5rem 0.5rem auto; }
 }
