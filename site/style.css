@@ -44,6 +44,7 @@ canvas:active { cursor: grabbing; }
 .tally { display: flex; justify-content: space-between; font-size: 0.8rem; font-variant-numeric: tabular-nums; }
 
 .invitation, .no-gpu { bottom: 1rem; left: 50%; width: max-content; max-width: calc(100% - 1rem); translate: -50%; padding-block: 0.5rem; text-align: center; }
+.invitation .wide-only { white-space: nowrap; }
 
 /* The panels leave room for a stuck walker, which site/src/world.tests measures. In a wide window
    that takes nearly all of the height, and 32vh to each side of the middle. */
