@@ -57,9 +57,9 @@ pub view Journey(readout: Readout, is_watching: Bool, on.watch, on.restart) {
 pub view Invitation() {
   <p class="panel invitation">
     <strong>"Press anywhere to take the leg."</strong>
-    " Drag up to pull, and sideways to rock."
+    " Drag up to pull, and sideways to rock. "
     <span class="wide-only">
-      " Or use "
+      "Or use "
       <KeyCaps keys="up"/> <KeyCaps keys="down"/> <KeyCaps keys="left"/> <KeyCaps keys="right"/>
     </span>
   </p>
