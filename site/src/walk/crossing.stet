@@ -19,6 +19,9 @@ pub type Phase = stuck | slipped | swinging(x: F32) | treading(x: F32) | across 
 // A foot can be put back twice, and the third slip loses the boot.
 pub const most_slips = 3
 
+// The x of the boot that's in front as a crossing begins.
+pub const front_boot: F32 = 67.0
+
 // A foot that has slipped out stays out for at least this many steps.
 const wobble_ticks = 90
 
@@ -47,7 +50,7 @@ pub fn Crossing.new(seed: u16, tick: Size = 0) -> Crossing {
 // Begins with both boots already stuck.
 pub fn Crossing.over(take ground: Ground, seed: u16) -> Crossing {
   held = plant(edit ground, 42.0, Pose { at: vec2(0.0, -50.0) })
-  other = plant(edit ground, 67.0, held.pose)
+  other = plant(edit ground, front_boot, held.pose)
   Crossing { seed, pressures: List.filled(grid.size, 0), ground, held, other }
 }
 
