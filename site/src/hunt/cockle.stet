@@ -11,4 +11,30 @@ pub table Kind | worth: u8 | need: Force | radius: F32 {
 // How far along the flat the middle of a sole can land from a cockle, and still reach it.
 pub const reach = 3
 
-pub data Cockle { kind: Kind, x: Column, y: F32 }
+// It takes this many steps of enough suction to draw one up.
+pub const steps_to_draw = 2 * 60
+
+pub type Drawn = Int where 0 <= it <= steps_to_draw
+
+pub type Place = mud | bucket | lost
+
+// `x` and `y` are where its middle is in the mud, or last was.
+pub data Cockle { kind: Kind, x: Column, y: F32, drawn: Drawn = 0, place: Place = :mud }
+
+pub fn Cockle.is_up(self) -> Bool { @drawn == steps_to_draw }
+
+// Whether it's there to be had by a boot that lands at `landing`.
+pub fn Cockle.is_reached_from(self, landing: F32) -> Bool {
+  claim result == (@place == :mud and (landing - F32(@x)).abs() <= 3.0)
+
+  @place == :mud and (landing - F32(@x)).abs() <= F32(reach)
+}
+
+// It goes an even share of the way that's left, so it meets the sole just as it's up.
+pub fn Cockle.rise(edit self, sole_y: F32) {
+  require not @is_up()
+
+  y = @y + (sole_y + @kind.radius - @y) / F32(steps_to_draw - @drawn)
+  if y < @y { @y = y }
+  @drawn += 1
+}

@@ -55,7 +55,7 @@ pub fn Crossing.over(take ground: Ground, seed: u16) -> Crossing {
 }
 
 fn plant(edit ground: Ground, x: F32, other: Pose) -> Leg {
-  var leg = Leg { pose: Pose { at: vec2(x, terrain.level - 4.0) }, bed: stride.bed(ground, x) }
+  var leg = Leg { pose: Pose { at: vec2(x, terrain.level - 4.0) }, landed_at: x, bed: stride.bed(ground, x) }
   var tick = 0
   while not stride.tread(edit leg, edit ground, x, other) {
     slump.step(edit ground, tick)
@@ -185,7 +185,7 @@ fn Crossing.swing(edit self, tug: Tug, aim: F32) {
   x = if tug.is_holding { stride.landing(@other.pose, tug.lean) } else { aim }
   @phase = :swinging(x)
   if stride.swing(edit @held, edit @ground, x, @other.pose) and not tug.is_holding {
-    @held.bed = stride.bed(@ground, x)
+    (@held.landed_at, @held.bed) = (x, stride.bed(@ground, x))
     @enter(:treading(x))
   }
 }

@@ -10,11 +10,13 @@ import ./suction { Hold }
 // What the player does to the leg. `lean` runs from -1.0, which is backward, to 1.0.
 pub data Tug { is_holding: Bool = false, pull: Force = 0, lean: F32 = 0.0 }
 
-// `bed` is the y that the sole sinks to. `packed` is the mud that this stroke of rocking has pushed
+// `landed_at` is the x that the middle of the sole came down at, which rocking may shift it from,
+// and `bed` is the y that it sinks to. `packed` is the mud that this stroke of rocking has pushed
 // ahead of it, and `trapped_air` is what was under the sole when it was last sealed. `pace` is
 // how far the boot has turned in a step, on average over about the last second.
 pub data Leg {
   pose: Pose,
+  landed_at: F32,
   bed: F32,
   foot: Foot = Foot(),
   packed: Packed = 0,

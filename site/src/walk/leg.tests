@@ -6,7 +6,12 @@ const far_away = Pose { at: vec2(300.0, -30.0) }
 
 // Treads a boot this deep into level clay, at x = 100.
 fn sunk(edit ground: Ground, depth: F32) -> Leg {
-  var leg = Leg { pose: Pose { at: vec2(100.0, F32(top)) }, bed: F32(top) + depth }
+  var leg = Leg {
+    pose: Pose { at: vec2(100.0, F32(top)) },
+    landed_at: 100.0,
+    bed: F32(top) + depth,
+  }
+
   while not stride.tread(edit leg, edit ground, 100.0, far_away) {}
   leg
 }
@@ -41,6 +46,6 @@ test "the deeper a boot is, the more the mud drags on it" {
 
 test "a boot is only up once its sole is about level with the mud" {
   (depth, is_up) = each((F32(0.4), true), (F32(0.6), false), (F32(9.0), false))
-  leg = Leg { pose: Pose { at: vec2(100.0, F32(top) + depth) }, bed: 23.0 }
+  leg = Leg { pose: Pose { at: vec2(100.0, F32(top) + depth) }, landed_at: 100.0, bed: 23.0 }
   expect leg.is_up(level(:clay)) == is_up
 }
