@@ -52,7 +52,7 @@ fn hint(crossing: Crossing) -> Hint {
   match crossing.phase {
     :stuck if crossing.held.foot.slide > 0 => :sliding
     :stuck if crossing.hold.vent is not none => :vented
-    :stuck if tide.level(crossing.tick) < terrain.level => :flooded
+    :stuck if tide.covers_flat(crossing.tick) => :flooded
     :stuck => main_soil(press.soil_near(crossing.ground, pose.at.x, crossing.held.bed + 0.5))
     :slipped => :slipped
     :swinging(_) | :treading(_) => :free

@@ -18,6 +18,24 @@ pub fn level(tick: Size) -> F32 {
   terrain.level + 9.0 - (phase * tau).cos() * 11.5
 }
 
+// The first step of each period at which the sea is over the flat, and the first after that at
+// which it isn't.
+pub const comes_in = first_step(0, true)
+const goes_out = first_step(comes_in, false)
+
+fn first_step(from: Size, is_covered: Bool) -> Size {
+  var tick = from
+  while (level(tick) < terrain.level) != is_covered { tick += 1 }
+  tick
+}
+
+pub fn covers_flat(tick: Size) -> Bool { comes_in <= tick % period < goes_out }
+
+// The number of steps until the sea covers the flat, which is 0 while it does.
+pub fn steps_until_in(tick: Size) -> Size {
+  if covers_flat(tick) { 0 } else { (comes_in - tick % period).floor_mod(period) }
+}
+
 // Whether there's no solid mud or boot in a cell, or anywhere above it.
 spec fn is_under_sky(cells: [Cell], at: Place) -> Bool {
   every row in 0..=grid.row_of(at) { cells[grid.place(grid.column_of(at), row)].gap() > 0 }

@@ -27,3 +27,11 @@ test "the tide is over the flat once in every 200 seconds, for about a fifth of 
     expect is_in == (119 <= second % 200 <= 161)
   }
 }
+
+test "the flat is covered just while the sea is above it, and the steps until then count down" {
+  for tick in 0..2 * period {
+    expect covers_flat(tick) == (level(tick) < terrain.level)
+    expect (steps_until_in(tick) == 0) == covers_flat(tick)
+    expect covers_flat(tick) or steps_until_in(tick + 1) == steps_until_in(tick) - 1
+  }
+}

@@ -1,12 +1,26 @@
 // A hunt for cockles. It only looks on at a crossing, so the mud behaves as it always does.
+import ../flat/tide
 import ../walk/crossing { Crossing }
 import ./cockle { Cockle }
 
-// `bucket` has the positions in `cockles` of those that are in it, in the order gathered.
+// A hunt's crossing begins at this tick.
+pub const first_tick = tide.comes_in - 90 * 60
+
+// The sea takes a cockle each time that it has covered the flat for this many more steps.
+const steps_to_take = 5 * 60
+
+type Soaked = Int where 0 <= it <= steps_to_take
+
+// `bucket` has the positions in `cockles` of those that are in it, in the order gathered. `slips`
+// and `is_over` are the crossing's, as of the last step, and `soaked` counts toward the sea's next
+// cockle.
 pub type Hunt {
   pub readonly flat: u16,
   pub readonly cockles: List<Cockle>,
   pub readonly bucket: List<Size> = [],
+  pub readonly is_over: Bool = false,
+  slips: Size = 0,
+  soaked: Soaked = 0,
 }
   // Each cockle has just one place, and the bucket lists just those that are in it, once each.
   claim every k in @bucket { k < @cockles.size }
@@ -35,6 +49,15 @@ pub fn Hunt.wanted(self, crossing: Crossing) -> Cockle? {
 
 // Call this after each step of the crossing.
 pub fn Hunt.step(edit self, crossing: Crossing) {
+  if @is_over { return }
+  @work_on_cockle(crossing)
+  if crossing.slips != @slips { @keep_first(@bucket.size / 2) }
+  if crossing.phase == :boot_lost { @keep_first(0) }
+  (@slips, @is_over) = (crossing.slips, crossing.is_over())
+  if tide.covers_flat(crossing.tick) and not @is_over { @soak() }
+}
+
+fn Hunt.work_on_cockle(edit self, crossing: Crossing) {
   k = @cockles.find_where(cockle => cockle.is_reached_from(crossing.held.landed_at)) else return
   edit cockle = @cockles[k]
   if not cockle.is_up() {
@@ -43,4 +66,21 @@ pub fn Hunt.step(edit self, crossing: Crossing) {
     cockle.place = :bucket
     @bucket.push(k)
   }
+}
+
+fn Hunt.soak(edit self) {
+  if @soaked == steps_to_take {
+    @lose_latest()
+    @soaked = 0
+  }
+
+  @soaked += 1
+}
+
+fn Hunt.keep_first(edit self, count: Size) {
+  for _ in count..@bucket.size { @lose_latest() }
+}
+
+fn Hunt.lose_latest(edit self) {
+  if @bucket.pop() is some(k) { @cockles[k].place = :lost }
 }

@@ -1,4 +1,7 @@
+import ../flat/helpers as flats
 import ../walk/leg { Tug }
+import ../walk/stride
+import ./cockle { Kind }
 import ./helpers { Outing, over_one, rocking }
 
 fn Outing.cockle(self) -> Cockle { @hunt.cockles[0] }
@@ -108,4 +111,88 @@ test "the hardest pull draws nothing once air is under the sole" {
   }
 
   expect steps_with_air > 0
+}
+
+// A hunt that has gathered these, in this order. They're listed backward, so that the order of the
+// list can't pass for it.
+fn holding(kinds: [Kind]) -> Hunt {
+  cockles = kinds.reversed().map(kind => Cockle { kind, x: 0, y: 26.0, drawn: 120, place: :bucket })
+  Hunt { flat: 1, cockles, bucket: List.filled_by(kinds.size, k => kinds.size - 1 - k) }
+}
+
+const five: List<Kind> = [:large, :small, :small, :large, :small]
+
+fn Outing.slip(edit self) {
+  @pull(100, 60)
+  for _ in 0..2 * 60 { @step(Tug {}) }
+}
+
+test "each slip spills the later half of the bucket, rounded up, and a lost boot loses it all" {
+  (kinds, worths) = each((five, [9, 4, 3, 0]), (five + five, [18, 9, 4, 0]), ([], [0, 0, 0, 0]))
+  var outing = Outing { crossing: Crossing.over(flats.level(:clay), 1), hunt: holding(kinds) }
+  for slips, worth in worths {
+    expect outing.crossing.slips == slips and outing.hunt.worth() == worth
+    outing.slip()
+  }
+
+  expect outing.crossing.phase == :boot_lost
+  expect outing.hunt.cockles.all(cockle => cockle.place == :lost)
+}
+
+test "a slip spills a bucket's only cockle" {
+  var outing = Outing { crossing: Crossing.over(flats.level(:clay), 1), hunt: holding([:large]) }
+  outing.slip()
+  expect outing.hunt.worth() == 0
+}
+
+// Plays until the hunt is this many steps old, and returns what the bucket is worth.
+fn Outing.worth_at(edit self, steps: Int, tug: fn(Crossing) -> Tug) -> Int {
+  while @crossing.tick < first_tick + steps { @step(tug(@crossing)) }
+  @hunt.worth()
+}
+
+// Rocks each boot free, and takes the longest strides.
+fn hurrying(crossing: Crossing) -> Tug {
+  match crossing.phase {
+    :stuck => rocking(crossing, 56)
+    :swinging(_) => Tug { is_holding: crossing.tick - crossing.since < 2, lean: 1.0 }
+    else => Tug {}
+  }
+}
+
+// Holds the last boot in the air, until the hunt is nearly 103 seconds old.
+fn dawdling(crossing: Crossing) -> Tug {
+  is_last = crossing.phase is :swinging(_) and stride.is_ashore(crossing.other.pose)
+  if is_last and crossing.tick < first_tick + 102 * 60 { return Tug { is_holding: true } }
+  hurrying(crossing)
+}
+
+test "the sea takes the latest cockle every five seconds, until the walker is across" {
+  set_time_limit(120s)
+  var outing = Outing { crossing: Crossing(1, tick: first_tick), hunt: holding(five) }
+  for (steps, worth) in [
+    (94 * 60, 9),
+    (95 * 60 - 1, 9),
+    (95 * 60, 8),
+    (96 * 60, 8),
+    (101 * 60, 5),
+  ] {
+    expect outing.worth_at(steps, dawdling) == worth and not outing.crossing.is_over()
+  }
+
+  expect outing.worth_at(103 * 60, dawdling) == 5 and outing.crossing.phase == :across
+  expect outing.worth_at(133 * 60, dawdling) == 5
+}
+
+test "the sea takes none while it's out, and the next tide goes on from the last one's seconds" {
+  set_time_limit(120s)
+  var outing = Outing {
+    crossing: Crossing(1, tick: first_tick),
+    hunt: holding(List.filled(12, Kind.small)),
+  }
+
+  // The first tide lasts for 42.8 seconds, and the second comes at 290.
+  for (seconds, worth) in [(129, 5), (131, 4), (292, 4), (293, 3), (320, 0)] {
+    expect outing.worth_at(seconds * 60, _ => Tug {}) == worth
+  }
 }
