@@ -15,7 +15,7 @@ const least_apart = 8
 const last_column = 258
 
 // How far a cockle's middle is below the deepest that a boot over it would sink.
-const depth: F32 = 3.8
+const depth: F32 = 3.0
 
 // The large ones choose first, since fewer columns suit them. There's always one left for a small
 // cockle, since eleven others rule out at most 165 of the 172.
