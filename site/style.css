@@ -35,13 +35,18 @@ canvas:active { cursor: grabbing; }
 .fill { height: 100%; border-radius: inherit; background: #8a2be2; }
 .strain .fill { background: #f08a1e; }
 .over .fill { background: #e01835; }
-.grip { position: absolute; bottom: 0; height: 1.6rem; padding-left: 0.2rem; border-left: 2px solid; font-size: 0.7rem; line-height: 1.1; white-space: nowrap; }
+.grip, .need { position: absolute; bottom: 0; height: 1.6rem; padding-left: 0.2rem; border-left: 2px solid; font-size: 0.7rem; line-height: 1.1; white-space: nowrap; }
+.hunting .strain { margin-bottom: 0.7rem; }
 
 .journey { top: 1rem; right: 1rem; display: grid; gap: 0.4rem; width: 16rem; }
 .journey progress { width: 100%; background: rgb(51 36 42 / 0.14); }
 .journey button { background: rgb(51 36 42 / 0.1); }
 .journey button[aria-pressed="true"] { color: white; background: #2c4a7c; }
-.tally { display: flex; justify-content: space-between; font-size: 0.8rem; font-variant-numeric: tabular-nums; }
+.journey .row { gap: 0.4rem; }
+.journey .row button { flex: auto; }
+.tally, .haul { display: flex; justify-content: space-between; font-size: 0.8rem; font-variant-numeric: tabular-nums; }
+.haul { flex-wrap: wrap; column-gap: 0.5rem; }
+.haul .flooded { color: #c0182c; font-weight: 700; }
 
 .invitation, .no-gpu { bottom: 1rem; left: 50%; width: max-content; max-width: calc(100% - 1rem); translate: -50%; padding-block: 0.5rem; text-align: center; }
 .invitation .wide-only { white-space: nowrap; }
@@ -69,8 +74,11 @@ canvas:active { cursor: grabbing; }
   .gauges [role="status"] { grid-column: span 2; min-height: 4rem; }
   .gauge { grid-template-columns: auto 1fr 1.4rem; }
   .journey { inset: auto 0.25rem 0.25rem; grid-template-columns: 1fr auto; gap: 0 0.5rem; align-items: center; }
-  .journey .row { grid-area: 1 / 2 / span 2; }
-  .tally { flex-wrap: wrap; column-gap: 0.5rem; font-size: inherit; }
+  .hunting .strain { margin-bottom: 0; }
+  .journey .row { grid-area: 1 / 2 / span 2; gap: 0.25rem; }
+  .journey svg { display: none; }
+  .tally, .haul { flex-wrap: wrap; column-gap: 0.5rem; font-size: inherit; }
+  .journey .haul { grid-column: span 2; margin: 0; }
 }
 
 /* A phone on its side has to leave the middle clear for the walker. */
@@ -82,6 +90,9 @@ canvas:active { cursor: grabbing; }
   .gauges { inset: 0.5rem auto auto 0.5rem; }
   .gauges [role="status"] { min-height: 5.4rem; }
   .journey { inset: 0.5rem 0.5rem auto auto; }
-  .tally { font-size: 0.7rem; }
+  .journey .row { gap: 0.2rem; }
+  .journey .row button { padding-inline: 0.25rem; }
+  .journey svg { display: none; }
+  .tally, .haul { font-size: 0.7rem; }
   .invitation { inset: auto 0.5rem 0.5rem auto; }
 }

@@ -42,7 +42,7 @@ task play {
     unspent = min(unspent + (now - last_frame) / 1000.0, 4.25 * step_seconds)
     last_frame = now
     while unspent >= step_seconds {
-      @world.step(controls.next_tug(@world.crossing))
+      @world.step(controls.next_tug(@world))
       unspent -= step_seconds
     }
 
@@ -52,9 +52,15 @@ task play {
   }
 }
 
+fn toggle_hunting() {
+  controls.set_watching(false)
+  @world.toggle_hunting()
+}
+
 view Page() {
   <main
     class="light"
+    class.hunting={@readout.hunt is not none}
     on.keydown={controls.key_down(event)}
     on.keyup={controls.key_up(event)}
     on.contextmenu={controls.ask_for_menu(event)}
@@ -75,8 +81,9 @@ view Page() {
       <Journey
         readout={@readout}
         is_watching={controls.is_watching}
-        on.watch={controls.toggle_watching()}
+        on.watch={controls.set_watching(not controls.is_watching)}
         on.restart={@world.next_flat()}
+        on.hunt={toggle_hunting()}
       />
       if controls.is_watching { <Invitation/> }
     }

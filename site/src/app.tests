@@ -555,3 +555,40 @@ test "a foot that has slipped shows its striped sock above the empty boot" {
 fn is_green_stripe(color: TestColor) -> Bool {
   color.r < 50 and color.g > 120 and color.g > color.b
 }
+
+fn haul(tab: BrowserTab) -> List<Text> { tab.texts(css(".haul > *")) }
+
+test "Cockles starts a hunt 90 seconds before the tide, as does each new flat until it's off" {
+  set_time_limit(10m)
+  tab = open_flat()
+
+  // At 15 frames a second the page is at its limit of steps in a frame, and falls behind the clock.
+  tab.set_frame_rate(20)
+  wait(20s)
+  expect tally(tab)[0] != "0% across" and haul(tab) == []
+  expect tab.attribute("Cockles", "aria-pressed") == "false"
+
+  tab.click("Cockles")
+  expect tally(tab) == ["0% across", "0:00", "Slips: 0 of 3"]
+  expect haul(tab) == ["Flat 1", "Bucket: 0", "1:30 to tide"]
+  expect tab.attribute("Cockles", "aria-pressed") == "true"
+  expect tab.attribute("Watch", "aria-pressed") == "false"
+
+  wait(89_800ms)
+  expect hint(tab) == ["Stuck in sand"] and haul(tab).last() == "0:01 to tide"
+  wait(300ms)
+  expect hint(tab) == ["The tide is in"] and haul(tab).last() == "Tide is in"
+
+  tab.click("New flat")
+  expect hint(tab) == ["Stuck in sand"] and haul(tab) == ["Flat 2", "Bucket: 0", "1:30 to tide"]
+
+  tab.click("Watch")
+  wait(2s)
+  tab.click("Cockles")
+  expect haul(tab) == [] and tally(tab)[1] == "0:00"
+  expect tab.attribute("Watch", "aria-pressed") == "false"
+
+  // That was still the second flat.
+  tab.click("Cockles")
+  expect haul(tab)[0] == "Flat 2"
+}

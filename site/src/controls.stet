@@ -2,9 +2,8 @@
 import shading { Vec2, vec2 }
 import ./hand { Arrow, Hand }
 import ./picture/camera
-import ./walk/autopilot
-import ./walk/crossing { Crossing }
 import ./walk/leg { Tug }
+import ./world { World }
 
 // The walker goes on alone until the player takes the leg.
 pub var is_watching = true
@@ -14,12 +13,12 @@ var hand = Hand()
 // Only the first finger holds the leg.
 var pointer_id: Int? = none
 
-pub fn next_tug(crossing: Crossing) -> Tug {
-  if @is_watching { autopilot.tug(crossing) } else { @hand.tug() }
+pub fn next_tug(world: World) -> Tug {
+  if @is_watching { world.walkers_tug() } else { @hand.tug() }
 }
 
-pub fn toggle_watching() {
-  @is_watching = not @is_watching
+pub fn set_watching(is_on: Bool) {
+  @is_watching = is_on
   @hand = Hand()
 }
 

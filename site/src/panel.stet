@@ -10,13 +10,13 @@ pub view Gauges(readout: Readout) {
       <h2>{readout.hint.title}</h2>
       <p>{readout.hint.advice}</p>
     </div>
-    <Gauge name="Pull" value={readout.pull} limit={readout.grip}/>
-    <Gauge name="Suction" value={readout.suction} limit={none}/>
+    <Gauge name="Pull" value={readout.pull} limit={readout.grip} need={none}/>
+    <Gauge name="Suction" value={readout.suction} limit={none} need={readout.hunt?.need}/>
   </section>
 }
 
-// A gauge with a `limit` marks it as the boot's grip.
-view Gauge(name: Str, value: Int, limit: Int?) {
+// A gauge with a `limit` marks it as the boot's grip, and one with a `need` as a cockle's.
+view Gauge(name: Str, value: Int, limit: Int?, need: Int?) {
   <div class="gauge" class.strain={limit is not none} class.over={value > (limit else 100)}>
     <span>{name}</span>
     <div
@@ -29,12 +29,15 @@ view Gauge(name: Str, value: Int, limit: Int?) {
     >
       <div class="fill" style.width="{value}%"></div>
       if limit is some(grip) { <div class="grip" style.left="{grip}%">"grip {grip}"</div> }
+      if need is some(least) {
+        <div class="need" style.left="{least}%">"needs {least}"</div>
+      }
     </div>
     <span class="number">"{value}"</span>
   </div>
 }
 
-pub view Journey(readout: Readout, is_watching: Bool, on.watch, on.restart) {
+pub view Journey(readout: Readout, is_watching: Bool, on.watch, on.restart, on.hunt) {
   <section class="panel journey" aria-label="The crossing">
     <h1>"Boot in the Mud"</h1>
     <progress aria-label="Way across" max="100" value={readout.progress}></progress>
@@ -43,12 +46,22 @@ pub view Journey(readout: Readout, is_watching: Bool, on.watch, on.restart) {
       <span>{readout.clock()}</span>
       <span>"Slips: {readout.slips} of {most_slips}"</span>
     </p>
+    if readout.hunt is some(hunt) {
+      <p class="haul">
+        <span>"Flat {hunt.flat}"</span>
+        <strong>"Bucket: {hunt.worth}"</strong>
+        <span class.flooded={hunt.seconds_to_tide == 0}>{hunt.tide()}</span>
+      </p>
+    }
     <div class="row">
       <button class="small" aria-pressed={is_watching} on.click={on.watch()}>
         <Icon name={icons.eye}/>"Watch"
       </button>
       <button class="small" on.click={on.restart()}>
         <Icon name={icons.rotate_ccw}/>"New flat"
+      </button>
+      <button class="small" aria-pressed={readout.hunt is not none} on.click={on.hunt()}>
+        <Icon name={icons.shell}/>"Cockles"
       </button>
     </div>
   </section>

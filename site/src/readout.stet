@@ -2,6 +2,8 @@
 import ./flat/cell { Cell }
 import ./flat/terrain
 import ./flat/tide
+import ./hunt/cockle { Cockle }
+import ./hunt/hunt { Hunt }
 import ./walk/crossing { Crossing }
 import ./walk/grip { Force }
 import ./walk/leg { Tug }
@@ -11,6 +13,8 @@ pub table Hint | title: Str                 | advice: Str {
   sand         | "Stuck in sand"            | "Drag up and hold. Water seeps in quickly here."
   ooze         | "Stuck in ooze"            | "Pull, and rock briskly from side to side. The crack keeps slumping shut."
   clay         | "Stuck in clay"            | "Hardly any water gets through. Pull, and rock from side to side to let air in."
+  small_cockle | "A small cockle!"          | "Hold the suction at 40 or more to draw it up. Or rock now, and leave it."
+  large_cockle | "A large cockle!"          | "Draw it up at suction 60, by short pulls over the grip. Or rock, and leave it."
   flooded      | "The tide is in"           | "No air can get down now. Pull, and rock to let the sea under the sole."
   vented       | "Air is in!"               | "The suction has gone. Pull now."
   sliding      | "Your heel is slipping!"   | "Ease off, to below the grip."
@@ -19,6 +23,10 @@ pub table Hint | title: Str                 | advice: Str {
   across       | "Across, with both boots!" | "Behind you, the holes are slowly closing."
   boot_lost    | "The mud has kept a boot"  | "That was one slip too many. Try a new flat."
 }
+
+// `need` is the suction that the held boot's cockle needs, until it's up. `seconds_to_tide` is 0
+// while the tide is in.
+pub data HuntReadout { flat: u16, worth: Int, need: Force?, seconds_to_tide: Int }
 
 // `progress` is in hundredths of the way across.
 pub data Readout {
@@ -29,30 +37,52 @@ pub data Readout {
   progress: Int,
   seconds: Int,
   slips: Int,
+  hunt: HuntReadout?,
 }
 
-pub fn Readout.of(crossing: Crossing, tug: Tug) -> Readout {
+pub fn Readout.of(crossing: Crossing, tug: Tug, hunt: Hunt? = none) -> Readout {
   middle = (crossing.held.pose.at.x + crossing.other.pose.at.x) / 2.0
   share = (middle - 55.0) / (terrain.far_bank - 30.0)
   Readout {
-    hint: hint(crossing),
+    hint: hint(crossing, wanted: hunt?.wanted(crossing)),
     pull: if crossing.phase == :stuck { crossing.held.pull(tug) } else { 0 },
     grip: crossing.held.foot.grip,
     suction: crossing.hold.suction,
     progress: if crossing.phase == :across { 100 } else { (share * 100.0).to_int_clamped(0, 99) },
     seconds: crossing.walked / 60,
     slips: crossing.slips,
+    hunt: hunt.map(it => HuntReadout.of(it, crossing)),
   }
 }
 
-pub fn Readout.clock(self) -> Text { "{@seconds / 60}:{(@seconds % 60).zero_pad(2)}" }
+fn HuntReadout.of(hunt: Hunt, crossing: Crossing) -> HuntReadout {
+  HuntReadout {
+    flat: hunt.flat,
+    worth: hunt.worth(),
+    need: hunt.wanted(crossing).map(cockle => cockle.kind.need),
+    seconds_to_tide: tide.steps_until_in(crossing.tick).ceil_div(60),
+  }
+}
 
-fn hint(crossing: Crossing) -> Hint {
+pub fn Readout.clock(self) -> Text { in_minutes(@seconds) }
+
+pub fn HuntReadout.tide(self) -> Text {
+  if @seconds_to_tide == 0 { "Tide is in" } else { "{in_minutes(@seconds_to_tide)} to tide" }
+}
+
+fn in_minutes(seconds: Int) -> Text { "{seconds / 60}:{(seconds % 60).zero_pad(2)}" }
+
+fn hint(crossing: Crossing, wanted: Cockle? = none) -> Hint {
   pose = crossing.held.pose
   match crossing.phase {
     :stuck if crossing.held.foot.slide > 0 => :sliding
     :stuck if crossing.hold.vent is not none => :vented
     :stuck if tide.covers_flat(crossing.tick) => :flooded
+    :stuck if wanted is some(cockle) => if cockle.kind == :small {
+      :small_cockle
+    } else {
+      :large_cockle
+    }
     :stuck => main_soil(press.soil_near(crossing.ground, pose.at.x, crossing.held.bed + 0.5))
     :slipped => :slipped
     :swinging(_) | :treading(_) => :free

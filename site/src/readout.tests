@@ -1,5 +1,7 @@
 import ./flat/helpers { level }
 import ./flat/terrain { Soil }
+import ./hunt/cockle { Kind }
+import ./hunt/helpers as hunts { Outing, over_one, rocking }
 
 test "the hint names the soil that the held boot is in" {
   (soil, expected) = each((Soil.sand, Hint.sand), (:ooze, :ooze), (:clay, :clay))
@@ -21,4 +23,39 @@ test "the hint says when the tide is in, and the clock counts minutes" {
   for _ in 0..140 * 60 { crossing.step(Tug {}) }
   readout = Readout.of(crossing, Tug {})
   expect readout.hint == :flooded and readout.clock() == "2:20"
+}
+
+fn Outing.shown(self) -> (Hint, Force?) {
+  readout = Readout.of(@crossing, Tug {}, hunt: @hunt)
+  (readout.hint, readout.hunt?.need)
+}
+
+test "a cockle's hint replaces the soil's, and its need is marked, until it's up" {
+  (kind, expected, need) = each((Kind.small, Hint.small_cockle, 40), (:large, :large_cockle, 60))
+  expect over_one(:clay, kind, 46).shown() == (:clay, none)
+  var outing = over_one(:clay, kind, 45)
+  for _ in 0..4 {
+    expect outing.shown() == (expected, need)
+    outing.pull(82, 30)
+    expect outing.shown().0 == :sliding
+    outing.pull(50, 60)
+  }
+
+  expect outing.shown() == (:clay, none)
+}
+
+test "it doesn't replace the hints about air, a slip, a free boot or the tide" {
+  set_time_limit(120s)
+  var outing = over_one(:clay, :large, 42)
+  var flooded = copy outing
+  while not tide.covers_flat(flooded.crossing.tick) { flooded.step(Tug {}) }
+  expect flooded.shown() == (:flooded, 60)
+
+  outing.pull(100, 40)
+  expect outing.shown() == (:slipped, 60)
+  for _ in 0..100 { outing.step(Tug {}) }
+  while outing.crossing.hold.vent is none { outing.step(rocking(outing.crossing, 0)) }
+  expect outing.shown() == (:vented, 60)
+  outing.rock_free()
+  expect outing.shown() == (:free, none)
 }

@@ -3,6 +3,9 @@ import browser
 import graphics { Frame, RenderPass }
 import shading { black, smoothstep }
 import ./flat/tide
+import ./hunt/forager
+import ./hunt/hunt { Hunt, first_tick }
+import ./hunt/layout
 import ./picture/backdrop
 import ./picture/birds
 import ./picture/boots { BootLook }
@@ -17,11 +20,13 @@ import ./picture/stroke
 import ./picture/tether
 import ./picture/walker
 import ./readout { Readout }
+import ./walk/autopilot
 import ./walk/crossing { Crossing, count_up }
 import ./walk/leg { Tug }
 
 pub type World {
   pub readonly crossing: Crossing,
+  pub readonly hunt: Hunt? = none,
   camera: Camera,
   lip: Lip,
   posture: Posture,
@@ -37,6 +42,10 @@ pub fn World.new(seed: u16, tick: Size = 0) -> World {
     posture: Posture.of(crossing, Tug {}),
     crossing,
   }
+}
+
+pub fn World.hunting(seed: u16) -> World {
+  World { ..World(seed, tick: first_tick), hunt: Hunt(seed, layout.lay(seed)) }
 }
 
 // Moves on by a sixtieth of a second.
@@ -56,20 +65,32 @@ pub fn World.step(edit self, tug: Tug) {
 
   @tug = tug
   @crossing.step(tug)
+  if edit @hunt is some(hunt) { hunt.step(@crossing) }
   @camera.follow(@crossing)
   @lip.follow(@crossing)
   @specks.step(@crossing)
   @posture.follow(@crossing, tug)
 }
 
+// What the walker would do next, if left alone.
+pub fn World.walkers_tug(self) -> Tug {
+  if @hunt is some(hunt) { forager.tug(@crossing, hunt) } else { autopilot.tug(@crossing) }
+}
+
 pub fn World.readout(self) -> Readout {
   claim never panics
 
-  Readout.of(@crossing, @tug)
+  Readout.of(@crossing, @tug, hunt: @hunt)
 }
 
-// Starts again on the next flat, at the same time of day and state of the tide.
-pub fn World.next_flat(edit self) { self = World(@crossing.seed +% 1, tick: @crossing.tick) }
+pub fn World.next_flat(edit self) { @start(@crossing.seed +% 1, @hunt is not none) }
+
+pub fn World.toggle_hunting(edit self) { @start(@crossing.seed, @hunt is none) }
+
+// A plain crossing starts at the same time of day and state of the tide.
+fn World.start(edit self, seed: u16, is_hunt: Bool) {
+  self = if is_hunt { World.hunting(seed) } else { World(seed, tick: @crossing.tick) }
+}
 
 // Whether the crossing ended long enough ago for a watcher to have seen the holes close.
 pub fn World.is_stale(self) -> Bool {

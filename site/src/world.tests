@@ -208,7 +208,7 @@ fn expect_readable(tab: BrowserTab) {
   words = tab.bounding_boxes(css("h2, [role=status] p, .gauge > span, .tally span, button"))
   grip = tab.bounding_box(css(".grip"))
   parts = words + tab.bounding_boxes(css(".track, progress"))
-  expect words.size == 11 and words.all(box => box.height >= 14.0)
+  expect words.size == 12 and words.all(box => box.height >= 14.0)
   expect are_apart(parts) and not grip.overlaps(tab.bounding_box(css("[role=status] p")))
   expect (parts + [grip]).all(part => panels.any(panel => is_inside(part, panel)))
   expect not tab.overflows_horizontally(css(".panel, .gauge > span"))
@@ -240,4 +240,19 @@ test "the panels leave that room on each screen, with each hint for a stuck boot
   // Left alone, the walker would be across before the tide came in.
   tab.click("Watch")
   expect_room_with(:flooded, tab)
+}
+
+test "the same play leaves the same mud, water, boots and slips in a hunt as in a plain crossing" {
+  set_time_limit(180s)
+  var hunting = World.hunting(1), plain = World(1, tick: first_tick)
+  while not plain.crossing.is_over() {
+    is_rash = plain.crossing.strides == 7 and plain.crossing.slips == 0
+    tug = if is_rash { Tug { is_holding: true, pull: 100 } } else { hunting.walkers_tug() }
+    hunting.step(tug)
+    plain.step(tug)
+    if plain.crossing.tick % 30 == 0 { expect hunting.crossing == plain.crossing }
+  }
+
+  expect hunting.crossing == plain.crossing and plain.crossing.slips == 1
+  expect hunting.hunt?.worth() != 0 and plain.hunt is none
 }

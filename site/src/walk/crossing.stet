@@ -55,7 +55,12 @@ pub fn Crossing.over(take ground: Ground, seed: u16) -> Crossing {
 }
 
 fn plant(edit ground: Ground, x: F32, other: Pose) -> Leg {
-  var leg = Leg { pose: Pose { at: vec2(x, terrain.level - 4.0) }, landed_at: x, bed: stride.bed(ground, x) }
+  var leg = Leg {
+    pose: Pose { at: vec2(x, terrain.level - 4.0) },
+    landed_at: x,
+    bed: stride.bed(ground, x),
+  }
+
   var tick = 0
   while not stride.tread(edit leg, edit ground, x, other) {
     slump.step(edit ground, tick)
