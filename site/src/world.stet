@@ -1,7 +1,7 @@
 // A crossing, with all that's needed to show it. app.stet calls these methods.
 import browser
 import graphics { Frame, RenderPass }
-import shading { black, smoothstep }
+import shading { Vec2, black, smoothstep }
 import ./flat/tide
 import ./hunt/forager
 import ./hunt/hunt { Hunt, first_tick }
@@ -9,14 +9,16 @@ import ./hunt/layout
 import ./picture/backdrop
 import ./picture/birds
 import ./picture/boots { BootLook }
+import ./picture/bucket { Bucket }
 import ./picture/camera { Camera }
+import ./picture/cockles
 import ./picture/cutaway { Cutaway }
 import ./picture/lip { Lip }
 import ./picture/posture { Posture }
 import ./picture/scene { Scene }
 import ./picture/shore
 import ./picture/specks { Specks }
-import ./picture/stroke
+import ./picture/stroke { Stroke }
 import ./picture/tether
 import ./picture/walker
 import ./readout { Readout }
@@ -31,6 +33,7 @@ pub type World {
   lip: Lip,
   posture: Posture,
   specks: Specks = Specks(),
+  bucket: Bucket = Bucket(),
   tug: Tug = Tug {},
 }
 
@@ -70,7 +73,15 @@ pub fn World.step(edit self, tug: Tug) {
   @lip.follow(@crossing)
   @specks.step(@crossing)
   @posture.follow(@crossing, tug)
+  if @hunt is some(hunt) { @bucket.follow(hunt, @bucket_hand()) }
 }
+
+fn World.time(self) -> F32 { F32(@crossing.tick) / 60.0 }
+
+fn World.bucket_hand(self) -> Vec2 { walker.bucket_hand(@posture, @time()) }
+
+// The bucket grows as the view draws back, or it would be a speck on a phone.
+fn World.bucket_scale(self) -> F32 { 1.0 + smoothstep(100.0, 320.0, @camera.width) }
 
 // What the walker would do next, if left alone.
 pub fn World.walkers_tug(self) -> Tug {
@@ -98,7 +109,7 @@ pub fn World.is_stale(self) -> Bool {
 }
 
 fn World.scene(self, width: F32, height: F32) -> Scene {
-  time = F32(@crossing.tick) / 60.0
+  time = @time()
   view = @camera.view(width / height)
   Scene {
     view,
@@ -120,17 +131,29 @@ pub fn World.draw(self, canvas: HTMLCanvasElement) {
     stroke.draw(edit pass, birds.strokes(scene) + shore.strokes(scene), scene)
     cut.draw(edit pass, scene)
     @draw_walker(edit pass, scene)
-    stroke.draw(edit pass, @specks.strokes(), scene)
+    stroke.draw(edit pass, @specks.strokes() + @hunt_strokes(), scene)
     if not @crossing.is_foot_out() and not @crossing.is_over() {
       stroke.draw(edit pass, tether.strokes(@crossing.held, @tug), scene)
     }
   })
 }
 
+// These go over the boots and the specks, so that neither hides a cockle.
+fn World.hunt_strokes(self) -> List<Stroke> {
+  hunt = @hunt else return []
+  cockles.strokes(hunt, @crossing, @time())
+    + @bucket.strokes(hunt, @bucket_hand(), @bucket_scale())
+    + @bucket.flight_strokes(@bucket_hand())
+}
+
 // The legs take turns to be held, and the one that's held first is the nearer.
 fn World.draw_walker(self, edit pass: RenderPass, scene: Scene) {
   is_near_held = @crossing.strides % 2 == 0
-  stroke.draw(edit pass, walker.arm(@posture, scene.time, true), scene)
+  stroke.draw(
+    edit pass,
+    walker.arm(@posture, scene.time, true, is_carrying: @hunt is not none),
+    scene,
+  )
   @draw_leg(edit pass, scene, not is_near_held, true)
   @draw_leg(edit pass, scene, is_near_held, false)
   stroke.draw(

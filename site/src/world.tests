@@ -1,9 +1,12 @@
 // Tests that the panels leave the walker in sight.
 import shading { Camera2d, Vec2, vec2 }
-import test_tabs { BoundingBox, BrowserTab, becomes_true, css, open_blank_tab, wait }
+import test_tabs { BoundingBox, BrowserTab, TestColor, becomes_true, css, open_blank_tab, wait }
+import ./hunt/cockle { Cockle }
+import ./picture/bucket { Flight }
 import ./readout { Hint }
 import ./walk/autopilot
 import ./walk/boot { Pose }
+import ./walk/grip { Force }
 
 type Screen = (Int, Int)
 
@@ -255,4 +258,144 @@ test "the same play leaves the same mud, water, boots and slips in a hunt as in 
 
   expect hunting.crossing == plain.crossing and plain.crossing.slips == 1
   expect hunting.hunt?.worth() != 0 and plain.hunt is none
+}
+
+// A hunt on the page, and a world of the test's own that's given the same tugs.
+type Twin { tab: BrowserTab, screen: Screen, world: World, held: Tug? = none }
+
+fn Twin.watching(screen: Screen, is_touch: Bool) -> Twin {
+  tab = open_on(screen, is_touch)
+  tab.set_frame_rate(20)
+  wait(100ms)
+  tab.click("Cockles")
+  tab.click("Watch")
+  Twin { tab, screen, world: World.hunting(1) }
+}
+
+fn Twin.pass(edit self, frames: Int) {
+  until = @world.crossing.tick + frames * 3
+  @pass_until(world => world.crossing.tick == until)
+}
+
+// There are three steps to a frame.
+fn Twin.pass_until(edit self, is_there: fn(World) -> Bool) {
+  var frames = 0
+  while not is_there(@world) {
+    for _ in 0..3 { @world.step(@held else @world.walkers_tug()) }
+    frames += 1
+    expect frames < 2000
+  }
+
+  wait(50ms * frames)
+}
+
+// Takes the leg, and drags it up by this pull at once.
+fn Twin.take_leg(edit self, pull: Force) {
+  cell = 1.0 / F64(camera.close_scale(F32(@screen.0), F32(@screen.1)))
+  @tab.point_at(css("canvas"), 160.0, 250.0)
+  @tab.pointer_down()
+  @tab.point_at(css("canvas"), 160.0, 250.0 - F64(pull) * 0.26 * cell)
+  @held = Tug { is_holding: true, pull }
+}
+
+fn Twin.watch_again(edit self) {
+  @tab.pointer_up()
+  @tab.click("Watch")
+  @held = none
+}
+
+fn Twin.draw(edit self) {
+  @tab.set_gpu_drawing(true)
+  @pass(2)
+  @tab.set_gpu_drawing(false)
+}
+
+fn Twin.color_at(self, point: Vec2) -> TestColor {
+  at = Area.around([point]).in_pixels(@world.camera, @screen)
+  @tab.color_at(css("canvas"), at.x, at.y)
+}
+
+fn World.cockles(self) -> List<Cockle> { @hunt?.cockles else [] }
+
+fn World.bucket_middle(self) -> Vec2 {
+  @bucket_hand() + vec2(0.0, bucket.handle + bucket.height / 2.0) * @bucket_scale()
+}
+
+fn is_pink(color: TestColor) -> Bool { color.r > 200 and color.r - 50 > color.b > color.g + 5 }
+
+// The coat is yellower than this.
+fn is_gold(color: TestColor) -> Bool {
+  color.r > 200 and 110 < color.g < color.r * 68 / 100 and color.b < 50
+}
+
+fn is_glow(color: TestColor) -> Bool { color.r > 235 and color.g > 225 and color.b > 140 }
+
+fn is_bucket(color: TestColor) -> Bool {
+  color.r < 60 and 115 < color.g < color.b and color.b > 165
+}
+
+fn Twin.shows_glow(self, cockle: Cockle) -> Bool {
+  is_glow(@color_at(cockle.middle() + vec2(0.0, cockle.kind.radius + 0.5)))
+}
+
+test "a cockle is seen to glow, creep up, go into the bucket and fall out of it" with test_tabs {
+  set_time_limit(5m)
+  var twin = Twin.watching((640, 360), false)
+  twin.pass_until(world => world.crossing.phase is :swinging(_))
+  twin.take_leg(0)
+  twin.pass(40)
+  twin.draw()
+
+  // The boot is over 92, so it's 8 cells from the first cockle and 3 from the second.
+  [missed, laid, ..] = twin.world.cockles() else panic("a flat has twelve")
+  expect (twin.world.crossing.phase, missed.x, laid.x) == (:swinging(92.0), 84, 95)
+  expect is_pink(twin.color_at(missed.middle())) and is_gold(twin.color_at(laid.middle()))
+  expect twin.shows_glow(laid) and not twin.shows_glow(missed)
+  expect is_bucket(twin.color_at(twin.world.bucket_middle()))
+
+  twin.watch_again()
+  twin.pass_until(world => world.crossing.strides == 2)
+  twin.pass(2)
+  expect twin.tab.texts(css("h2, .need")) == ["A large cockle!", "needs 60"]
+  twin.pass_until(world => world.cockles()[1].drawn > 100)
+  twin.draw()
+  risen = twin.world.cockles()[1]
+  expect is_gold(twin.color_at(risen.middle())) and not is_gold(twin.color_at(laid.middle()))
+  expect not twin.shows_glow(risen)
+
+  twin.pass_until(world => world.crossing.strides == 3)
+  twin.draw()
+  expect twin.tab.texts(css(".haul strong")) == ["Bucket: 3"]
+  expect not is_gold(twin.color_at(risen.middle()))
+  expect is_gold(twin.color_at(twin.world.bucket_hand() + vec2(0.0, 3.9)))
+
+  twin.take_leg(100)
+  twin.pass_until(
+    world => world.bucket.flights.any(flight => flight.to == :lost and flight.age > 45)
+  )
+  twin.draw()
+  expect twin.tab.texts(css(".haul strong")) == ["Bucket: 0"]
+  expect not is_gold(twin.color_at(twin.world.bucket_hand() + vec2(0.0, 3.9)))
+
+  // The page's pull took a moment to build up, so its cockle is a little way behind.
+  flight = twin.world.bucket.flights[0]
+  way = List.filled_by(10, k => Flight { ..flight, age: flight.age - k }.at(flight.from))
+  expect way.any(point => is_gold(twin.color_at(point)))
+}
+
+test "a new flat has its own cockles, and a plain crossing has none and no bucket" with test_tabs {
+  set_time_limit(5m)
+  var twin = Twin.watching((640, 360), false)
+  twin.tab.click("New flat")
+  twin.world.next_flat()
+  twin.draw()
+  [small, large, ..] = twin.world.cockles() else panic("a flat has twelve")
+  points = [small.middle(), large.middle(), twin.world.bucket_middle()]
+  expect is_pink(twin.color_at(points[0])) and is_gold(twin.color_at(points[1]))
+  expect is_bucket(twin.color_at(points[2]))
+
+  twin.tab.click("Cockles")
+  twin.draw()
+  colors = points.map(point => twin.color_at(point))
+  expect not colors.any(color => is_pink(color) or is_gold(color) or is_bucket(color))
 }

@@ -1,4 +1,5 @@
 // One cockle. It takes no room, so the mud knows nothing of it.
+import shading { Vec2, vec2 }
 import ../flat/grid { Column }
 import ../walk/grip { Force }
 
@@ -20,6 +21,8 @@ pub type Place = mud | bucket | lost
 
 // `x` and `y` are where its middle is in the mud, or last was.
 pub data Cockle { kind: Kind, x: Column, y: F32, drawn: Drawn = 0, place: Place = :mud }
+
+pub fn Cockle.middle(self) -> Vec2 { vec2(F32(@x), @y) }
 
 pub fn Cockle.is_up(self) -> Bool { @drawn == steps_to_draw }
 

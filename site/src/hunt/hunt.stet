@@ -39,6 +39,12 @@ pub fn Hunt.worth(self) -> Int {
   @cockles.sum(cockle => if cockle.place == :bucket { Int(cockle.kind.worth) } else { 0 })
 }
 
+// The cockle that the swinging boot would reach.
+pub fn Hunt.aimed_at(self, crossing: Crossing) -> Cockle? {
+  :swinging(x) = crossing.phase else return none
+  @cockles.first_where(cockle => cockle.is_reached_from(x))
+}
+
 // The cockle that the held boot has yet to draw up.
 pub fn Hunt.wanted(self, crossing: Crossing) -> Cockle? {
   if crossing.phase is not :stuck | :slipped { return none }

@@ -147,7 +147,7 @@ fn soil_color(at: Vec2, solids: Rgba) -> Rgb {
   with_shells(mixed / (shares.r + shares.g + shares.b), at)
 }
 
-// Some squares of a coarse grid have a cockle in them. Deeper down, more have a pebble.
+// Some squares of a coarse grid have a bit of shell in them. Deeper down, more have a pebble.
 fn with_shells(soil: Rgb, at: Vec2) -> Rgb {
   (luck, top) = (speckle(at / 5.0), (at.y / 5.0).floor() * 5.0)
   offset = ((at / 5.0).map(fract) - 0.5) * 5.0

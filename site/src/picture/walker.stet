@@ -36,21 +36,35 @@ pub fn leg(pose: Pose, lift: F32, hip: Vec2, is_far: Bool) -> List<Stroke> {
   outlined(sock) + outlined(cloth)
 }
 
-// The arms go out for balance, flail when the foot slips, and go up in delight.
-pub fn arm(body: Posture, time: F32, is_far: Bool) -> List<Stroke> {
+// `forearm` is the direction from the elbow to the hand.
+data Arm { shoulder: Vec2, elbow: Vec2, forearm: Vec2 }
+
+// The arms go out for balance, flail when the foot slips, and go up in delight. One that's carrying
+// a bucket does much less of that, which keeps it away from the face.
+fn Arm.of(body: Posture, time: F32, is_far: Bool, is_carrying: Bool) -> Arm {
   side: F32 = if is_far { -1.0 } else { 1.0 }
-  raised = 0.55
+  swing = 0.55
     + body.effort * 0.9
     + body.joy * 1.3
     + sin(time * 1.7 + side) * 0.08
     + body.alarm * (1.0 + sin(time * 13.0 + side * 1.5) * 0.7)
+  raised = if is_carrying { 0.85 + swing * 0.15 } else { swing }
   shoulder = body.place(-side * 1.6, -11.0)
   elbow = shoulder + direction(1.57 + side * raised) * 5.2
-  forearm = direction(1.57 + side * (raised + 0.45))
+  Arm { shoulder, elbow, forearm: direction(1.57 + side * (raised + 0.45)) }
+}
+
+fn Arm.hand(self) -> Vec2 { @elbow + @forearm * 5.6 }
+
+// A bucket is carried in the far hand, which is the one in front.
+pub fn bucket_hand(body: Posture, time: F32) -> Vec2 { Arm.of(body, time, true, true).hand() }
+
+pub fn arm(body: Posture, time: F32, is_far: Bool, is_carrying: Bool = false) -> List<Stroke> {
+  limb = Arm.of(body, time, is_far, is_carrying)
   cloth = coat * if is_far { 0.75 } else { 1.0 }
-  outlined([dot(elbow + forearm * 5.6, 1.5, skin)]) + outlined([
-    taper(shoulder, elbow, 2.1, 1.9, cloth),
-    taper(elbow, elbow + forearm * 4.6, 1.9, 2.0, cloth, style: :hem),
+  outlined([dot(limb.hand(), 1.5, skin)]) + outlined([
+    taper(limb.shoulder, limb.elbow, 2.1, 1.9, cloth),
+    taper(limb.elbow, limb.elbow + limb.forearm * 4.6, 1.9, 2.0, cloth, style: :hem),
   ])
 }
 
