@@ -26,6 +26,7 @@ canvas:active { cursor: grabbing; }
 
 .gauges { top: 1rem; left: 1rem; width: 19rem; }
 .gauges [role="status"] { min-height: 5.2rem; }
+.catch { font-weight: 700; }
 .hint-sliding h2, .hint-slipped h2, .hint-boot_lost h2 { color: #c0182c; }
 .hint-vented h2, .hint-free h2, .hint-across h2 { color: #0b7566; }
 

@@ -4,6 +4,7 @@ import gpu
 import graphics
 import ./controls
 import ./panel { Gauges, Invitation, Journey }
+import ./scores
 import ./world { World }
 
 const step_seconds = 1.0 / 60.0
@@ -17,6 +18,11 @@ var has_gpu: Bool? = none
 // The world keeps nothing on the GPU, so it outlasts one that's taken away.
 var world = World(1)
 live readout = @world.readout()
+
+// Nothing turns Watch on, or starts a hunt while it's on, without the hunt knowing.
+tested claim if controls.is_watching and @world.hunt is some(hunt) {
+  hunt.was_watched or hunt.stage != :under_way
+}
 
 // A browser may take its GPU away, as after a long sleep, and then have none for a while.
 task find_gpu {
@@ -42,14 +48,33 @@ task play {
     unspent = min(unspent + (now - last_frame) / 1000.0, 4.25 * step_seconds)
     last_frame = now
     while unspent >= step_seconds {
-      @world.step(controls.next_tug(@world))
+      step()
       unspent -= step_seconds
     }
 
-    if controls.is_watching and @world.is_stale() { @world.next_flat() }
+    if controls.is_watching and @world.is_stale() { next_flat() }
     graphics.resize_to_display(canvas, most_pixels)
     @world.draw(canvas)
   }
+}
+
+fn step() {
+  was_over = @world.crossing.is_over()
+  @world.step(controls.next_tug(@world))
+  if not was_over and @world.crossing.is_over() and @world.hunt is some(hunt) {
+    scores.record(hunt)
+  }
+}
+
+// Watch may be off again before the next step, so these two tell the hunt at once.
+fn toggle_watching() {
+  controls.set_watching(not controls.is_watching)
+  if controls.is_watching { @world.note_watched() }
+}
+
+fn next_flat() {
+  @world.next_flat()
+  if controls.is_watching { @world.note_watched() }
 }
 
 fn toggle_hunting() {
@@ -81,8 +106,8 @@ view Page() {
       <Journey
         readout={@readout}
         is_watching={controls.is_watching}
-        on.watch={controls.set_watching(not controls.is_watching)}
-        on.restart={@world.next_flat()}
+        on.watch={toggle_watching()}
+        on.restart={next_flat()}
         on.hunt={toggle_hunting()}
       />
       if controls.is_watching { <Invitation/> }

@@ -570,7 +570,7 @@ test "Cockles starts a hunt 90 seconds before the tide, as does each new flat un
 
   tab.click("Cockles")
   expect tally(tab) == ["0% across", "0:00", "Slips: 0 of 3"]
-  expect haul(tab) == ["Flat 1", "Bucket: 0", "1:30 to tide"]
+  expect haul(tab) == ["Flat 1", "Bucket: 0", "No best", "1:30 to tide"]
   expect tab.attribute("Cockles", "aria-pressed") == "true"
   expect tab.attribute("Watch", "aria-pressed") == "false"
 
@@ -580,7 +580,8 @@ test "Cockles starts a hunt 90 seconds before the tide, as does each new flat un
   expect hint(tab) == ["The tide is in"] and haul(tab).last() == "Tide is in"
 
   tab.click("New flat")
-  expect hint(tab) == ["Stuck in sand"] and haul(tab) == ["Flat 2", "Bucket: 0", "1:30 to tide"]
+  expect hint(tab) == ["Stuck in sand"]
+    and haul(tab) == ["Flat 2", "Bucket: 0", "No best", "1:30 to tide"]
 
   tab.click("Watch")
   wait(2s)
@@ -591,4 +592,160 @@ test "Cockles starts a hunt 90 seconds before the tide, as does each new flat un
   // That was still the second flat.
   tab.click("Cockles")
   expect haul(tab)[0] == "Flat 2"
+}
+
+fn start_hunt(tab: BrowserTab) {
+  tab.set_gpu_drawing(false)
+  tab.set_frame_rate(20)
+  wait(100ms)
+  tab.click("Cockles")
+}
+
+// Moves a drag that `pull` began.
+fn tug(tab: BrowserTab, share: F64, lean: F64) {
+  tab.point_at(css("canvas"), 500.0 + lean * 45.0, 300.0 - share * 130.0)
+}
+
+// Crosses by the longest strides. On the first flat those reach cockles worth 3, 1, 1, 3 and 1, and
+// it draws up those whose positions in that list are `wanted`. Returns what's said of the catch.
+fn bring_home(tab: BrowserTab, wanted: [Int]) -> List<Text> {
+  var reached = 0
+  while hint(tab) != ["Across, with both boots!"] {
+    expect tab.texts(css(".catch")) == []
+    pull(tab, 0.0)
+    is_over_cockle = tab.count(css(".need")) == 1
+    if is_over_cockle and wanted.has(reached) { draw_up(tab) }
+    if is_over_cockle { reached += 1 }
+
+    var strokes = 0
+    while hint(tab) != ["Free!"] {
+      tug(tab, 0.48, if strokes % 2 == 0 { -1.0 } else { 1.0 })
+      wait(150ms)
+      strokes += 1
+      expect strokes < 200
+    }
+
+    tug(tab, 0.0, 1.0)
+    wait(100ms)
+    tab.pointer_up()
+    expect becomes_true(5s, () => hint(tab) != ["Free!"])
+  }
+
+  tab.texts(css(".catch"))
+}
+
+fn draw_up(tab: BrowserTab) {
+  for _ in 0..6 {
+    for share in [0.83, 0.6] {
+      tug(tab, share, 0.0)
+      wait(800ms)
+      if tab.count(css(".need")) == 0 { return }
+    }
+  }
+
+  panic("the cockle didn't come up")
+}
+
+fn best(tab: BrowserTab) -> Text { haul(tab)[2] }
+
+const best_of_five = `{"by_flat":[[1,5]]}`
+
+test "a catch that's brought home is that flat's best after a reload, and in another tab" {
+  set_time_limit(10m)
+  (tab, other) = (open_flat(), open_flat())
+  start_hunt(other)
+  other.hide()
+  start_hunt(tab)
+  expect bring_home(tab, [0, 1, 2]) == ["Catch: 5. A new best!"] and best(tab) == "Best: 5"
+  expect tab.stored(:local, "bests") == best_of_five
+
+  // Watching the walker cheer takes nothing away.
+  tab.click("Watch")
+  wait(1s)
+  expect tab.texts(css(".catch")) == ["Catch: 5. A new best!"]
+  other.show()
+  expect best(other) == "Best: 5"
+  other.close()
+
+  tab.reload()
+  start_hunt(tab)
+  expect haul(tab)[..3] == ["Flat 1", "Bucket: 0", "Best: 5"]
+  tab.click("New flat")
+  expect haul(tab)[..3] == ["Flat 2", "Bucket: 0", "No best"]
+}
+
+fn open_with_saved(text: Str) -> BrowserTab {
+  tab = open_flat()
+  tab.store(:local, "bests", text)
+  tab.reload()
+  start_hunt(tab)
+  tab
+}
+
+test "only a higher catch is a new best" {
+  set_time_limit(10m)
+  (wanted, ending, expected) = each(
+    ([0, 1], "Catch: 4.", "Best: 5"),
+    ([0, 1, 2], "Catch: 5.", "Best: 5"),
+    ([0, 3], "Catch: 6. A new best!", "Best: 6"),
+  )
+  tab = open_with_saved(best_of_five)
+  expect bring_home(tab, wanted) == [ending] and best(tab) == expected
+}
+
+test "a catch doesn't count if Watch was on, even for less than a step" {
+  set_time_limit(10m)
+  tab = open_with_saved(best_of_five)
+  wait(1s)
+  tab.click("Watch")
+  tab.click("Watch")
+  expect bring_home(tab, [0, 1, 3]) == ["Catch: 7. It didn't count, since Watch was on."]
+  expect best(tab) == "Best: 5" and tab.stored(:local, "bests") == best_of_five
+}
+
+test "nor does one whose hunt began with Watch on, and the next hunt counts again" {
+  set_time_limit(10m)
+  tab = open_with_saved(best_of_five)
+  tab.click("Watch")
+  tab.click("New flat")
+  tab.click("Watch")
+  expect bring_home(tab, [0]) == ["Catch: 3. It didn't count, since Watch was on."]
+  expect best(tab) == "No best"
+
+  // A catch of 0 counts, but sets no best.
+  tab.click("New flat")
+  expect bring_home(tab, []) == ["Catch: 0."] and best(tab) == "No best"
+  expect tab.stored(:local, "bests") == best_of_five
+}
+
+test "a hunt starts with no best when what's saved is nonsense" {
+  set_time_limit(180s)
+  tab = open_with_saved(each("}\{ mud", `{"by_flat":[[1,21]]}`, `{"by_flat":[[1,0]]}`))
+  expect haul(tab) == ["Flat 1", "Bucket: 0", "No best", "1:30 to tide"]
+}
+
+test "hunts go on when a best can't be saved, and it doesn't go down while the page is open" {
+  set_time_limit(10m)
+  tab = open_flat()
+  tab.set_storage_full(true)
+  start_hunt(tab)
+  expect bring_home(tab, [0]) == ["Catch: 3. A new best, but it couldn't be saved."]
+
+  for _ in 0..2 { tab.click("Cockles") }
+  expect best(tab) == "Best: 3"
+  expect bring_home(tab, [1]) == ["Catch: 1."] and best(tab) == "Best: 3"
+}
+
+test "losing a boot ends a hunt with no catch, and the best as it was" {
+  set_time_limit(180s)
+  tab = open_with_saved(best_of_five)
+  for _ in 0..3 {
+    pull(tab, 1.0)
+    wait(1s)
+    tab.pointer_up()
+    wait(2s)
+  }
+
+  expect hint(tab) == ["The mud has kept a boot"] and best(tab) == "Best: 5"
+  expect tab.texts(css(".catch")) == ["No catch. The bucket is lost too."]
 }

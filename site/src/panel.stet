@@ -2,6 +2,7 @@
 import icons { Icon }
 import widgets/shortcuts { KeyCaps }
 import ./readout { Readout }
+import ./scores
 import ./walk/crossing { most_slips }
 
 pub view Gauges(readout: Readout) {
@@ -9,6 +10,9 @@ pub view Gauges(readout: Readout) {
     <div role="status">
       <h2>{readout.hint.title}</h2>
       <p>{readout.hint.advice}</p>
+      if readout.hunt?.ending(scores.is_new_best, scores.is_unsaved) is some(ending) {
+        <p class="catch">{ending}</p>
+      }
     </div>
     <Gauge name="Pull" value={readout.pull} limit={readout.grip} need={none}/>
     <Gauge name="Suction" value={readout.suction} limit={none} need={readout.hunt?.need}/>
@@ -50,6 +54,9 @@ pub view Journey(readout: Readout, is_watching: Bool, on.watch, on.restart, on.h
       <p class="haul">
         <span>"Flat {hunt.flat}"</span>
         <strong>"Bucket: {hunt.worth}"</strong>
+        <span>
+          if scores.best(hunt.flat) is some(best) { "Best: {best}" } else { "No best" }
+        </span>
         <span class.flooded={hunt.seconds_to_tide == 0}>{hunt.tide()}</span>
       </p>
     }

@@ -3,7 +3,7 @@ import ./flat/cell { Cell }
 import ./flat/terrain
 import ./flat/tide
 import ./hunt/cockle { Cockle }
-import ./hunt/hunt { Hunt }
+import ./hunt/hunt { Hunt, Stage }
 import ./walk/crossing { Crossing }
 import ./walk/grip { Force }
 import ./walk/leg { Tug }
@@ -26,7 +26,14 @@ pub table Hint | title: Str                 | advice: Str {
 
 // `need` is the suction that the held boot's cockle needs, until it's up. `seconds_to_tide` is 0
 // while the tide is in.
-pub data HuntReadout { flat: u16, worth: Int, need: Force?, seconds_to_tide: Int }
+pub data HuntReadout {
+  flat: u16,
+  worth: Int,
+  need: Force?,
+  seconds_to_tide: Int,
+  stage: Stage,
+  was_watched: Bool,
+}
 
 // `progress` is in hundredths of the way across.
 pub data Readout {
@@ -61,6 +68,8 @@ fn HuntReadout.of(hunt: Hunt, crossing: Crossing) -> HuntReadout {
     worth: hunt.worth(),
     need: hunt.wanted(crossing).map(cockle => cockle.kind.need),
     seconds_to_tide: tide.steps_until_in(crossing.tick).ceil_div(60),
+    stage: hunt.stage,
+    was_watched: hunt.was_watched,
   }
 }
 
@@ -68,6 +77,18 @@ pub fn Readout.clock(self) -> Text { in_minutes(@seconds) }
 
 pub fn HuntReadout.tide(self) -> Text {
   if @seconds_to_tide == 0 { "Tide is in" } else { "{in_minutes(@seconds_to_tide)} to tide" }
+}
+
+// What's said of the catch, once the hunt has ended.
+pub fn HuntReadout.ending(self, is_new_best: Bool, is_unsaved: Bool) -> Text? {
+  match @stage {
+    :under_way => none
+    :boot_lost => "No catch. The bucket is lost too."
+    :home if @was_watched => "Catch: {@worth}. It didn't count, since Watch was on."
+    :home if is_new_best and is_unsaved => "Catch: {@worth}. A new best, but it couldn't be saved."
+    :home if is_new_best => "Catch: {@worth}. A new best!"
+    :home => "Catch: {@worth}."
+  }
 }
 
 fn in_minutes(seconds: Int) -> Text { "{seconds / 60}:{(seconds % 60).zero_pad(2)}" }

@@ -88,6 +88,10 @@ pub fn World.walkers_tug(self) -> Tug {
   if @hunt is some(hunt) { forager.tug(@crossing, hunt) } else { autopilot.tug(@crossing) }
 }
 
+pub fn World.note_watched(edit self) {
+  if edit @hunt is some(hunt) { hunt.note_watched() }
+}
+
 pub fn World.readout(self) -> Readout {
   claim never panics
 

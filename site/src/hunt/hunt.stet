@@ -11,14 +11,16 @@ const steps_to_take = 5 * 60
 
 type Soaked = Int where 0 <= it <= steps_to_take
 
+pub type Stage = under_way | home | boot_lost
+
 // `bucket` has the positions in `cockles` of those that are in it, in the order gathered. `slips`
-// and `is_over` are the crossing's, as of the last step, and `soaked` counts toward the sea's next
-// cockle.
+// is the crossing's count as of the last step, and `soaked` counts toward the sea's next cockle.
 pub type Hunt {
   pub readonly flat: u16,
   pub readonly cockles: List<Cockle>,
   pub readonly bucket: List<Size> = [],
-  pub readonly is_over: Bool = false,
+  pub readonly stage: Stage = :under_way,
+  pub readonly was_watched: Bool = false,
   slips: Size = 0,
   soaked: Soaked = 0,
 }
@@ -53,14 +55,25 @@ pub fn Hunt.wanted(self, crossing: Crossing) -> Cockle? {
   )
 }
 
+// Watching a hunt that has ended can't have helped it.
+pub fn Hunt.note_watched(edit self) {
+  if @stage == :under_way { @was_watched = true }
+}
+
 // Call this after each step of the crossing.
 pub fn Hunt.step(edit self, crossing: Crossing) {
-  if @is_over { return }
+  if @stage != :under_way { return }
   @work_on_cockle(crossing)
   if crossing.slips != @slips { @keep_first(@bucket.size / 2) }
-  if crossing.phase == :boot_lost { @keep_first(0) }
-  (@slips, @is_over) = (crossing.slips, crossing.is_over())
-  if tide.covers_flat(crossing.tick) and not @is_over { @soak() }
+  @slips = crossing.slips
+  match crossing.phase {
+    :across => @stage = :home
+    :boot_lost => {
+      @keep_first(0)
+      @stage = :boot_lost
+    }
+    else => if tide.covers_flat(crossing.tick) { @soak() }
+  }
 }
 
 fn Hunt.work_on_cockle(edit self, crossing: Crossing) {
