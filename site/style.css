@@ -26,7 +26,7 @@ canvas:active { cursor: grabbing; }
 
 .gauges { top: 1rem; left: 1rem; width: 19rem; }
 .gauges [role="status"] { min-height: 5.2rem; }
-.catch { font-weight: 700; }
+.gauges .catch { margin-bottom: 0.9rem; font-weight: 700; }
 .hint-sliding h2, .hint-slipped h2, .hint-boot_lost h2 { color: #c0182c; }
 .hint-vented h2, .hint-free h2, .hint-across h2 { color: #0b7566; }
 
@@ -37,7 +37,7 @@ canvas:active { cursor: grabbing; }
 .strain .fill { background: #f08a1e; }
 .over .fill { background: #e01835; }
 .grip, .need { position: absolute; bottom: 0; height: 1.6rem; padding-left: 0.2rem; border-left: 2px solid; font-size: 0.7rem; line-height: 1.1; white-space: nowrap; }
-.hunting .strain { margin-bottom: 0.7rem; }
+.hunting .strain { margin-bottom: 0.85rem; }
 
 .journey { top: 1rem; right: 1rem; display: grid; gap: 0.4rem; width: 16rem; }
 .journey progress { width: 100%; background: rgb(51 36 42 / 0.14); }
@@ -46,7 +46,8 @@ canvas:active { cursor: grabbing; }
 .journey .row { gap: 0.4rem; }
 .journey .row button { flex: auto; }
 .tally, .haul { display: flex; justify-content: space-between; font-size: 0.8rem; font-variant-numeric: tabular-nums; }
-.haul { flex-wrap: wrap; column-gap: 0.5rem; }
+.haul { column-gap: 0.5rem; }
+.panel .haul { margin: 0; }
 .haul .flooded { color: #c0182c; font-weight: 700; }
 
 .invitation, .no-gpu { bottom: 1rem; left: 50%; width: max-content; max-width: calc(100% - 1rem); translate: -50%; padding-block: 0.5rem; text-align: center; }
@@ -58,11 +59,22 @@ canvas:active { cursor: grabbing; }
   .invitation { left: auto; right: 1rem; width: min(16rem, 50vw - 32vh - 1rem); translate: none; }
 }
 
+/* A panel in the corner is too narrow for a hunt's four numbers to share a line. */
+@media (min-width: 721px), (max-height: 480px) and (orientation: landscape) {
+  .haul { display: grid; grid-template-columns: auto auto; }
+  .haul > :nth-child(even) { text-align: end; }
+}
+
 /* A narrow one has more room in the sky than under the soles, so the invitation goes there. */
 @media (max-width: 720px) {
   .gauges, .invitation { position: relative; inset: auto; width: auto; max-width: none; margin: 0.5rem 0.5rem 0; translate: none; }
   .journey { inset: auto 0.5rem 0.5rem; width: auto; }
   .journey h1 { display: none; }
+}
+
+/* A tall phone has to fit a hunt's extra line under the soles. */
+@media (max-width: 720px) and (aspect-ratio < 1 / 2) {
+  .hunting .journey { padding-block: 0.5rem; row-gap: 0.25rem; }
 }
 
 /* A short phone has only a strip above the face, and another under the soles. */
@@ -79,7 +91,7 @@ canvas:active { cursor: grabbing; }
   .journey .row { grid-area: 1 / 2 / span 2; gap: 0.25rem; }
   .journey svg { display: none; }
   .tally, .haul { flex-wrap: wrap; column-gap: 0.5rem; font-size: inherit; }
-  .journey .haul { grid-column: span 2; margin: 0; }
+  .journey .haul { grid-column: span 2; }
 }
 
 /* A phone on its side has to leave the middle clear for the walker. */
@@ -96,4 +108,13 @@ canvas:active { cursor: grabbing; }
   .journey svg { display: none; }
   .tally, .haul { font-size: 0.7rem; }
   .invitation { inset: auto 0.5rem 0.5rem auto; }
+}
+
+/* The next cockles lie under the bottom right corner, so in a hunt the invitation takes the left. */
+@media (min-width: 721px) and (min-aspect-ratio: 3 / 2) {
+  .hunting .invitation { left: 1rem; right: auto; }
+}
+
+@media (max-height: 480px) and (orientation: landscape) {
+  .hunting .invitation { left: 0.5rem; right: auto; }
 }

@@ -399,3 +399,121 @@ test "a new flat has its own cockles, and a plain crossing has none and no bucke
   colors = points.map(point => twin.color_at(point))
   expect not colors.any(color => is_pink(color) or is_gold(color) or is_bucket(color))
 }
+
+// A cockle that's glowing or being drawn up keeps to this part of what the still camera shows, and
+// the middle of the bucket to the other. A glow can begin far to the right, before the camera has
+// caught up.
+const cockle_room = Area { from: vec2(-27.0, 11.0), to: vec2(56.0, 37.5) }
+const bucket_room = Area { from: vec2(0.0, -18.0), to: vec2(27.0, 0.0) }
+
+fn cockle_area(cockle: Cockle, glow: F32) -> Area {
+  reach = vec2(1.0, 1.0) * (cockle.kind.radius + glow)
+  Area { from: cockle.middle() - reach, to: cockle.middle() + reach }
+}
+
+fn World.cockle_areas(self) -> List<Area> {
+  hunt = @hunt else return []
+  if hunt.aimed_at(@crossing) is some(cockle) { return [cockle_area(cockle, cockles.glow_width)] }
+  if hunt.wanted(@crossing) is some(cockle) { [cockle_area(cockle, 0.0)] } else { [] }
+}
+
+// Flat 24 has a deep cockle near the far bank, where the camera looks up.
+test "the held boot's cockle and the bucket keep to their room, all the way across" {
+  set_time_limit(180s)
+  (seed, stride) = each((u16(5), some(F32(1.0))), (11, some(-1.0)), (5, none), (24, none))
+  var world = World.hunting(seed), seen = 0
+  while not world.crossing.is_over() {
+    for area in world.cockle_areas() {
+      expect is_inside(
+        area.in_pixels(world.camera, screens[0]),
+        cockle_room.in_pixels(still_camera, screens[0]),
+      )
+      seen += 1
+    }
+
+    middle = Area.around([world.bucket_middle()]).in_pixels(world.camera, screens[0])
+    expect is_inside(middle, bucket_room.in_pixels(still_camera, screens[0]))
+    world.step(stride.map(lean => tug_to_extremes(world.crossing, lean)) else world.walkers_tug())
+  }
+
+  expect world.crossing.phase == :across and seen > 0
+}
+
+// As well as the rest, a hunt has four more numbers, and may have a mark and a catch.
+fn expect_hunt_readable(tab: BrowserTab) {
+  panels = tab.bounding_boxes(css(".panel"))
+  words =
+    tab.bounding_boxes(css("h2, [role=status] p, .gauge > span, .tally span, .haul > *, button"))
+  parts = words + tab.bounding_boxes(css(".track, progress"))
+
+  // A mark has its words at the top, and below them is only its line across the track.
+  marks = tab.bounding_boxes(css(".grip, .need")).map(mark => BoundingBox { ..mark, height: 10.0 })
+  expect words.size == 16 + tab.count(css(".catch")) and words.all(box => box.height >= 14.0)
+  expect are_apart(parts + marks)
+  expect (parts + marks).all(part => panels.any(panel => is_inside(part, panel)))
+  expect not tab.overflows_horizontally(css(".panel, .gauge > span, button"))
+}
+
+// Waits for a hint, and then tries each screen with the invitation up.
+fn expect_room_in_hunt(hint: Hint, tab: BrowserTab, rooms: [Area]) {
+  expect becomes_true(2m, () => tab.texts(css("h2")) == [hint.title])
+  if not tab.is_visible(invitation) { tab.click("Watch") }
+  for screen in screens {
+    tab.resize(screen.0, screen.1)
+    expect_clear(tab, screen, rooms.map(room => room.in_pixels(still_camera, screen)))
+    expect_hunt_readable(tab)
+  }
+
+  expect tab.is_visible(invitation) and tab.texts(css("h2")) == [hint.title]
+}
+
+test "in a hunt the panels leave room for the walker, the cockle and the bucket" with test_tabs {
+  set_time_limit(10m)
+  tab = Twin.watching(screens[0], each(false, true)).tab
+  tab.store(:local, "bests", `{"by_flat":[[1,20]]}`)
+  rooms = [boots_room, face_room, cockle_room, bucket_room]
+  for hint in [Hint.sand, :free, :clay, :vented, :large_cockle, :sliding, :small_cockle] {
+    expect_room_in_hunt(hint, tab, rooms)
+  }
+
+  tab.click("Watch")
+  expect_room_in_hunt(:flooded, tab, rooms)
+  expect_room_in_hunt(:across, tab, [])
+}
+
+// On each screen, the cockle and the bucket are in sight, and the panels can be read.
+fn Twin.expect_on_each_screen(edit self, is_shown: fn(Twin) -> Bool) {
+  for screen in screens {
+    @screen = screen
+    @tab.resize(screen.0, screen.1)
+    @draw()
+    middle = @world.bucket_middle()
+    areas = @world.cockle_areas() + [Area { from: middle - 3.0, to: middle + 3.0 }]
+    sights = areas.map(area => area.in_pixels(@world.camera, screen))
+    window = BoundingBox { x: 0.0, y: 0.0, width: F64(screen.0), height: F64(screen.1) }
+    expect sights.all(sight => is_inside(sight, window))
+    expect_clear(@tab, screen, sights)
+    expect_hunt_readable(@tab)
+    expect is_bucket(@color_at(middle)) and is_shown(self)
+  }
+}
+
+test "on each screen, a hunt can be made out at a glow, as a cockle rises and at the end"
+    with test_tabs {
+  set_time_limit(10m)
+  var twin = Twin.watching(screens[0], false)
+  twin.pass_until(world => world.crossing.phase is :swinging(_))
+  twin.pass(15)
+  twin.take_leg(0)
+  twin.pass(20)
+  twin.expect_on_each_screen(now => now.shows_glow(now.world.cockles()[1]))
+
+  twin.watch_again()
+  twin.pass_until(world => world.cockles()[1].drawn > 30)
+  twin.expect_on_each_screen(now => is_gold(now.color_at(now.world.cockles()[1].middle())))
+
+  twin.pass_until(world => world.crossing.is_over())
+  twin.pass(160)
+  ending = "Catch: {twin.world.hunt?.worth() else 0}. It didn't count, since Watch was on."
+  twin.expect_on_each_screen(now => now.tab.texts(css(".catch")) == [ending])
+}
