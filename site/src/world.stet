@@ -4,7 +4,7 @@ import graphics { Frame, RenderPass }
 import shading { Vec2, black, smoothstep }
 import ./flat/tide
 import ./hunt/forager
-import ./hunt/hunt { Hunt, first_tick }
+import ./hunt/hunt { Hunt, first_tick, is_still }
 import ./hunt/layout
 import ./picture/backdrop
 import ./picture/birds
@@ -65,6 +65,11 @@ pub fn World.step(edit self, tug: Tug) {
 
   // A slip is never counted for a pull that's within the grip that's marked on the gauge.
   claim if @readout().slips != old @crossing.slips { tug.pull > @readout().grip }
+
+  // No cockle moves while air is under the sole.
+  claim if @crossing.has_air() and old @hunt is some(was) and @hunt is some(now) {
+    every k, cockle in was.cockles { is_still(cockle, now.cockles[k]) }
+  }
 
   @tug = tug
   @crossing.step(tug)

@@ -17,6 +17,22 @@ pub fn Bests.on(self, flat: u16) -> Int? {
 
 // Returns whether the hunt has set a new best.
 pub fn Bests.record(edit self, hunt: Hunt) -> Bool {
+  // A best never goes down.
+  claim every flat, best in old @by_flat { (@on(flat) else 0) >= best }
+
+  // Any that changes is the catch of this hunt, on that flat, brought home without Watch.
+  claim every flat: u16 {
+    if @on(flat) != old @on(flat) {
+      result and flat == hunt.flat and hunt.stage == :home and not hunt.was_watched
+    }
+  }
+
+  claim if result { @on(hunt.flat) == hunt.worth() }
+
+  // Each such catch that's higher than the best does replace it, and a catch of 0 sets none.
+  claim result
+    == (hunt.stage == :home and not hunt.was_watched and hunt.worth() > (old @on(hunt.flat) else 0))
+
   if hunt.stage != :home or hunt.was_watched { return false }
   if hunt.worth() <= (@on(hunt.flat) else 0) { return false }
   @by_flat[hunt.flat] = hunt.worth()

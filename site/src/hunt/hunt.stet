@@ -57,11 +57,87 @@ pub fn Hunt.wanted(self, crossing: Crossing) -> Cockle? {
 
 // Watching a hunt that has ended can't have helped it.
 pub fn Hunt.note_watched(edit self) {
+  claim @was_watched == (old @was_watched or @stage == :under_way)
+
   if @stage == :under_way { @was_watched = true }
+}
+
+spec fn is_same_cockle(was: Cockle, now: Cockle) -> Bool {
+  now.kind == was.kind
+    and now.x == was.x
+    and (was.place == :mud or now.place != :mud)
+    and (was.place != :lost or now.place == :lost)
+}
+
+pub spec fn is_still(was: Cockle, now: Cockle) -> Bool {
+  now.drawn == was.drawn and identical(now.y, was.y)
+}
+
+spec fn has_enough_suction(cockle: Cockle, crossing: Crossing) -> Bool {
+  crossing.hold.suction >= if cockle.kind == :small { 40 } else { 60 }
+}
+
+spec fn is_drawn(was: Cockle, now: Cockle, crossing: Crossing) -> Bool {
+  was.is_reached_from(crossing.held.landed_at)
+    and has_enough_suction(was, crossing)
+    and now.drawn == was.drawn + 1
+    and (now.y < was.y or identical(now.y, was.y))
 }
 
 // Call this after each step of the crossing.
 pub fn Hunt.step(edit self, crossing: Crossing) {
+  claim terminates
+  claim never panics
+
+  // No cockle is made, none goes back to the mud, and a lost one never returns.
+  claim @cockles.size == old @cockles.size
+  claim every k, was in old @cockles { is_same_cockle(was, @cockles[k]) }
+
+  // One only rises under the boot that reaches it, with the suction that it needs, and never sinks.
+  claim every k, was in old @cockles {
+    is_still(was, @cockles[k]) or is_drawn(was, @cockles[k], crossing)
+  }
+
+  // One only leaves the mud after two seconds of that, as that boot comes free.
+  claim every k, was in old @cockles {
+    if was.place == :mud and @cockles[k].place != :mud {
+      was.drawn == 120
+        and was.is_reached_from(crossing.held.landed_at)
+        and crossing.phase is :swinging(_)
+    }
+  }
+
+  // The cockle that the boot reaches does rise, and does leave the mud.
+  spec reached =
+    (old @cockles).find_where(cockle => cockle.is_reached_from(crossing.held.landed_at))
+  claim if old @stage == :under_way and reached is some(k) {
+    was = (old @cockles)[k]
+    if was.drawn < 120 {
+      if has_enough_suction(was, crossing) { @cockles[k].drawn == was.drawn + 1 }
+    } else if crossing.phase is :swinging(_) {
+      @cockles[k].place == :bucket
+        or tide.covers_flat(crossing.tick)
+        or crossing.slips != old @slips
+    }
+  }
+
+  // A slip keeps the earlier half of the bucket, rounded down, and a lost boot keeps none.
+  spec is_dry = old @stage == :under_way and not tide.covers_flat(crossing.tick)
+  claim if is_dry and crossing.phase == :slipped and crossing.slips != old @slips {
+    @bucket == (old @bucket)[..old @bucket.size / 2]
+  }
+
+  claim if old @stage == :under_way and crossing.phase == :boot_lost { @bucket.is_empty() }
+
+  // Only those and the tide take any, and nothing changes once the hunt has ended.
+  claim if is_dry and crossing.slips == old @slips and crossing.phase != :boot_lost {
+    every k, was in old @cockles { (@cockles[k].place == :lost) == (was.place == :lost) }
+  }
+
+  claim if old @stage != :under_way { identical(self, old self) }
+  claim if old @stage == :under_way { (@stage == :home) == (crossing.phase == :across) }
+  claim @flat == old @flat and @was_watched == old @was_watched
+
   if @stage != :under_way { return }
   @work_on_cockle(crossing)
   if crossing.slips != @slips { @keep_first(@bucket.size / 2) }
