@@ -693,6 +693,17 @@ test "only a higher catch is a new best" {
   expect bring_home(tab, wanted) == [ending] and best(tab) == expected
 }
 
+test "a best that another tab has only just saved isn't replaced by a lower one" {
+  set_time_limit(10m)
+  tab = open_flat()
+  start_hunt(tab)
+  theirs = `{"by_flat":[[1,9],[2,4]]}`
+  tab.store(:local, "bests", theirs, is_heard: false)
+  expect best(tab) == "No best"
+  expect bring_home(tab, [0]) == ["Catch: 3."] and best(tab) == "Best: 9"
+  expect tab.stored(:local, "bests") == theirs
+}
+
 test "a catch doesn't count if Watch was on, even for less than a step" {
   set_time_limit(10m)
   tab = open_with_saved(best_of_five)
