@@ -106,7 +106,7 @@ fn hint(crossing: Crossing, wanted: Cockle? = none) -> Hint {
     }
     :stuck => main_soil(press.soil_near(crossing.ground, pose.at.x, crossing.held.bed + 0.5))
     :slipped => :slipped
-    :swinging(_) | :treading(_) => :free
+    :swinging(_) | :treading(_) | :hanging(_) => :free
     :across => :across
     :boot_lost => :boot_lost
   }

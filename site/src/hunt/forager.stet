@@ -17,7 +17,7 @@ pub fn tug(crossing: Crossing, hunt: Hunt) -> Tug {
 
   plain = autopilot.tug(crossing)
   if not plain.is_holding { return plain }
-  if crossing.phase is :swinging(_) {
+  if crossing.is_in_air() {
     return Tug { ..plain, lean: richest_lean(crossing, hunt) else plain.lean }
   }
 

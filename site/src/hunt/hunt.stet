@@ -41,9 +41,9 @@ pub fn Hunt.worth(self) -> Int {
   @cockles.sum(cockle => if cockle.place == :bucket { Int(cockle.kind.worth) } else { 0 })
 }
 
-// The cockle that the swinging boot would reach.
+// The cockle that a boot in the air would reach.
 pub fn Hunt.aimed_at(self, crossing: Crossing) -> Cockle? {
-  :swinging(x) = crossing.phase else return none
+  :swinging(x) | :hanging(x) = crossing.phase else return none
   @cockles.first_where(cockle => cockle.is_reached_from(x))
 }
 

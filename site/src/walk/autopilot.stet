@@ -14,6 +14,7 @@ pub fn tug(crossing: Crossing) -> Tug {
   match crossing.phase {
     :stuck if seconds > 0.5 => work_loose(crossing, seconds - 0.5)
     :swinging(_) if seconds < 0.8 => Tug { is_holding: true, lean: firmest_lean(crossing) }
+    :hanging(_) => Tug { is_holding: true, lean: firmest_lean(crossing) }
     else => Tug {}
   }
 }

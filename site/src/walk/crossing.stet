@@ -13,8 +13,15 @@ import ./leg { Leg, Tug }
 import ./stride
 import ./suction { Hold }
 
-// What the held leg is doing. `x` is where its boot will land.
-pub type Phase = stuck | slipped | swinging(x: F32) | treading(x: F32) | across | boot_lost
+// What the held leg is doing. `x` is where its boot will land. Only Undo leaves one hanging.
+pub type Phase =
+  | stuck
+  | slipped
+  | swinging(x: F32)
+  | treading(x: F32)
+  | hanging(x: F32)
+  | across
+  | boot_lost
 
 // A foot can be put back twice, and the third slip loses the boot.
 pub const most_slips = 3
@@ -72,6 +79,8 @@ fn plant(edit ground: Ground, x: F32, other: Pose) -> Leg {
 
 pub fn Crossing.is_over(self) -> Bool { @phase is :across | :boot_lost }
 
+pub fn Crossing.is_in_air(self) -> Bool { @phase is :swinging(_) | :hanging(_) }
+
 pub fn Crossing.is_foot_out(self) -> Bool { @phase is :slipped | :boot_lost }
 
 pub spec fn Crossing.has_air(self) -> Bool { suction.is_vented(@ground, @held.pose.sole()) }
@@ -99,7 +108,7 @@ pub fn Crossing.step(edit self, tug: Tug) {
 
   // The mud only gives up a boot that has air or water under its sole, as the step begins or ends.
   // There's no other way for one to move on.
-  claim if @phase is :swinging(_) and old @phase is not :swinging(_) {
+  claim if @phase is :swinging(_) and old @phase is not :swinging(_) | :hanging(_) {
     old @hold.vent is not none or @has_air() or suction.is_flooded(@ground, @held.pose.sole())
   }
 
@@ -162,6 +171,12 @@ pub fn Crossing.step(edit self, tug: Tug) {
 // This is the one place where a step may panic, which would take 38 million years of play.
 pub fn count_up(edit count: Size) { count += 1 }
 
+// Stops a boot that has only just started down.
+pub fn Crossing.hang(edit self) {
+  :treading(x) = @phase else panic("only a boot that's starting down can be left hanging")
+  @enter(:hanging(x))
+}
+
 fn Crossing.enter(edit self, phase: Phase) { (@phase, @since) = (phase, @tick) }
 
 fn Crossing.move_leg(edit self, tug: Tug) {
@@ -176,6 +191,10 @@ fn Crossing.move_leg(edit self, tug: Tug) {
     }
     :swinging(x) => @swing(tug, x)
     :treading(x) => if stride.tread(edit @held, edit @ground, x, @other.pose) { @change_legs() }
+    :hanging(x) => if tug.is_holding {
+      @enter(:swinging(x))
+      @swing(tug, x)
+    }
     :across | :boot_lost => {}
   }
 }

@@ -1,6 +1,7 @@
 import ../flat/cell { Cell, full }
 import ../flat/helpers { everything_fits, heave, level, top }
 import ../flat/terrain { Soil }
+import ./autopilot
 import ./grip { Force }
 import ./plain { aired, is_by_sole, is_under_sole }
 import ./press
@@ -282,6 +283,36 @@ test "a free boot lands where the player lets go, and then the other one is held
   for _ in 0..2 { _ = play(edit crossing, 2, _ => Tug {}) }
   expect crossing.phase == :stuck and crossing.strides == 1
   expect crossing.other.pose.at.x == x and crossing.held.pose.at.x == 67.0
+}
+
+// The first boot has been stopped as it started down over 87.
+fn hanging() -> Crossing {
+  var crossing = stuck_in(:sand)
+  _ = play(edit crossing, 5, _ => pulling(65))
+  _ = play(edit crossing, 2, _ => Tug { ..pulling(0), lean: -1.0 })
+  _ = play(edit crossing, 2, _ => Tug {})
+  crossing.hang()
+  crossing
+}
+
+test "a hanging boot waits with the clock running, and lands once it's been held and let go" {
+  var crossing = hanging()
+  (pose, walked) = (crossing.held.pose, crossing.walked)
+  _ = play(edit crossing, 10, _ => Tug {})
+  expect crossing.phase == :hanging(87.0) and crossing.held.pose == pose
+  expect crossing.walked == walked + 600
+
+  crossing.step(Tug { ..pulling(0), lean: 1.0 })
+  expect crossing.phase == :swinging(97.0)
+  for _ in 0..2 { _ = play(edit crossing, 2, _ => Tug {}) }
+  expect crossing.phase == :stuck and crossing.strides == 1 and crossing.other.pose.at.x == 97.0
+}
+
+test "the walker steps with a hanging boot, however long it has waited" {
+  var crossing = hanging()
+  _ = play(edit crossing, each(0, 5), _ => Tug {})
+  for _ in 0..3 { _ = play(edit crossing, 2, autopilot.tug) }
+  expect crossing.phase == :stuck and crossing.strides == 1
 }
 
 // The room in the hole that the first boot leaves, from two cells below the surface down.
