@@ -69,7 +69,8 @@ canvas:active { cursor: grabbing; }
 @media (max-width: 720px) {
   .gauges, .invitation { position: relative; inset: auto; width: auto; max-width: none; margin: 0.5rem 0.5rem 0; translate: none; }
   .journey { inset: auto 0.5rem 0.5rem; width: auto; }
-  .journey h1 { display: none; }
+  .journey h1, .journey svg { display: none; }
+  .panel button { padding-inline: 0.5rem; }
 }
 
 /* A tall phone has to fit a hunt's extra line under the soles. */
@@ -81,16 +82,15 @@ canvas:active { cursor: grabbing; }
 @media (max-width: 720px) and (min-aspect-ratio: 1 / 2) and ((orientation: portrait) or (min-height: 481px)) {
   .panel { padding: 0.25rem 0.6rem; border-radius: 0.6rem; font-size: 0.75rem; line-height: 1.25; }
   .panel h2 { font-size: 0.95rem; line-height: 1.2; }
-  .panel button { padding-inline: 0.5rem; font-size: inherit; }
+  .panel button { padding-inline: clamp(0.25rem, 10vw - 1.75rem, 0.5rem); font-size: inherit; }
   .gauges, .invitation { margin: 0.25rem 0.25rem 0; }
   .gauges { display: grid; grid-template-columns: 1fr 1fr; column-gap: 0.75rem; }
   .gauges [role="status"] { grid-column: span 2; min-height: 4rem; }
   .gauge { grid-template-columns: auto 1fr 1.4rem; }
-  .journey { inset: auto 0.25rem 0.25rem; grid-template-columns: 1fr auto; gap: 0 0.5rem; align-items: center; }
+  .journey { inset: auto 0.25rem 0.25rem; grid-template-columns: 1fr auto; gap: 0 0.4rem; padding-inline: 0.4rem; align-items: center; }
   .hunting .strain { margin-bottom: 0; }
-  .journey .row { grid-area: 1 / 2 / span 2; gap: 0.25rem; }
-  .journey svg { display: none; }
-  .tally, .haul { flex-wrap: wrap; column-gap: 0.5rem; font-size: inherit; }
+  .journey .row { grid-area: 1 / 2 / span 2; gap: 0.2rem; }
+  .tally, .haul { flex-wrap: wrap; column-gap: 0.25rem; font-size: inherit; }
   .journey .haul { grid-column: span 2; }
 }
 
@@ -104,7 +104,7 @@ canvas:active { cursor: grabbing; }
   .gauges [role="status"] { min-height: 5.4rem; }
   .journey { inset: 0.5rem 0.5rem auto auto; }
   .journey .row { gap: 0.2rem; }
-  .journey .row button { padding-inline: 0.25rem; }
+  .journey .row button { flex-basis: 40%; padding-inline: 0.25rem; }
   .journey svg { display: none; }
   .tally, .haul { font-size: 0.7rem; }
   .invitation { inset: auto 0.5rem 0.5rem auto; }

@@ -2,6 +2,7 @@
 import browser
 import gpu
 import graphics
+import widgets/shortcuts { Command, Listener }
 import ./controls
 import ./panel { Gauges, Invitation, Journey }
 import ./scores
@@ -12,6 +13,11 @@ const step_seconds = 1.0 / 60.0
 // The shaders work on every pixel, so a very large screen gets a smaller picture.
 const most_pixels = 2_400_000
 
+type Shortcut = undo
+
+const commands = [Command { id: Shortcut.undo, label: "Undo", keys: "backspace" }]
+
+var listener = Listener()
 var screen: HTMLCanvasElement? = none
 var has_gpu: Bool? = none
 
@@ -82,11 +88,21 @@ fn toggle_hunting() {
   @world.toggle_hunting()
 }
 
+fn undo() {
+  if not @world.can_undo() { return }
+  controls.stop_watching()
+  @world.undo()
+}
+
+fn key_down(event: KeyEvent) {
+  if @listener.press(event, commands) is some(:undo) { undo() } else { controls.key_down(event) }
+}
+
 view Page() {
   <main
     class="light"
     class.hunting={@readout.hunt is not none}
-    on.keydown={controls.key_down(event)}
+    on.keydown={key_down(event)}
     on.keyup={controls.key_up(event)}
     on.contextmenu={controls.ask_for_menu(event)}
   >
@@ -106,9 +122,11 @@ view Page() {
       <Journey
         readout={@readout}
         is_watching={controls.is_watching}
+        can_undo={@world.can_undo()}
         on.watch={toggle_watching()}
         on.restart={next_flat()}
         on.hunt={toggle_hunting()}
+        on.undo={undo()}
       />
       if controls.is_watching { <Invitation/> }
     }

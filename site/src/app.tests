@@ -760,3 +760,187 @@ test "losing a boot ends a hunt with no catch, and the best as it was" {
   expect hint(tab) == ["The mud has kept a boot"] and best(tab) == "Best: 5"
   expect tab.texts(css(".catch")) == ["No catch. The bucket is lost too."]
 }
+
+fn can_undo(tab: BrowserTab) -> Bool { not tab.is_disabled("Undo") }
+
+// Takes hold of a stuck boot, and keeps hold once it's in the air.
+fn rock_free(tab: BrowserTab) {
+  pull(tab, 0.0)
+  hints = hints_while_rocking(tab, 200ms, 30s, way => tug(tab, 0.48, way))
+  expect hints[1] == "Free!"
+}
+
+// Aims the held boot, lets go, and waits until it has landed.
+fn take_step(tab: BrowserTab, lean: F64) {
+  tug(tab, 0.0, lean)
+  wait(100ms)
+  tab.pointer_up()
+  expect becomes_true(5s, () => hint(tab) != ["Free!"])
+}
+
+test "Undo can't be pressed until a boot starts down, nor on a new flat" {
+  set_time_limit(180s)
+  tab = open_flat()
+  start_hunt(tab)
+  wait(2s)
+  tab.press("backspace")
+  expect not can_undo(tab) and hint(tab) == ["Stuck in sand"] and tally(tab)[1] == "0:02"
+
+  rock_free(tab)
+  wait(2s)
+  before = tally(tab)
+  tab.press("backspace")
+  expect not can_undo(tab) and tally(tab) == before
+
+  tab.pointer_up()
+  wait(100ms)
+  expect can_undo(tab) and hint(tab) == ["Free!"]
+  tab.click(each("New flat", "Cockles"))
+  expect not can_undo(tab)
+}
+
+test "a step that's a little short can be taken again, to reach a large cockle" {
+  set_time_limit(180s)
+  (is_undone, expected) = each((false, "A small cockle!"), (true, "A large cockle!"))
+  tab = open_flat()
+  start_hunt(tab)
+  rock_free(tab)
+  take_step(tab, -1.0)
+  if is_undone {
+    tab.click("Undo")
+    expect hint(tab) == ["Free!"]
+    pull(tab, 0.0)
+    take_step(tab, 0.0)
+  }
+
+  rock_free(tab)
+  take_step(tab, 0.0)
+  expect hint(tab) == [expected]
+}
+
+test "Backspace puts the clock and the tide back" {
+  set_time_limit(180s)
+  tab = open_flat()
+  start_hunt(tab)
+  rock_free(tab)
+
+  // With one step to a frame, this reads the page in the very step in which the boot starts down.
+  tab.set_frame_rate(60)
+  wait(1s)
+  tab.pointer_up()
+  for _ in 0..20 {
+    if not can_undo(tab) { wait(10ms) }
+  }
+
+  noted = tally(tab) + haul(tab)
+  tab.set_frame_rate(20)
+  expect becomes_true(4s, () => hint(tab) == ["Stuck in clay"])
+  pull(tab, 0.6)
+  wait(5s)
+  tab.pointer_up()
+  expect hint(tab) == ["Stuck in clay"] and tally(tab) + haul(tab) != noted
+
+  tab.press("backspace")
+  expect hint(tab) == ["Free!"] and tally(tab) + haul(tab) == noted
+}
+
+fn seconds(tab: BrowserTab) -> Int {
+  tally(tab)[1].strip_prefix("0:")?.to_int() else panic("it's still the first minute")
+}
+
+test "an undone boot hangs until it's held, and each step after that can be undone too" {
+  set_time_limit(180s)
+  tab = open_in_clay()
+  tab.set_frame_rate(20)
+  tab.click("Undo")
+  undone_at = seconds(tab)
+  wait(10s)
+  expect hint(tab) == ["Free!"] and not can_undo(tab) and seconds(tab) == undone_at + 10
+
+  // The button has the focus as it's disabled, and the arrows still have to be heard.
+  for arrow in [some("left"), none, some("right")] {
+    if arrow is some(key) { tab.key_down(key) } else { pull(tab, 0.0) }
+    wait(1s)
+    expect hint(tab) == ["Free!"] and not can_undo(tab)
+    if arrow is some(key) { tab.key_up(key) } else { tab.pointer_up() }
+    expect becomes_true(4s, () => hint(tab) == ["Stuck in clay"])
+    if arrow is none { tab.press("backspace") } else { tab.click("Undo") }
+    expect hint(tab) == ["Free!"] and not can_undo(tab)
+  }
+
+  pull(tab, 0.0)
+  take_step(tab, 0.0)
+  expect can_undo(tab)
+  rock_free(tab)
+  wait(1s)
+  expect not can_undo(tab)
+}
+
+test "a leg that's held through an Undo steers the boot at once, and lands it when it's let go" {
+  set_time_limit(180s)
+  by_arrow = each(false, true)
+  tab = open_in_clay()
+  if by_arrow {
+    tab.key_down("right")
+    tab.click("Undo")
+  } else {
+    pull(tab, 0.0)
+    tug(tab, 0.0, 1.0)
+    tab.press("backspace")
+  }
+
+  // The middle stride had got 10% of the way.
+  wait(2s)
+  expect hint(tab) == ["Free!"] and tally(tab)[0] == "11% across" and not can_undo(tab)
+  if by_arrow { tab.key_up("right") } else { tab.pointer_up() }
+  expect becomes_true(4s, () => hint(tab) == ["Stuck in clay"])
+}
+
+test "a hunt with an undone step keeps its bucket, and counts" {
+  set_time_limit(10m)
+  tab = open_flat()
+  start_hunt(tab)
+  for _ in 0..2 {
+    rock_free(tab)
+    take_step(tab, 0.0)
+  }
+
+  expect hint(tab) == ["A large cockle!"]
+  pull(tab, 0.0)
+  draw_up(tab)
+  tab.pointer_up()
+  rock_free(tab)
+  always(
+    () => haul(tab)[1] == "Bucket: 3",
+    () => {
+      take_step(tab, 0.0)
+      tab.click("Undo")
+      pull(tab, 0.0)
+      take_step(tab, 0.0)
+    },
+  )
+
+  while hint(tab) != ["Across, with both boots!"] {
+    rock_free(tab)
+    take_step(tab, 0.0)
+  }
+
+  expect tab.texts(css(".catch")) == ["Catch: 3. A new best!"] and not can_undo(tab)
+}
+
+test "Undo turns Watch off, and Watch then takes the step and goes on across" {
+  set_time_limit(10m)
+  tab = open_flat()
+  tab.set_frame_rate(20)
+
+  // With nothing to undo, the key leaves the walker alone.
+  tab.press("backspace")
+  expect becomes_true(15s, () => hint(tab) == ["Stuck in clay"])
+  tab.press("backspace")
+  wait(3s)
+  expect tab.attribute("Watch", "aria-pressed") == "false" and hint(tab) == ["Free!"]
+
+  tab.click("Watch")
+  expect becomes_true(4s, () => hint(tab) == ["Stuck in clay"])
+  expect becomes_true(2m, () => hint(tab) == ["Across, with both boots!"])
+}

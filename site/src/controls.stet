@@ -22,6 +22,9 @@ pub fn set_watching(is_on: Bool) {
   @hand = Hand()
 }
 
+// A hand that's on the leg stays there.
+pub fn stop_watching() { @is_watching = false }
+
 pub fn press(event: PointerEvent) {
   if event.button != 0 or @pointer_id is not none { return }
   (@pointer_id, @is_watching) = (event.id, false)

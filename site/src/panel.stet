@@ -41,7 +41,15 @@ view Gauge(name: Str, value: Int, limit: Int?, need: Int?) {
   </div>
 }
 
-pub view Journey(readout: Readout, is_watching: Bool, on.watch, on.restart, on.hunt) {
+pub view Journey(
+  readout: Readout,
+  is_watching: Bool,
+  can_undo: Bool,
+  on.watch,
+  on.restart,
+  on.hunt,
+  on.undo,
+) {
   <section class="panel journey" aria-label="The crossing">
     <h1>"Boot in the Mud"</h1>
     <progress aria-label="Way across" max="100" value={readout.progress}></progress>
@@ -69,6 +77,14 @@ pub view Journey(readout: Readout, is_watching: Bool, on.watch, on.restart, on.h
       </button>
       <button class="small" aria-pressed={readout.hunt is not none} on.click={on.hunt()}>
         <Icon name={icons.shell}/>"Cockles"
+      </button>
+      <button
+        class="small"
+        aria-keyshortcuts="Backspace"
+        disabled={not can_undo}
+        on.click={on.undo()}
+      >
+        <Icon name={icons.undo_2}/>"Undo"
       </button>
     </div>
   </section>

@@ -26,9 +26,13 @@ import ./walk/autopilot
 import ./walk/crossing { Crossing, count_up }
 import ./walk/leg { Tug }
 
+// How things were as the latest boot started down. The camera isn't kept, so it glides back.
+data Checkpoint { crossing: Crossing, hunt: Hunt?, lip: Lip, posture: Posture, specks: Specks }
+
 pub type World {
   pub readonly crossing: Crossing,
   pub readonly hunt: Hunt? = none,
+  checkpoint: Checkpoint? = none,
   camera: Camera,
   lip: Lip,
   posture: Posture,
@@ -71,6 +75,7 @@ pub fn World.step(edit self, tug: Tug) {
     every k, cockle in was.cockles { is_still(cockle, now.cockles[k]) }
   }
 
+  was_in_air = @crossing.is_in_air()
   @tug = tug
   @crossing.step(tug)
   if edit @hunt is some(hunt) { hunt.step(@crossing) }
@@ -79,6 +84,28 @@ pub fn World.step(edit self, tug: Tug) {
   @specks.step(@crossing)
   @posture.follow(@crossing, tug)
   if @hunt is some(hunt) { @bucket.follow(hunt, @bucket_hand()) }
+
+  if @crossing.is_in_air() or @crossing.is_over() {
+    @checkpoint = none
+  } else if was_in_air {
+    @checkpoint = Checkpoint {
+      crossing: @crossing,
+      hunt: @hunt,
+      lip: @lip,
+      posture: @posture,
+      specks: @specks,
+    }
+  }
+}
+
+pub fn World.can_undo(self) -> Bool { @checkpoint is not none }
+
+// Takes back the latest step, if there's one to take back.
+pub fn World.undo(edit self) {
+  then = @checkpoint.take() else return
+  (@crossing, @lip, @posture, @specks) = (then.crossing, then.lip, then.posture, then.specks)
+  @crossing.hang()
+  if edit @hunt is some(hunt) and then.hunt is some(earlier) { hunt.rewind(earlier) }
 }
 
 fn World.time(self) -> F32 { F32(@crossing.tick) / 60.0 }

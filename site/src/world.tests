@@ -211,7 +211,7 @@ fn expect_readable(tab: BrowserTab) {
   words = tab.bounding_boxes(css("h2, [role=status] p, .gauge > span, .tally span, button"))
   grip = tab.bounding_box(css(".grip"))
   parts = words + tab.bounding_boxes(css(".track, progress"))
-  expect words.size == 12 and words.all(box => box.height >= 14.0)
+  expect words.size == 13 and words.all(box => box.height >= 14.0)
   expect are_apart(parts) and not grip.overlaps(tab.bounding_box(css("[role=status] p")))
   expect (parts + [grip]).all(part => panels.any(panel => is_inside(part, panel)))
   expect not tab.overflows_horizontally(css(".panel, .gauge > span"))
@@ -258,6 +258,17 @@ test "the same play leaves the same mud, water, boots and slips in a hunt as in 
 
   expect hunting.crossing == plain.crossing and plain.crossing.slips == 1
   expect hunting.hunt?.worth() != 0 and plain.hunt is none
+}
+
+test "Undo leaves no mound along the back of the cut, and no splash" {
+  var world = World(1)
+  while not world.can_undo() { world.step(world.walkers_tug()) }
+  noted = copy world
+  for _ in 0..3 * 60 { world.step(world.walkers_tug()) }
+  expect world.lip != noted.lip and world.specks != noted.specks
+
+  world.undo()
+  expect (world.lip, world.specks, world.posture) == (noted.lip, noted.specks, noted.posture)
 }
 
 // A hunt on the page, and a world of the test's own that's given the same tugs.
@@ -400,6 +411,38 @@ test "a new flat has its own cockles, and a plain crossing has none and no bucke
   expect not colors.any(color => is_pink(color) or is_gold(color) or is_bucket(color))
 }
 
+test "after an Undo the hole has gone and the small cockle glows, until the boot is aimed again"
+    with test_tabs {
+  set_time_limit(5m)
+  var twin = Twin.watching((640, 360), false)
+  twin.pass_until(world => world.crossing.phase is :swinging(_))
+  twin.take_leg(0)
+  twin.tab.point_at(css("canvas"), 100.0, 250.0)
+  twin.held = Tug { is_holding: true, lean: -1.0 }
+  twin.pass(20)
+  twin.tab.pointer_up()
+  twin.held = Tug {}
+  twin.pass(40)
+  twin.draw()
+  [small, large, ..] = twin.world.cockles() else panic("a flat has twelve")
+  shaft = vec2(84.0, 17.0)
+  expect (twin.world.crossing.other.landed_at, small.x, large.x) == (87.0, 84, 95)
+  expect twin.color_at(shaft).r > 150 and not twin.shows_glow(small)
+
+  twin.tab.click("Undo")
+  twin.world.undo()
+  twin.draw()
+  clay = twin.color_at(shaft)
+  expect 95 < clay.r <= clay.b + 5 < 170
+  expect twin.shows_glow(small) and not twin.shows_glow(large)
+
+  twin.take_leg(0)
+  twin.pass(20)
+  twin.draw()
+  expect twin.world.crossing.phase == :swinging(92.0)
+  expect twin.shows_glow(large) and not twin.shows_glow(small)
+}
+
 // A cockle that's glowing or being drawn up keeps to this part of what the still camera shows, and
 // the middle of the bucket to the other. A glow can begin far to the right, before the camera has
 // caught up.
@@ -448,7 +491,7 @@ fn expect_hunt_readable(tab: BrowserTab) {
 
   // A mark has its words at the top, and below them is only its line across the track.
   marks = tab.bounding_boxes(css(".grip, .need")).map(mark => BoundingBox { ..mark, height: 10.0 })
-  expect words.size == 16 + tab.count(css(".catch")) and words.all(box => box.height >= 14.0)
+  expect words.size == 17 + tab.count(css(".catch")) and words.all(box => box.height >= 14.0)
   expect are_apart(parts + marks)
   expect (parts + marks).all(part => panels.any(panel => is_inside(part, panel)))
   expect not tab.overflows_horizontally(css(".panel, .gauge > span, button"))
@@ -516,4 +559,38 @@ test "on each screen, a hunt can be made out at a glow, as a cockle rises and at
   twin.pass(160)
   ending = "Catch: {twin.world.hunt?.worth() else 0}. It didn't count, since Watch was on."
   twin.expect_on_each_screen(now => now.tab.texts(css(".catch")) == [ending])
+}
+
+fn expect_room_for_undo(tab: BrowserTab, screen: Screen, is_hunt: Bool) {
+  rooms = [boots_room, face_room, cockle_room, bucket_room][..if is_hunt { 4 } else { 2 }]
+  expect_clear(tab, screen, rooms.map(room => room.in_pixels(still_camera, screen)))
+  if is_hunt { expect_hunt_readable(tab) } else { expect_readable(tab) }
+  button = tab.bounding_box("Undo")
+  expect button.width >= 36.0 and button.height >= 36.0
+  expect not tab.overflows_horizontally("Undo")
+}
+
+test "on each screen, a finger takes a step and undoes it, with the panels clear" with test_tabs {
+  set_time_limit(10m)
+  tab = open_on(screens[0], true)
+  tab.set_frame_rate(20)
+  is_hunt = each(false, true)
+  if is_hunt {
+    for button in ["Cockles", "Watch"] { tab.tap(button) }
+  }
+
+  expect becomes_true(15s, () => tab.texts(css("h2")) == ["Free!"])
+  for screen in screens {
+    tab.resize(screen.0, screen.1)
+    tab.finger_down(css("canvas"), 160.0, 250.0)
+    wait(200ms)
+    tab.finger_up()
+    expect becomes_true(4s, () => tab.texts(css("h2")) == ["Stuck in clay"])
+    expect_room_for_undo(tab, screen, is_hunt)
+
+    tab.tap("Undo")
+    wait(1s)
+    expect tab.texts(css("h2")) == ["Free!"] and tab.is_disabled("Undo")
+    expect_room_for_undo(tab, screen, is_hunt)
+  }
 }

@@ -15,6 +15,7 @@ pub type Stage = under_way | home | boot_lost
 
 // `bucket` has the positions in `cockles` of those that are in it, in the order gathered. `slips`
 // is the crossing's count as of the last step, and `soaked` counts toward the sea's next cockle.
+// `last_taken` is the tick at which the sea last took one.
 pub type Hunt {
   pub readonly flat: u16,
   pub readonly cockles: List<Cockle>,
@@ -23,6 +24,7 @@ pub type Hunt {
   pub readonly was_watched: Bool = false,
   slips: Size = 0,
   soaked: Soaked = 0,
+  last_taken: Size = 0,
 }
   // Each cockle has just one place, and the bucket lists just those that are in it, once each.
   claim every k in @bucket { k < @cockles.size }
@@ -61,6 +63,10 @@ pub fn Hunt.note_watched(edit self) {
 
   if @stage == :under_way { @was_watched = true }
 }
+
+// Call this as the crossing goes back to when the hunt was `earlier`. The cockles don't go back,
+// since a lost one never returns and one that has risen never sinks.
+pub fn Hunt.rewind(edit self, earlier: Hunt) { (@slips, @soaked) = (earlier.slips, earlier.soaked) }
 
 spec fn is_same_cockle(was: Cockle, now: Cockle) -> Bool {
   now.kind == was.kind
@@ -148,7 +154,7 @@ pub fn Hunt.step(edit self, crossing: Crossing) {
       @keep_first(0)
       @stage = :boot_lost
     }
-    else => if tide.covers_flat(crossing.tick) { @soak() }
+    else => if tide.covers_flat(crossing.tick) { @soak(crossing.tick) }
   }
 }
 
@@ -163,9 +169,14 @@ fn Hunt.work_on_cockle(edit self, crossing: Crossing) {
   }
 }
 
-fn Hunt.soak(edit self) {
+fn Hunt.soak(edit self, tick: Size) {
   if @soaked == steps_to_take {
-    @lose_latest()
+    // After an Undo the same seconds come round again, and the sea may have had their cockle.
+    if tick > @last_taken and not @bucket.is_empty() {
+      @lose_latest()
+      @last_taken = tick
+    }
+
     @soaked = 0
   }
 

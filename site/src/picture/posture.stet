@@ -41,7 +41,11 @@ pub fn Posture.of(crossing: Crossing, tug: Tug) -> Posture {
     foot_lift: if crossing.is_foot_out() { boot.height + 3.0 } else { slide * 8.0 },
     effort,
     alarm: if crossing.is_foot_out() { 1.0 } else { min(slide * 3.0, 1.0) },
-    joy: if crossing.phase is :swinging(_) | :treading(_) | :hanging(_) | :across { 1.0 } else { 0.0 },
+    joy: if crossing.phase is :swinging(_) | :treading(_) | :hanging(_) | :across {
+      1.0
+    } else {
+      0.0
+    },
   }
 }
 
