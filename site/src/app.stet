@@ -90,7 +90,7 @@ fn toggle_hunting() {
 
 fn undo() {
   if not @world.can_undo() { return }
-  controls.stop_watching()
+  controls.note_undo()
   @world.undo()
 }
 

@@ -896,6 +896,43 @@ test "a leg that's held through an Undo steers the boot at once, and lands it wh
   expect becomes_true(4s, () => hint(tab) == ["Stuck in clay"])
 }
 
+test "a second finger can press Undo while the first holds the leg, unless it slides off" {
+  set_time_limit(180s)
+  tab = open_in_clay()
+  pull_by_finger(tab, 1, 0.0)
+  for (y, expected) in [(150.0, "Stuck in clay"), (10.0, "Free!")] {
+    tab.finger_down("Undo", 10.0, 10.0, finger: 2)
+    tab.finger_move("Undo", 10.0, y, finger: 2)
+    tab.finger_up(finger: 2)
+    wait(1s)
+    expect hint(tab) == [expected]
+  }
+
+  tab.finger_up(finger: 1)
+  expect becomes_true(4s, () => hint(tab) == ["Stuck in clay"])
+}
+
+test "the briefest hold lands a hanging boot, but not one that ended before the Undo" {
+  set_time_limit(180s)
+  tab = open_in_clay()
+  tab.set_frame_rate(20)
+  for key in ["left", "backspace"] { tab.press(key) }
+  wait(2s)
+  expect hint(tab) == ["Free!"]
+
+  tab.tap(css("canvas"))
+  expect becomes_true(4s, () => hint(tab) == ["Stuck in clay"])
+  for key in ["backspace", "left"] { tab.press(key) }
+  expect becomes_true(4s, () => hint(tab) == ["Stuck in clay"])
+
+  pull(tab, 0.0)
+  wait(100ms)
+  tab.press("backspace")
+  tab.pointer_up()
+  expect hint(tab) == ["Free!"]
+  expect becomes_true(4s, () => hint(tab) == ["Stuck in clay"])
+}
+
 test "a hunt with an undone step keeps its bucket, and counts" {
   set_time_limit(10m)
   tab = open_flat()

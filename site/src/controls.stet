@@ -13,8 +13,17 @@ var hand = Hand()
 // Only the first finger holds the leg.
 var pointer_id: Int? = none
 
+// Whether the leg has been taken since the last step, though it may have been let go again.
+var was_taken = false
+
 pub fn next_tug(world: World) -> Tug {
-  if @is_watching { world.walkers_tug() } else { @hand.tug() }
+  if @is_watching { return world.walkers_tug() }
+  tug = @hand.tug()
+
+  // A tap can begin and end between two steps, and a hanging boot is waiting for it.
+  is_tap = @was_taken and world.crossing.phase is :hanging(_)
+  @was_taken = false
+  Tug { ..tug, is_holding: tug.is_holding or is_tap }
 }
 
 pub fn set_watching(is_on: Bool) {
@@ -22,12 +31,12 @@ pub fn set_watching(is_on: Bool) {
   @hand = Hand()
 }
 
-// A hand that's on the leg stays there.
-pub fn stop_watching() { @is_watching = false }
+// Turns Watch off. A hand that's on the leg stays there, and counts as having just taken it.
+pub fn note_undo() { (@is_watching, @was_taken) = (false, @hand.is_holding()) }
 
 pub fn press(event: PointerEvent) {
   if event.button != 0 or @pointer_id is not none { return }
-  (@pointer_id, @is_watching) = (event.id, false)
+  (@pointer_id, @is_watching, @was_taken) = (event.id, false, true)
   @hand.press(place_of(event))
 }
 
@@ -63,7 +72,7 @@ pub fn key_down(event: KeyEvent) {
   arrow = arrow_of(event.key) else return
   if event.alt or event.ctrl or event.meta { return }
   event.prevent_default()
-  @is_watching = false
+  (@is_watching, @was_taken) = (false, true)
   @hand.set_arrow(arrow, true)
 }
 

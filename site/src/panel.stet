@@ -83,11 +83,17 @@ pub view Journey(
         aria-keyshortcuts="Backspace"
         disabled={not can_undo}
         on.click={on.undo()}
+        on.pointerup={if is_tap(event) { on.undo() }}
       >
         <Icon name={icons.undo_2}/>"Undo"
       </button>
     </div>
   </section>
+}
+
+// A finger makes no click while another one is holding the leg, so Undo looks for it to lift.
+fn is_tap(event: PointerEvent) -> Bool {
+  event.touch and 0.0 <= event.x <= event.width and 0.0 <= event.y <= event.height
 }
 
 pub view Invitation() {
