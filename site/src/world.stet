@@ -40,6 +40,12 @@ pub type World {
   bucket: Bucket = Bucket(),
   tug: Tug = Tug {},
 }
+  // There's only a step to undo until the next boot comes free, or the crossing ends.
+  claim if @checkpoint is some(then) {
+    then.crossing.phase is :treading(_) and @crossing.phase is :treading(_) | :stuck | :slipped
+  }
+  // Going back to it can't lose a unit of mud or water, or make one.
+  claim if @checkpoint is some(then) { then.crossing.ground.count() == @crossing.ground.count() }
 
 pub fn World.new(seed: u16, tick: Size = 0) -> World {
   crossing = Crossing(seed, tick: tick)
@@ -75,9 +81,21 @@ pub fn World.step(edit self, tug: Tug) {
     every k, cockle in was.cockles { is_still(cockle, now.cockles[k]) }
   }
 
+  // What Undo goes back to is noted as a boot starts down, and kept for as long as it may be used.
+  claim if old @crossing.phase is :swinging(_) and @crossing.phase is :treading(_) {
+    @checkpoint is some(then)
+      and identical((then.crossing, then.hunt, then.lip), (@crossing, @hunt, @lip))
+  }
+
+  claim if old @crossing.phase is :treading(_) | :stuck | :slipped
+      and @crossing.phase is :treading(_) | :stuck | :slipped {
+    identical(@checkpoint, old @checkpoint)
+  }
+
   was_in_air = @crossing.is_in_air()
   @tug = tug
   @crossing.step(tug)
+  if @crossing.is_in_air() or @crossing.is_over() { @checkpoint = none }
   if edit @hunt is some(hunt) { hunt.step(@crossing) }
   @camera.follow(@crossing)
   @lip.follow(@crossing)
@@ -85,9 +103,7 @@ pub fn World.step(edit self, tug: Tug) {
   @posture.follow(@crossing, tug)
   if @hunt is some(hunt) { @bucket.follow(hunt, @bucket_hand()) }
 
-  if @crossing.is_in_air() or @crossing.is_over() {
-    @checkpoint = none
-  } else if was_in_air {
+  if was_in_air and @crossing.phase is :treading(_) {
     @checkpoint = Checkpoint {
       crossing: @crossing,
       hunt: @hunt,
@@ -102,6 +118,28 @@ pub fn World.can_undo(self) -> Bool { @checkpoint is not none }
 
 // Takes back the latest step, if there's one to take back.
 pub fn World.undo(edit self) {
+  claim never panics
+  claim not @can_undo()
+  claim if not old @can_undo() { identical(self, old self) }
+
+  // The crossing is as it was, with the boot left hanging. So is every hole and mound.
+  claim if old @checkpoint is some(then) {
+    @crossing.phase is :hanging(_)
+      and identical((@crossing.ground, @lip), (then.crossing.ground, then.lip))
+      and identical((@crossing.held, @crossing.other), (then.crossing.held, then.crossing.other))
+      and (@crossing.tick, @crossing.walked, @crossing.slips)
+        == (then.crossing.tick, then.crossing.walked, then.crossing.slips)
+  }
+
+  claim @crossing.ground.count() == (old @crossing).ground.count()
+
+  // No cockle returns, moves or is lost, and a hunt counts just if it did before.
+  claim if old @hunt is some(was) {
+    @hunt is some(now)
+      and identical((now.cockles, now.bucket), (was.cockles, was.bucket))
+      and (now.was_watched, now.stage) == (was.was_watched, was.stage)
+  }
+
   then = @checkpoint.take() else return
   (@crossing, @lip, @posture, @specks) = (then.crossing, then.lip, then.posture, then.specks)
   @crossing.hang()

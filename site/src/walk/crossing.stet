@@ -116,6 +116,17 @@ pub fn Crossing.step(edit self, tug: Tug) {
     @phase is :stuck | :slipped | :boot_lost | :swinging(_)
   }
 
+  // No step leaves a boot hanging. One that is stays put, with the clock running, until it's held.
+  claim (@phase is :hanging(_)) == (old @phase is :hanging(_) and not tug.is_holding)
+  claim if @phase is :hanging(_) {
+    identical(@held.pose, old @held.pose) and @walked == old @walked + 1
+  }
+
+  // A boot that's in the air stays there while it's held, and only leaves by starting down.
+  claim if (old self).is_in_air() {
+    @is_in_air() or (@phase is :treading(_) and not tug.is_holding)
+  }
+
   // The vent, which lets the boot rise, is a real path of air. It's there whenever one is.
   claim (@hold.vent is not none) == (@has_air() and @phase is :stuck)
   claim if @hold.vent is some(path) { air.is_path(@ground, @held.pose.sole(), path) }
@@ -173,6 +184,9 @@ pub fn count_up(edit count: Size) { count += 1 }
 
 // Stops a boot that has only just started down.
 pub fn Crossing.hang(edit self) {
+  claim @phase is :hanging(_)
+  claim identical(self, Crossing { ..old self, phase: @phase, since: @since })
+
   :treading(x) = @phase else panic("only a boot that's starting down can be left hanging")
   @enter(:hanging(x))
 }
