@@ -317,7 +317,7 @@ test "a touch that's canceled lets go, and the next one takes the leg" {
 test "a drag lets go even if it ends over a button, which it doesn't press" {
   set_time_limit(180s)
   tab = open_flat()
-  button = tab.bounding_box("Watch")
+  button = tab.bounding_box(each("Cockles", "Undo"))
   (x, y) = (button.x + button.width / 2.0, button.y + button.height / 2.0)
   tab.point_at(css("canvas"), x, y + 39.0)
   tab.pointer_down()
@@ -326,6 +326,7 @@ test "a drag lets go even if it ends over a button, which it doesn't press" {
 
   tab.pointer_up()
   expect settled_pull(tab) == "0" and tab.attribute("Watch", "aria-pressed") == "false"
+  expect tab.attribute("Cockles", "aria-pressed") == "false"
 }
 
 test "the right button, other keys and the browser's shortcuts leave the walker alone" {
