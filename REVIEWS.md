@@ -25,7 +25,7 @@ Two bugs, both of which need an unusual start. I saw each on the built page, in 
 ### What else I tried, and found sound
 - The rules, from a scratch program. All 65,536 flats lay their cockles. The watched walker crosses flats 1 to 100, plain and hunting, with no slip. In 180 hunts by random strides on 60 flats, every cockle that was reached could be drawn up, and rocking freed every boot within 15 seconds.
 - 80 crossings with random handling, and 45 with two minutes of idling, leaning or rocking at every third boot. None panicked or overfilled a cell, and every boot that was let go landed.
-- The proved rules, as compiled for the browser, in 12 random hunts with 84 Undos: the totals, the vent against a plain search for air, slips, cockles, and what Undo puts back.
+- The proved rules, as compiled for the browser, in 12 random hunts with 90 Undos: the totals, the vent against a plain search for air, slips, cockles, and what Undo puts back.
 - Undo by the mouse, by a finger and by a repeating Backspace, with an arrow held through it, and the arrows after its button is disabled. Random clicks and reloads. Pictures of a hunt at five sizes, with dark mode on.
 
 I had only Chromium and a software GPU, and no real phone.
