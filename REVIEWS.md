@@ -29,3 +29,28 @@ Two bugs, both of which need an unusual start. I saw each on the built page, in 
 - Undo by the mouse, by a finger and by a repeating Backspace, with an arrow held through it, and the arrows after its button is disabled. Random clicks and reloads. Pictures of a hunt at five sizes, with dark mode on.
 
 I had only Chromium and a software GPU, and no real phone.
+
+## 2027-01-09, a second look, at d7af583
+One more bug, which most players who meet the tide will see. I looked where the review above didn't: play at high tide, whether the hints are true, short strides, other screens, and long or interrupted sessions. The code hasn't changed since its two bugs, and I didn't try them again.
+
+### Bug
+**3. At high tide the page says "No air can get down now", and then air gets down and breaks the suction.**
+- Input: press Cockles on flat 1, and wait until the clock says 1:48, when the sea is near its highest. Drag up to a pull of 60, and rock fully at 0.3 seconds a side.
+- Right answer: the hint stays "The tide is in", and the suction lasts until the boot is free. README.md says that under the tide "the cracks fill with water instead of air", and that "at high tide the suction stays until the boot is free".
+- What it did: after 1.2 seconds the hint was "Air is in!". It went back and forth between that and "No air can get down now" five times in a quarter of a second, and then the boot was free. In another run, with the second boot in clay, the suction fell from over 40 to 0 at each "Air is in!", and the picture showed a pale crack with puffs of air in it. The watched walker does the same.
+- How often: I saw that on the built page, in Chromium. In a scratch program on flats 1 to 30, air got to 179 of the 188 boots that I began to rock under that hint, at every stage of the tide.
+
+### For the owner to decide
+- **"Stuck in sand" can mean half a minute of pulling,** though it says "Water seeps in quickly here". On a plain flat 1, by middle strides, a steady pull of 56 freed the first boot in 6 seconds, and the eighth in 26, under the same hint. Of 123 such boots on 40 flats, 42 took over 15 seconds, and the slowest 32. A hunt has only 90.
+- **Nothing says that a hunt won't count until it's over.** With Watch on, I pressed New flat and took the leg at once, at 0:00. The page then looked like any other hunt, and ended "Catch: 2. It didn't count, since Watch was on."
+- **Short strides can heap up the mud until a cockle that's reached can't be drawn up.** Hunt flat 36, rocking at 60 and 0.3 seconds a side, with the shortest stride each time. After nine strides the hint is "A small cockle!", but pulls of 48, 50, 56 and 70 each free the boot in under a second, without it. It's rare, at 1 of about 1,400 small cockles that I reached that way.
+- **Some aids to sight spoil the panels.** With forced colors, the gauges' bars are white on white, though their numbers show. At 320 by 256, which is a 1280 by 1024 window at 400%, the two panels overlap.
+
+### What else I tried, and found sound
+- From a scratch program, 360 crossings by the shortest strides on 90 flats. Every boot came free and landed, and I found no cell overfilled. The soles, face and cockles kept within the height that the panels leave, even on the heaps.
+- The watched walker, taking over around the tide and after up to two slips, crossed all of 120 flats with no slip of its own.
+- Twelve minutes of watched hunts on the page, with no error, no best, and a heap that stayed at about 5 MB. The clock keeps time at 30 to 240 frames a second.
+- Crashing the GPU's process during a drag, storage that the browser forbids, and coming back by the Back button after the bests had changed.
+- 21 more window sizes, where no two panels overlap or leave the screen, and windows as odd as 1 by 1 and 4000 by 20.
+
+I too had only Chromium and a software GPU, and I stepped most of its frames by hand.
