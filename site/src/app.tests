@@ -743,9 +743,64 @@ test "hunts go on when a best can't be saved, and it doesn't go down while the p
   start_hunt(tab)
   expect bring_home(tab, [0]) == ["Catch: 3. A new best, but it couldn't be saved."]
 
-  for _ in 0..2 { tab.click("Cockles") }
+  start_again(tab)
   expect best(tab) == "Best: 3"
   expect bring_home(tab, [1]) == ["Catch: 1."] and best(tab) == "Best: 3"
+}
+
+fn start_again(tab: BrowserTab) {
+  for _ in 0..2 { tab.click("Cockles") }
+}
+
+// In the first tab a catch can't be saved. Then there's room, and the second tab saves its own.
+fn open_after_failed_save(ours: [Int], theirs: [Int]) -> (BrowserTab, BrowserTab) {
+  (tab, other) = (open_flat(), open_flat())
+  other.hide()
+  tab.set_storage_full(true)
+  start_hunt(tab)
+  expect bring_home(tab, ours)[0].ends_with("A new best, but it couldn't be saved.")
+
+  tab.set_storage_full(false)
+  tab.hide()
+  other.show()
+  start_hunt(other)
+  expect bring_home(other, theirs)[0].ends_with("A new best!")
+  other.hide()
+  tab.show()
+  (tab, other)
+}
+
+test "after a failed save, a tab shows another tab's higher best, and saves one that beats it" {
+  set_time_limit(20m)
+  (tab, other) = open_after_failed_save([1], [0, 1, 2])
+  expect best(tab) == "Best: 5"
+  expect tab.texts(css(".catch")) == ["Catch: 1. A new best, but it couldn't be saved."]
+  start_again(tab)
+  expect bring_home(tab, [0]) == ["Catch: 3."]
+  start_again(tab)
+  expect bring_home(tab, [0, 1, 3]) == ["Catch: 7. A new best!"]
+
+  other.show()
+  for either in [tab, other] {
+    expect best(either) == "Best: 7"
+    either.reload()
+    start_hunt(either)
+    expect best(either) == "Best: 7"
+  }
+}
+
+test "after a failed save, that best outlasts another tab's lower one, and is saved with the next" {
+  set_time_limit(20m)
+  (tab, _) = open_after_failed_save([0], [1])
+  expect best(tab) == "Best: 3" and tab.stored(:local, "bests") == `{"by_flat":[[1,1]]}`
+  tab.click("New flat")
+  expect bring_home(tab, [0]) == ["Catch: 3. A new best!"]
+
+  tab.reload()
+  start_hunt(tab)
+  expect haul(tab)[..3] == ["Flat 1", "Bucket: 0", "Best: 3"]
+  tab.click("New flat")
+  expect haul(tab)[..3] == ["Flat 2", "Bucket: 0", "Best: 3"]
 }
 
 test "losing a boot ends a hunt with no catch, and the best as it was" {
