@@ -64,7 +64,9 @@ test "a tab shows the higher of what's saved and what it couldn't save, and save
             owed[flat] = worth
           }
 
-          if not is_full { (kept, owed) = (higher(kept, owed), [0, 0, 0]) }
+          // It takes no room if another tab has saved as much already.
+          both = higher(kept, owed)
+          if not is_full or both == kept { (kept, owed) = (both, [0, 0, 0]) }
         }
         :other_tab(flat, worth) => {
           kept[flat] = max(kept[flat], worth)

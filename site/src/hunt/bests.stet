@@ -15,6 +15,26 @@ pub fn Bests.on(self, flat: u16) -> Int? {
   Int(best)
 }
 
+pub fn Bests.is_empty(self) -> Bool { @by_flat.is_empty() }
+
+// The higher of the two bests on each flat.
+pub fn Bests.joined(self, other: Bests) -> Bests {
+  claim every flat: u16 {
+    (result.on(flat) else 0) == max(@on(flat) else 0, other.on(flat) else 0)
+  }
+
+  var by_flat = copy @by_flat
+  for flat, best in other.by_flat {
+    if best > (@on(flat) else 0) { by_flat[flat] = best }
+  }
+
+  Bests { by_flat }
+}
+
+pub fn Bests.is_beaten_by(self, hunt: Hunt) -> Bool {
+  hunt.stage == :home and not hunt.was_watched and hunt.worth() > (@on(hunt.flat) else 0)
+}
+
 // Returns whether the hunt has set a new best.
 pub fn Bests.record(edit self, hunt: Hunt) -> Bool {
   // A best never goes down.
@@ -33,8 +53,7 @@ pub fn Bests.record(edit self, hunt: Hunt) -> Bool {
   claim result
     == (hunt.stage == :home and not hunt.was_watched and hunt.worth() > (old @on(hunt.flat) else 0))
 
-  if hunt.stage != :home or hunt.was_watched { return false }
-  if hunt.worth() <= (@on(hunt.flat) else 0) { return false }
+  if not @is_beaten_by(hunt) { return false }
   @by_flat[hunt.flat] = hunt.worth()
   true
 }
