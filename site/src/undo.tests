@@ -192,16 +192,48 @@ fn draw_up(edit world: World) {
   play_until(edit world, now => large_cockle(now).is_up(), now => now.walkers_tug())
 }
 
-test "a cockle that's up doesn't sink back, and is gathered once, when its own boot comes free" {
+test "a cockle that's up goes back to its first depth, and isn't gathered for nothing" {
   var world = over_large_cockle()
+  laid = large_cockle(world)
   draw_up(edit world)
-  risen = large_cockle(world)
   world.undo()
-  take_step(edit world, 1.0)
-  expect large_cockle(world) == risen and worth(world) == 0
+  expect large_cockle(world) == laid
+
+  take_step(edit world, 0.0)
+  expect (world.readout().hint, world.readout().hunt?.need) == (:large_cockle, 60)
+  play_until(edit world, now => now.crossing.is_in_air(), now => rocking(now.crossing, 48))
+  expect large_cockle(world) == laid and worth(world) == 0
+}
+
+test "one that was up or half drawn takes the full two seconds again, and is gathered once" {
+  drawn = each(60, 120)
+  var world = over_large_cockle()
+  play_until(edit world, now => large_cockle(now).drawn == drawn, now => now.walkers_tug())
+  world.undo()
+  take_step(edit world, 0.0)
+
+  var steps_of_suction = 0
+  while not large_cockle(world).is_up() and world.crossing.phase == :stuck {
+    world.step(world.walkers_tug())
+    if world.crossing.hold.suction >= 60 { steps_of_suction += 1 }
+  }
 
   rock_free(edit world)
-  expect hunt_of(world).bucket == [1]
+  expect steps_of_suction == 2 * 60 and hunt_of(world).bucket == [1] and worth(world) == 3
+}
+
+test "a cockle that has been gathered and spilled doesn't go back to the mud" {
+  var world = over_large_cockle()
+  draw_up(edit world)
+  rock_free(edit world)
+  expect worth(world) == 3
+  take_step(edit world, 0.0)
+  slip(edit world)
+  expect worth(world) == 0
+
+  world.undo()
+  take_step(edit world, 0.0)
+  expect worth(world) == 0 and large_cockle(world).place == :lost
 }
 
 test "waiting out the tide with an empty bucket, and then undoing, saves no cockle from it" {
