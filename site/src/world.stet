@@ -46,6 +46,13 @@ pub type World {
   }
   // Going back to it can't lose a unit of mud or water, or make one.
   claim if @checkpoint is some(then) { then.crossing.ground.count() == @crossing.ground.count() }
+  // Every second of suction that has gone into a cockle is on the clock, now and after an Undo.
+  claim is_paid_for(@hunt, @crossing)
+  claim if @checkpoint is some(then) { is_paid_for(then.hunt, then.crossing) }
+
+spec fn is_paid_for(hunt: Hunt?, crossing: Crossing) -> Bool {
+  if hunt is some(it) { it.steps_drawn() <= crossing.walked } else { true }
+}
 
 pub fn World.new(seed: u16, tick: Size = 0) -> World {
   crossing = Crossing(seed, tick: tick)

@@ -34,7 +34,7 @@ pub type Hunt {
   }
 
 pub fn Hunt.new(flat: u16, take cockles: List<Cockle>) -> Hunt {
-  require cockles.all(cockle => cockle.place == :mud)
+  require cockles.all(cockle => cockle.place == :mud and cockle.drawn == 0)
 
   Hunt { flat, cockles }
 }
@@ -42,6 +42,9 @@ pub fn Hunt.new(flat: u16, take cockles: List<Cockle>) -> Hunt {
 pub fn Hunt.worth(self) -> Int {
   @cockles.sum(cockle => if cockle.place == :bucket { Int(cockle.kind.worth) } else { 0 })
 }
+
+// The steps of suction that have gone into all of the cockles, wherever they are now.
+pub spec fn Hunt.steps_drawn(self) -> Int { @cockles.sum(cockle => cockle.drawn) }
 
 // The cockle that a boot in the air would reach.
 pub fn Hunt.aimed_at(self, crossing: Crossing) -> Cockle? {
@@ -103,6 +106,9 @@ pub fn Hunt.step(edit self, crossing: Crossing) {
   claim every k, was in old @cockles {
     is_still(was, @cockles[k]) or is_drawn(was, @cockles[k], crossing)
   }
+
+  // A step of suction only counts toward one of them.
+  claim @steps_drawn() <= (old self).steps_drawn() + if crossing.hold.suction > 0 { 1 } else { 0 }
 
   // One only leaves the mud after two seconds of that, as that boot comes free.
   claim every k, was in old @cockles {
