@@ -143,13 +143,19 @@ test "what a slip spilled stays lost, and only another slip spills more" {
   set_time_limit(120s)
   var world = with_three_cockles()
   take_step(edit world, 0.0)
+  before = hunt_of(world)
   slip(edit world)
   spilled = hunt_of(world)
   expect spilled.bucket.size == 1
 
   world.undo()
   take_step(edit world, 0.0)
-  expect world.crossing.slips == 0 and hunt_of(world).cockles == spilled.cockles
+  expect world.crossing.slips == 0
+  for k, cockle in hunt_of(world).cockles {
+    expect cockle == if cockle.place == :mud { before.cockles[k] } else { spilled.cockles[k] }
+    expect cockle.place == spilled.cockles[k].place
+  }
+
   expect hunt_of(world).bucket == spilled.bucket
 
   slip(edit world)

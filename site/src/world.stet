@@ -3,6 +3,7 @@ import browser
 import graphics { Frame, RenderPass }
 import shading { Vec2, black, smoothstep }
 import ./flat/tide
+import ./hunt/cockle { Cockle }
 import ./hunt/forager
 import ./hunt/hunt { Hunt, first_tick, is_still }
 import ./hunt/layout
@@ -49,6 +50,10 @@ pub type World {
   // Every second of suction that has gone into a cockle is on the clock, now and after an Undo.
   claim is_paid_for(@hunt, @crossing)
   claim if @checkpoint is some(then) { is_paid_for(then.hunt, then.crossing) }
+  // Gathering a cockle frees the boot, so there's never one to take out of the bucket again.
+  claim if @checkpoint is some(then) and @hunt is some(now) {
+    then.hunt is some(earlier) and now.has_gathered_none_since(earlier)
+  }
 
 spec fn is_paid_for(hunt: Hunt?, crossing: Crossing) -> Bool {
   if hunt is some(it) { it.steps_drawn() <= crossing.walked } else { true }
@@ -140,11 +145,25 @@ pub fn World.undo(edit self) {
 
   claim @crossing.ground.count() == (old @crossing).ground.count()
 
-  // No cockle returns, moves or is lost, and a hunt counts just if it did before.
+  // The bucket stays as it is, and a hunt counts just if it did before.
   claim if old @hunt is some(was) {
     @hunt is some(now)
-      and identical((now.cockles, now.bucket), (was.cockles, was.bucket))
+      and (now.cockles.size, now.bucket) == (was.cockles.size, was.bucket)
       and (now.was_watched, now.stage) == (was.was_watched, was.stage)
+  }
+
+  // A cockle that's in the mud gets back its depth and its seconds, and no other changes at all.
+  claim if old @checkpoint is some(then)
+      and then.hunt is some(earlier)
+      and old @hunt is some(was)
+      and @hunt is some(now) {
+    every k, cockle in was.cockles {
+      (y, drawn) = (earlier.cockles[k].y, earlier.cockles[k].drawn)
+      identical(
+        now.cockles[k],
+        if cockle.place == :mud { Cockle { ..cockle, y, drawn } } else { cockle },
+      )
+    }
   }
 
   then = @checkpoint.take() else return

@@ -1,7 +1,6 @@
 // Tests that the panels leave the walker in sight.
 import shading { Camera2d, Vec2, vec2 }
 import test_tabs { BoundingBox, BrowserTab, TestColor, becomes_true, css, open_blank_tab, wait }
-import ./hunt/cockle { Cockle }
 import ./picture/bucket { Flight }
 import ./readout { Hint }
 import ./walk/autopilot
@@ -441,6 +440,30 @@ test "after an Undo the hole has gone and the small cockle glows, until the boot
   twin.draw()
   expect twin.world.crossing.phase == :swinging(92.0)
   expect twin.shows_glow(large) and not twin.shows_glow(small)
+}
+
+test "after an Undo a cockle that was up is seen at its first depth, and has to be drawn up again"
+    with test_tabs {
+  set_time_limit(5m)
+  var twin = Twin.watching((640, 360), false)
+  laid = twin.world.cockles()[1]
+  twin.pass_until(world => world.cockles()[1].is_up())
+  twin.draw()
+  risen = twin.world.cockles()[1]
+  expect is_gold(twin.color_at(risen.middle())) and not is_gold(twin.color_at(laid.middle()))
+
+  twin.tab.click("Undo")
+  twin.world.undo()
+  twin.held = Tug {}
+  twin.draw()
+  expect is_gold(twin.color_at(laid.middle())) and not is_gold(twin.color_at(risen.middle()))
+
+  twin.take_leg(0)
+  wait(200ms)
+  twin.tab.pointer_up()
+  wait(3s)
+  expect twin.tab.texts(css("h2, .need, .haul strong"))
+    == ["A large cockle!", "needs 60", "Bucket: 0"]
 }
 
 // A cockle that's glowing or being drawn up keeps to this part of what the still camera shows, and

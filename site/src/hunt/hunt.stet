@@ -67,9 +67,24 @@ pub fn Hunt.note_watched(edit self) {
   if @stage == :under_way { @was_watched = true }
 }
 
-// Call this as the crossing goes back to when the hunt was `earlier`. The cockles don't go back,
-// since a lost one never returns and one that has risen never sinks.
-pub fn Hunt.rewind(edit self, earlier: Hunt) { (@slips, @soaked) = (earlier.slips, earlier.soaked) }
+// Call this as the crossing goes back to when the hunt was `earlier`. Only the cockles that are in
+// the mud go back, since a lost one never returns.
+pub fn Hunt.rewind(edit self, earlier: Hunt) {
+  require earlier.cockles.size == @cockles.size
+
+  (@slips, @soaked) = (earlier.slips, earlier.soaked)
+  for k, then in earlier.cockles {
+    edit cockle = @cockles[k]
+    if cockle.place == :mud { (cockle.y, cockle.drawn) = (then.y, then.drawn) }
+  }
+}
+
+// Whether none has left the mud since `earlier`, so that those outside it are drawn as they were.
+pub spec fn Hunt.has_gathered_none_since(self, earlier: Hunt) -> Bool {
+  @cockles.size == earlier.cockles.size and every k, cockle in @cockles {
+    if cockle.place != :mud { cockle.drawn == earlier.cockles[k].drawn }
+  }
+}
 
 spec fn is_same_cockle(was: Cockle, now: Cockle) -> Bool {
   now.kind == was.kind
