@@ -1037,3 +1037,34 @@ test "Undo turns Watch off, and Watch then takes the step and goes on across" {
   expect becomes_true(4s, () => hint(tab) == ["Stuck in clay"])
   expect becomes_true(2m, () => hint(tab) == ["Across, with both boots!"])
 }
+
+fn title_and_advice(tab: BrowserTab) -> List<Text> { tab.texts(css("h2, h2 + p")) }
+
+test "a boot that's slow to leave the sand is told to rock after eight seconds, and that frees it" {
+  set_time_limit(10m)
+  tab = open_flat()
+  start_hunt(tab)
+  always(
+    () => not tab.has_text(css("h2 + p"), "Still stuck?"),
+    () => {
+      pull(tab, 0.56)
+      expect becomes_true(7900ms, () => hint(tab) == ["Free!"])
+      tab.pointer_up()
+    },
+  )
+
+  start_again(tab)
+  for _ in 0..7 {
+    rock_free(tab)
+    take_step(tab, 0.0)
+  }
+
+  pull(tab, 0.56)
+  wait(7s)
+  expect title_and_advice(tab)
+    == ["Stuck in sand", "Drag up and hold. Water seeps in quickly here."]
+  wait(2s)
+  expect title_and_advice(tab)
+    == ["Stuck in sand", "Still stuck? Drag up, and rock from side to side to let air in."]
+  expect hints_while_rocking(tab, 300ms, 10s, way => tug(tab, 0.56, way))[1] == "Free!"
+}
