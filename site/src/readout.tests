@@ -59,3 +59,27 @@ test "it doesn't replace the hints about air, a slip, a free boot or the tide" {
   outing.rock_free()
   expect outing.shown() == (:free, none)
 }
+
+// Pulls at 56, and rocks at 0.3 seconds a side if asked to.
+fn tug_at(crossing: Crossing, is_rocking: Bool) -> Tug {
+  side: F32 = if crossing.tick / 18 % 2 == 0 { 1.0 } else { -1.0 }
+  Tug { is_holding: true, pull: 56, lean: if is_rocking { side } else { 0.0 } }
+}
+
+test "a player who does as the advice says frees every boot within 18 seconds" {
+  set_time_limit(180s)
+  (seed, stride) = each((u16(1), F32(0.0)), (2, -1.0), (3, 1.0), (4, 0.5))
+  var crossing = Crossing(seed), is_rocking = false
+  while not crossing.is_over() {
+    (shown, steps) = (hint(crossing), crossing.tick - crossing.since)
+    expect steps <= 18 * 60
+    if shown != :vented { is_rocking = shown.advice.contains("rock") }
+    crossing.step(match crossing.phase {
+      :stuck => tug_at(crossing, is_rocking)
+      :swinging(_) => Tug { is_holding: steps < 2, lean: stride }
+      else => Tug {}
+    })
+  }
+
+  expect crossing.phase == :across
+}

@@ -191,6 +191,9 @@ pub fn World.note_watched(edit self) {
 pub fn World.readout(self) -> Readout {
   claim never panics
 
+  // Nobody is told just to hold on once a boot has been stuck for eight seconds.
+  claim if result.hint == :sand { @crossing.tick - @crossing.since < 8 * 60 }
+
   Readout.of(@crossing, @tug, hunt: @hunt)
 }
 

@@ -116,6 +116,12 @@ pub fn Crossing.step(edit self, tug: Tug) {
     @phase is :stuck | :slipped | :boot_lost | :swinging(_)
   }
 
+  // A stuck boot's time is counted from when it was taken up or its foot went back, pulled or not.
+  claim @tick == old @tick + 1
+  claim if @phase is :stuck {
+    @since == if old @phase is :stuck { old @since } else { @tick }
+  }
+
   // No step leaves a boot hanging. One that is stays put, with the clock running, until it's held.
   claim (@phase is :hanging(_)) == (old @phase is :hanging(_) and not tug.is_holding)
   claim if @phase is :hanging(_) {
