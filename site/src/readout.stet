@@ -1,5 +1,4 @@
 // What the page says about a crossing, in words and numbers.
-import ./flat/cell { Cell }
 import ./flat/terrain
 import ./flat/tide
 import ./hunt/cockle { Cockle }
@@ -11,6 +10,7 @@ import ./walk/press
 
 pub table Hint | title: Str                 | advice: Str {
   sand         | "Stuck in sand"            | "Drag up and hold. Water seeps in quickly here."
+  slow_sand    | "Stuck in sand"            | "Still stuck? Drag up, and rock from side to side to let air in."
   ooze         | "Stuck in ooze"            | "Pull, and rock briskly from side to side. The crack keeps slumping shut."
   clay         | "Stuck in clay"            | "Hardly any water gets through. Pull, and rock from side to side to let air in."
   small_cockle | "A small cockle!"          | "Hold the suction at 40 or more to draw it up. Or rock now, and leave it."
@@ -23,6 +23,9 @@ pub table Hint | title: Str                 | advice: Str {
   across       | "Across, with both boots!" | "Behind you, the holes are slowly closing."
   boot_lost    | "The mud has kept a boot"  | "That was one slip too many. Try a new flat."
 }
+
+// A steady pull frees some boots from sand within this many steps, but others take half a minute.
+const patience = 8 * 60
 
 // `need` is the suction that the held boot's cockle needs, until it's up. `seconds_to_tide` is 0
 // while the tide is in.
@@ -94,7 +97,6 @@ pub fn HuntReadout.ending(self, is_new_best: Bool, is_unsaved: Bool) -> Text? {
 fn in_minutes(seconds: Int) -> Text { "{seconds / 60}:{(seconds % 60).zero_pad(2)}" }
 
 fn hint(crossing: Crossing, wanted: Cockle? = none) -> Hint {
-  pose = crossing.held.pose
   match crossing.phase {
     :stuck if crossing.held.foot.slide > 0 => :sliding
     :stuck if crossing.hold.vent is not none => :vented
@@ -104,7 +106,7 @@ fn hint(crossing: Crossing, wanted: Cockle? = none) -> Hint {
     } else {
       :large_cockle
     }
-    :stuck => main_soil(press.soil_near(crossing.ground, pose.at.x, crossing.held.bed + 0.5))
+    :stuck => soil_hint(crossing)
     :slipped => :slipped
     :swinging(_) | :treading(_) | :hanging(_) => :free
     :across => :across
@@ -112,9 +114,10 @@ fn hint(crossing: Crossing, wanted: Cockle? = none) -> Hint {
   }
 }
 
-fn main_soil(soil: Cell) -> Hint {
+fn soil_hint(crossing: Crossing) -> Hint {
+  soil = press.soil_near(crossing.ground, crossing.held.pose.at.x, crossing.held.bed + 0.5)
   if soil.sand > soil.ooze + soil.clay {
-    :sand
+    if crossing.tick - crossing.since < patience { :sand } else { :slow_sand }
   } else if soil.ooze > soil.clay {
     :ooze
   } else {

@@ -60,6 +60,43 @@ test "it doesn't replace the hints about air, a slip, a free boot or the tide" {
   expect outing.shown() == (:free, none)
 }
 
+// The hint is for a steady pull until the boot has been stuck for just eight seconds.
+fn expect_eight_seconds(edit crossing: Crossing) {
+  for _ in 0..8 * 60 {
+    expect hint(crossing) == :sand
+    crossing.step(Tug {})
+  }
+
+  expect hint(crossing) == :slow_sand
+}
+
+test "sand's advice changes after eight seconds, counted afresh after a slip and for each boot" {
+  set_time_limit(120s)
+  var crossing = Crossing.over(level(:sand), 1)
+  expect_eight_seconds(edit crossing)
+
+  while crossing.phase == :stuck {
+    crossing.step(Tug { is_holding: true, pull: 100 })
+    expect hint(crossing) is :sliding | :slipped
+  }
+
+  while crossing.phase == :slipped { crossing.step(Tug {}) }
+  expect_eight_seconds(edit crossing)
+
+  while crossing.phase == :stuck { crossing.step(rocking(crossing, 56)) }
+  while crossing.phase != :stuck { crossing.step(Tug {}) }
+  expect_eight_seconds(edit crossing)
+}
+
+test "those eight seconds change no other soil's hint, and a cockle's still replaces sand's" {
+  set_time_limit(120s)
+  (soil, x, expected) =
+    each((Soil.ooze, 46, Hint.ooze), (:clay, 46, :clay), (:sand, 42, :small_cockle))
+  var outing = over_one(soil, :small, x)
+  outing.pull(0, 9 * 60)
+  expect outing.shown().0 == expected
+}
+
 // Pulls at 56, and rocks at 0.3 seconds a side if asked to.
 fn tug_at(crossing: Crossing, is_rocking: Bool) -> Tug {
   side: F32 = if crossing.tick / 18 % 2 == 0 { 1.0 } else { -1.0 }

@@ -191,8 +191,12 @@ pub fn World.note_watched(edit self) {
 pub fn World.readout(self) -> Readout {
   claim never panics
 
-  // Nobody is told just to hold on once a boot has been stuck for eight seconds.
-  claim if result.hint == :sand { @crossing.tick - @crossing.since < 8 * 60 }
+  // Nobody is told just to hold on once a boot has been stuck for eight seconds, or is asked
+  // "Still stuck?" any sooner.
+  claim if result.hint is :sand | :slow_sand {
+    @crossing.phase is :stuck
+      and (result.hint == :sand) == (@crossing.tick - @crossing.since < 8 * 60)
+  }
 
   Readout.of(@crossing, @tug, hunt: @hunt)
 }

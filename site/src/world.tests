@@ -216,9 +216,13 @@ fn expect_readable(tab: BrowserTab) {
   expect not tab.overflows_horizontally(css(".panel, .gauge > span"))
 }
 
+fn shows(tab: BrowserTab, hint: Hint) -> Bool {
+  tab.texts(css("h2, h2 + p")) == [hint.title, hint.advice]
+}
+
 // Waits for a hint, and then tries each screen with the invitation up.
 fn expect_room_with(hint: Hint, tab: BrowserTab) {
-  expect becomes_true(2m, () => tab.texts(css("h2")) == [hint.title])
+  expect becomes_true(2m, () => shows(tab, hint))
   if not tab.is_visible(invitation) { tab.click("Watch") }
   for screen in screens {
     tab.resize(screen.0, screen.1)
@@ -230,7 +234,7 @@ fn expect_room_with(hint: Hint, tab: BrowserTab) {
     expect_readable(tab)
   }
 
-  expect tab.is_visible(invitation) and tab.texts(css("h2")) == [hint.title]
+  expect tab.is_visible(invitation) and shows(tab, hint)
 }
 
 test "the panels leave that room on each screen, with each hint for a stuck boot" with test_tabs {
@@ -522,7 +526,7 @@ fn expect_hunt_readable(tab: BrowserTab) {
 
 // Waits for a hint, and then tries each screen with the invitation up.
 fn expect_room_in_hunt(hint: Hint, tab: BrowserTab, rooms: [Area]) {
-  expect becomes_true(2m, () => tab.texts(css("h2")) == [hint.title])
+  expect becomes_true(2m, () => shows(tab, hint))
   if not tab.is_visible(invitation) { tab.click("Watch") }
   for screen in screens {
     tab.resize(screen.0, screen.1)
@@ -530,7 +534,7 @@ fn expect_room_in_hunt(hint: Hint, tab: BrowserTab, rooms: [Area]) {
     expect_hunt_readable(tab)
   }
 
-  expect tab.is_visible(invitation) and tab.texts(css("h2")) == [hint.title]
+  expect tab.is_visible(invitation) and shows(tab, hint)
 }
 
 test "in a hunt the panels leave room for the walker, the cockle and the bucket" with test_tabs {
@@ -545,6 +549,17 @@ test "in a hunt the panels leave room for the walker, the cockle and the bucket"
   tab.click("Watch")
   expect_room_in_hunt(:flooded, tab, rooms)
   expect_room_in_hunt(:across, tab, [])
+}
+
+test "the panels leave that room for a boot that's still stuck in sand, in a hunt or not"
+    with test_tabs {
+  set_time_limit(5m)
+  tab = open_on(screens[0], each(false, true))
+  tab.set_frame_rate(15)
+  tab.click("Watch")
+  expect_room_with(:slow_sand, tab)
+  tab.click("Cockles")
+  expect_room_in_hunt(:slow_sand, tab, [boots_room, face_room, cockle_room, bucket_room])
 }
 
 // On each screen, the cockle and the bucket are in sight, and the panels can be read.
