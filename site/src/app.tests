@@ -579,6 +579,7 @@ test "Cockles starts a hunt 90 seconds before the tide, as does each new flat un
   expect hint(tab) == ["Stuck in sand"] and haul(tab).last() == "0:01 to tide"
   wait(300ms)
   expect hint(tab) == ["The tide is in"] and haul(tab).last() == "Tide is in"
+  expect title_and_advice(tab)[1] == "Pull, and rock to let the sea or air under the sole."
 
   tab.click("New flat")
   expect hint(tab) == ["Stuck in sand"]

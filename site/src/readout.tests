@@ -1,7 +1,7 @@
 import ./flat/helpers { level }
 import ./flat/terrain { Soil }
 import ./hunt/cockle { Kind }
-import ./hunt/helpers as hunts { Outing, over_one, rocking }
+import ./hunt/helpers as hunts { Outing, on_flat, over_one, rocking }
 
 test "the hint names the soil that the held boot is in" {
   (soil, expected) = each((Soil.sand, Hint.sand), (:ooze, :ooze), (:clay, :clay))
@@ -119,4 +119,22 @@ test "a player who does as the advice says frees every boot within 18 seconds" {
   }
 
   expect crossing.phase == :across
+}
+
+test "near high tide the advice is to let the sea or air in, and air then breaks the suction" {
+  set_time_limit(120s)
+  var outing = on_flat(1), has_had_air = false
+  for _ in 0..108 * 60 { outing.step(Tug {}) }
+  shown = outing.shown().0
+  expect shown.title == "The tide is in"
+  expect shown.advice == "Pull, and rock to let the sea or air under the sole."
+
+  while outing.crossing.phase == :stuck {
+    outing.step(Tug { ..tug_at(outing.crossing, true), pull: 60 })
+    if outing.shown().0 != :vented { continue }
+    expect outing.crossing.hold.suction == 0
+    has_had_air = true
+  }
+
+  expect has_had_air and outing.crossing.is_in_air() and outing.crossing.walked <= 111 * 60
 }
