@@ -138,3 +138,25 @@ test "near high tide the advice is to let the sea or air in, and air then breaks
 
   expect has_had_air and outing.crossing.is_in_air() and outing.crossing.walked <= 111 * 60
 }
+
+// Each walk begins as the tide comes in, and goes on for as long as it covers the flat.
+test "whatever gets under a sole at any stage of the tide is what the advice says to let in" {
+  set_time_limit(180s)
+  var seen = Set<Text>()
+  for seed in u16(1)..=4 {
+    var crossing = Crossing(seed, tick: tide.comes_in), advice = ""
+    while tide.covers_flat(crossing.tick) and not crossing.is_over() {
+      if hint(crossing) == :flooded { advice = hint(crossing).advice }
+      was_sealed = crossing.phase == :stuck and crossing.hold.vent is none
+      crossing.step(if crossing.phase == :stuck { tug_at(crossing, true) } else { Tug {} })
+
+      is_air = crossing.hold.vent is not none
+      if not was_sealed or not (is_air or crossing.is_in_air()) { continue }
+      arrival = if is_air { "air" } else { "the sea" }
+      expect (advice.cut_text("to let ").1 else "").contains(arrival)
+      seen.add(arrival)
+    }
+  }
+
+  expect seen.size == 2
+}
