@@ -15,7 +15,7 @@ pub table Hint | title: Str                 | advice: Str {
   clay         | "Stuck in clay"            | "Hardly any water gets through. Pull, and rock from side to side to let air in."
   small_cockle | "A small cockle!"          | "Hold the suction at 40 or more to draw it up. Or rock now, and leave it."
   large_cockle | "A large cockle!"          | "Draw it up at suction 60, by short pulls over the grip. Or rock, and leave it."
-  flooded      | "The tide is in"           | "No air can get down now. Pull, and rock to let the sea under the sole."
+  flooded      | "The tide is in"           | "Pull, and rock to let the sea or air under the sole."
   vented       | "Air is in!"               | "The suction has gone. Pull now."
   sliding      | "Your heel is slipping!"   | "Ease off, to below the grip."
   slipped      | "Your foot came out!"      | "Let go to put it back. A wet sock has less grip."

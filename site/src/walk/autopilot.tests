@@ -20,7 +20,7 @@ fn boots_are_in_place(crossing: Crossing) -> Bool {
   true
 }
 
-// The second walk begins as the tide comes in, when water has to do the work of air.
+// The second walk begins as the tide comes in, when the sea may do the work of air.
 test "the walker gets across with both boots, and the mud always fits where it's pushed" {
   set_time_limit(120s)
   (seed, start) = each((u16(1), 0), (2, tide.period * 55 / 100))
