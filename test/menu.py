@@ -1,7 +1,7 @@
 #!/usr/bin/env python3
-"""Asks for the browser's menu on the built page, in Chromium.
+"""Asks for the browser's menu, and mixes the mouse's buttons, on the built page in Chromium.
 
-This is a script because a page test can't right-click during a drag, or see whether a menu opens.
+This is a script because a page test can't hold two buttons down, or see whether a menu opens.
 """
 import http.server, json, os, shutil, subprocess, tempfile, threading, time
 from functools import partial
@@ -51,7 +51,8 @@ class Tab:
                 return reply["result"]
 
     def evaluate(self, script):
-        return self.call("Runtime.evaluate", expression=script)["result"].get("value")
+        reply = self.call("Runtime.evaluate", expression=script, awaitPromise=True)
+        return reply["result"].get("value")
 
     def mouse(self, kind, x, y, button, buttons):
         self.call("Input.dispatchMouseEvent", type=kind, x=x, y=y, button=button, buttons=buttons)
@@ -148,13 +149,106 @@ def check_every_hold(tab):
     assert not wrong, "\n".join(wrong)
 
 
+# The page's frames then come only from `play`, so a slow machine can't make a hard pull last longer.
+FRAMES_BY_HAND = """{
+    const waiting = [], pause = () => new Promise(done => setTimeout(done));
+    let now = performance.now();
+    requestAnimationFrame = callback => waiting.push(callback);
+    play = async seconds => {
+        for (let frame = 0; frame < seconds * 15; frame++) {
+            while (!waiting.length) await pause();
+            now += 1000 / 15;
+            for (const callback of waiting.splice(0)) callback(now);
+            await pause();
+        }
+    };
+}"""
+
+
+class Player:
+    """Plays the first flat afresh with a mouse, and time passes only as it waits."""
+
+    BITS = {"left": 1, "right": 2, "middle": 4}
+
+    def __init__(self, tab):
+        self.tab, self.held, self.at = tab, 0, (0, 0)
+        tab.evaluate(FRAMES_BY_HAND)
+        self.wait(0.1)
+        tab.evaluate("document.querySelectorAll('button')[2].click()")  # This is Cockles.
+
+    def wait(self, seconds):
+        self.tab.evaluate(f"play({seconds})")
+
+    def text(self, selector):
+        return self.tab.evaluate(f"document.querySelector('{selector}').textContent")
+
+    def pull(self):
+        return int(self.text(".gauge .number"))
+
+    def is_down(self, button):
+        return self.held & self.BITS[button] != 0
+
+    def move(self, x, y):
+        self.at = x, y
+        self.tab.mouse("mouseMoved", x, y, next(filter(self.is_down, self.BITS), "none"), self.held)
+
+    def flip(self, *buttons):
+        """Presses each button in turn, or releases it if it's down."""
+        for button in buttons:
+            self.held ^= self.BITS[button]
+            kind = "mousePressed" if self.is_down(button) else "mouseReleased"
+            self.tab.mouse(kind, *self.at, button, self.held)
+
+    def drag_up(self, pull, y=250):
+        self.move(320, y)
+        self.flip("left")
+        self.move(320, y - pull / 100 * FULL_PULL)
+
+
+def check_hard_pull(other, tab):
+    player = Player(tab)
+    player.drag_up(90)
+    player.wait(1 / 3)
+    assert player.pull() == 90
+    player.flip(other, "left")
+    player.wait(3)
+    shown = player.pull(), player.text(".tally span:last-child")
+    assert shown == (0, "Slips: 0 of 3"), f"with the {other} button down, it shows {shown}"
+
+    player.flip(other)
+    player.drag_up(30)
+    player.wait(1)
+    assert player.pull() == 30, "the next drag didn't take the leg"
+    player.flip("left")
+
+
+def check_step(tab):
+    player = Player(tab)
+    player.drag_up(20)
+    for other in ["right", "middle"]:
+        player.flip(other, other)
+        player.wait(1)
+        assert player.pull() == 20, f"a {other} click let go"
+
+    player.move(320, 250 - 0.65 * FULL_PULL)
+    player.wait(10)
+    assert player.text("h2") == "Free!"
+    player.flip("right", "left")
+    player.wait(4)
+    assert player.text("h2") == "Stuck in clay", "the boot didn't step"
+    player.flip("right")
+
+
+CHECKS = [check_every_hold, check_drag, check_step]
+CHECKS += [partial(check_hard_pull, other) for other in ["right", "middle"]]
+
 with tempfile.TemporaryDirectory(ignore_cleanup_errors=True) as profile:
     files = partial(QuietFiles, directory=os.environ["SITE"])
     server = http.server.ThreadingHTTPServer(("127.0.0.1", 0), files)
     threading.Thread(target=server.serve_forever, daemon=True).start()
     tab = Tab(profile)
     try:
-        for check in [check_every_hold, check_drag]:
+        for check in CHECKS:
             open_page(tab, server.server_port)
             check(tab)
     finally:
