@@ -3,7 +3,7 @@
 
 This is a script because a page test can't hold two buttons down, or see whether a menu opens.
 """
-import http.server, json, os, shutil, subprocess, tempfile, threading, time
+import http.server, json, os, random, shutil, subprocess, tempfile, threading, time
 from functools import partial
 
 WIDTH, HEIGHT = 640, 360
@@ -51,8 +51,8 @@ class Tab:
                 return reply["result"]
 
     def evaluate(self, script):
-        reply = self.call("Runtime.evaluate", expression=script, awaitPromise=True)
-        return reply["result"].get("value")
+        options = {"awaitPromise": True, "returnByValue": True}
+        return self.call("Runtime.evaluate", expression=script, **options)["result"].get("value")
 
     def mouse(self, kind, x, y, button, buttons):
         self.call("Input.dispatchMouseEvent", type=kind, x=x, y=y, button=button, buttons=buttons)
@@ -239,7 +239,29 @@ def check_step(tab):
     player.flip("right")
 
 
-CHECKS = [check_every_hold, check_drag, check_step]
+def check_any_buttons(tab):
+    """A drag lasts just as long as the left button is down, whatever the others do."""
+    player, rng, wrong = Player(tab), random.Random(1), []
+    box = tab.evaluate("document.querySelector('button').getBoundingClientRect().toJSON()")
+    places = {"on the picture": 320, "over a button": box["x"] + 10, "outside the window": -20}
+    y = box["y"] + 10
+    for _ in range(30):
+        # A pull of 10 is too gentle to free the boot.
+        player.drag_up(10, y + 0.1 * FULL_PULL)
+        story = ["left down"]
+        while player.held:
+            place = rng.choice(list(places))
+            button = rng.choice([b for b in player.BITS if b != "left" or player.is_down(b)])
+            player.move(places[place], y)
+            player.flip(button)
+            story.append(f"{button} {'down' if player.is_down(button) else 'up'} {place}")
+            player.wait(1 / 3)
+            if player.pull() != (10 if player.is_down("left") else 0):
+                wrong.append(f"the pull is {player.pull()} after {', '.join(story)}")
+    assert not wrong, f"{len(wrong)} were wrong, such as: {min(wrong, key=len)}"
+
+
+CHECKS = [check_every_hold, check_drag, check_any_buttons, check_step]
 CHECKS += [partial(check_hard_pull, other) for other in ["right", "middle"]]
 
 with tempfile.TemporaryDirectory(ignore_cleanup_errors=True) as profile:
