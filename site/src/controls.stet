@@ -1,4 +1,5 @@
 // What the player is doing, as the page's handlers report it.
+import browser
 import shading { Vec2, vec2 }
 import ./hand { Arrow, Hand }
 import ./picture/camera
@@ -41,7 +42,15 @@ pub fn press(event: PointerEvent) {
 }
 
 pub fn move(event: PointerEvent) {
-  if @pointer_id == event.id { @hand.move(place_of(event)) }
+  if @pointer_id != event.id { return }
+  if is_left_release(event) { let_go() } else { @hand.move(place_of(event)) }
+}
+
+// Only the last button to be released makes a pointerup. Any other makes a move that names it.
+fn is_left_release(event: PointerEvent) -> Bool {
+  event.button == 0
+    and browser.event_of(event.handle)?.as<MouseEvent>() is some(mouse)
+    and mouse.buttons & 1 == 0
 }
 
 pub fn lift(event: PointerEvent) {
