@@ -1,5 +1,7 @@
+import json
 import random
 import test_tabs { BrowserTab, TestColor, becomes_true, css, open_blank_tab, wait }
+import ./hunt/bests { Bests }
 
 with test_tabs
 
@@ -804,16 +806,83 @@ test "after a failed save, that best outlasts another tab's lower one, and is sa
   expect haul(tab)[..3] == ["Flat 2", "Bucket: 0", "Best: 3"]
 }
 
-test "losing a boot ends a hunt with no catch, and the best as it was" {
-  set_time_limit(180s)
-  tab = open_with_saved(best_of_five)
+fn lose_boot(tab: BrowserTab) {
   for _ in 0..3 {
     pull(tab, 1.0)
     wait(1s)
     tab.pointer_up()
     wait(2s)
   }
+}
 
+// A plain account of the first flat's best, where 0 is none. `owed` is what couldn't be saved.
+type Ledger { saved: Int = 0, owed: Int = 0 }
+
+fn Ledger.best(self) -> Int { max(@saved, @owed) }
+
+fn Ledger.end_hunt(edit self, is_full: Bool) {
+  // It takes no room if another tab has saved as much already.
+  if not is_full or @saved >= @owed { self = Ledger { saved: @best() } }
+}
+
+fn Ledger.expect_on(self, tab: BrowserTab) {
+  stored = tab.stored(:local, "bests").map(text => json.decode<Bests>(text))
+  expect (stored?.on(1) else 0) == @saved
+  expect best(tab) == if @best() == 0 { "No best" } else { "Best: {@best()}" }
+}
+
+// Losing a boot is the quick way to end a hunt.
+type Turn = lose_boot_when_full | lose_boot_with_room | save_elsewhere | erase
+
+fn Ledger.take_turn(edit self, tab: BrowserTab, turn: Turn, worth: Int) {
+  match turn {
+    :lose_boot_when_full | :lose_boot_with_room => {
+      tab.set_storage_full(turn == :lose_boot_when_full)
+      start_again(tab)
+      lose_boot(tab)
+      tab.set_storage_full(false)
+      @end_hunt(turn == :lose_boot_when_full)
+    }
+    :save_elsewhere => {
+      @saved = max(@saved, worth)
+      tab.store(:local, "bests", best_of_five.replace("5", "{@saved}"))
+    }
+    :erase => {
+      @saved = 0
+      tab.store(:local, "bests", none)
+    }
+  }
+}
+
+test "a tab shows the higher of what's saved and what it couldn't save, whatever comes between" {
+  set_time_limit(20m)
+  tab = open_flat()
+  start_hunt(tab)
+  var ledger = Ledger {}, rng = random.new(1)
+  for (wanted, worth) in [(List<Int>(), 0), ([0], 3), ([0, 1], 4)] {
+    if worth > 0 {
+      ledger.take_turn(tab, :erase, 0)
+      tab.set_storage_full(true)
+      start_again(tab)
+      expect bring_home(tab, wanted) == ["Catch: {worth}. A new best, but it couldn't be saved."]
+      tab.set_storage_full(false)
+      ledger.owed = worth
+    }
+
+    // The other tab's catches are a little lower than this one's, the same or a little higher.
+    var turns = List.filled(5, Turn.save_elsewhere) + [Turn.erase, :erase, :lose_boot_when_full]
+    rng.shuffle(edit turns)
+    for turn in turns + [Turn.erase, :lose_boot_with_room] {
+      ledger.take_turn(tab, turn, max(worth - 2, 1) + rng.below(4))
+      ledger.expect_on(tab)
+    }
+  }
+}
+
+test "losing a boot ends a hunt with no catch, and the best as it was" {
+  set_time_limit(180s)
+  tab = open_with_saved(best_of_five)
+  lose_boot(tab)
   expect hint(tab) == ["The mud has kept a boot"] and best(tab) == "Best: 5"
   expect tab.texts(css(".catch")) == ["No catch. The bucket is lost too."]
 }

@@ -120,11 +120,6 @@ fn holding(kinds: [Kind]) -> Hunt {
   Hunt { flat: 1, cockles, bucket: List.filled_by(kinds.size, k => kinds.size - 1 - k) }
 }
 
-// A hunt that has got across with this catch.
-pub fn brought_home(flat: u16, worth: Size) -> Hunt {
-  Hunt { ..holding(List.filled(worth, Kind.small)), flat, stage: :home }
-}
-
 const five: List<Kind> = [:large, :small, :small, :large, :small]
 
 fn Outing.slip(edit self) {
