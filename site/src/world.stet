@@ -50,9 +50,9 @@ pub type World {
   // Every second of suction that has gone into a cockle is on the clock, now and after an Undo.
   claim is_paid_for(@hunt, @crossing)
   claim if @checkpoint is some(then) { is_paid_for(then.hunt, then.crossing) }
-  // Gathering a cockle frees the boot, so there's never one to take out of the bucket again.
+  // Gathering a cockle frees the boot, so Undo never gives back the seconds of a gathered one.
   claim if @checkpoint is some(then) and @hunt is some(now) {
-    then.hunt is some(earlier) and now.has_gathered_none_since(earlier)
+    then.hunt is some(earlier) and now.was_all_drawn_by(earlier)
   }
 
 spec fn is_paid_for(hunt: Hunt?, crossing: Crossing) -> Bool {

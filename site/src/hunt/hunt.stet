@@ -79,8 +79,8 @@ pub fn Hunt.rewind(edit self, earlier: Hunt) {
   }
 }
 
-// Whether none has left the mud since `earlier`, so that those outside it are drawn as they were.
-pub spec fn Hunt.has_gathered_none_since(self, earlier: Hunt) -> Bool {
+// Whether each cockle that's out of the mud had all of its suction by `earlier`.
+pub spec fn Hunt.was_all_drawn_by(self, earlier: Hunt) -> Bool {
   @cockles.size == earlier.cockles.size and every k, cockle in @cockles {
     if cockle.place != :mud { cockle.drawn == earlier.cockles[k].drawn }
   }

@@ -51,6 +51,8 @@ pub type Crossing {
 
 // The `tick` that it begins at sets the state of the tide.
 pub fn Crossing.new(seed: u16, tick: Size = 0) -> Crossing {
+  claim result.since == result.tick
+
   Crossing { ..Crossing.over(terrain.lay(seed), seed), tick, since: tick }
 }
 
