@@ -1,61 +1,21 @@
 import json
 import random
-import test_tabs { BrowserTab, TestColor, becomes_true, css, open_blank_tab, wait }
+import test_tabs { BrowserTab, becomes_true, css, open_blank_tab, wait }
 import ./hunt/bests { Bests }
+import ./page_tests/helpers/colors {
+  any_color, color_at, color_from_afar, draw, is_air, is_dark, is_green_stripe, is_red, is_violet,
+  is_water, stretches,
+}
+import ./page_tests/helpers/moves {
+  bring_home, drag_to, draw_up, hints_while_rocking, lose_boot, open_in_clay, press_and_pull,
+  rock_free, take_step, touch_and_pull,
+}
+import ./page_tests/helpers/tabs {
+  best, can_undo, ending, gauges, haul, hint, is_invited, is_pressed, open_flat, restart_hunt,
+  start_hunt, tally, title_and_advice,
+}
 
 with test_tabs
-
-// At this size the picture has five pixels to a cell, and its bottom edge is at y = 42.
-fn open_flat() -> BrowserTab {
-  tab = open_blank_tab()
-  tab.add_gpu()
-  tab.resize(700, 430)
-  tab.visit("/")
-  tab.set_gpu_drawing(false)
-  tab
-}
-
-// Drawing is slow without a real GPU, so it's only turned on for a moment before each look.
-fn draw(tab: BrowserTab) {
-  tab.set_gpu_drawing(true)
-  wait(70ms)
-  tab.set_gpu_drawing(false)
-}
-
-// The color at a point of the world, while the camera is on the walker's first two boots.
-fn color_at(tab: BrowserTab, x: F64, y: F64) -> TestColor {
-  tab.color_at(css("canvas"), 350.0 + (x - 53.25) * 5.0, 430.0 + (y - 42.0) * 5.0)
-}
-
-// Takes hold of the first leg, and drags it up by some share of the hardest pull.
-fn pull(tab: BrowserTab, share: F64) {
-  tab.point_at(css("canvas"), 500.0, 300.0)
-  tab.pointer_down()
-  tab.point_at(css("canvas"), 500.0, 300.0 - share * 130.0)
-}
-
-fn is_violet(color: TestColor) -> Bool { color.b > color.g + 35 and color.r > color.g + 15 }
-
-fn is_water(color: TestColor) -> Bool { color.b > color.r + 45 and color.g > color.r + 25 }
-
-// Whether any of the colors in a box of the world passes a test. It's for things that move about.
-fn any_color(
-  tab: BrowserTab,
-  x: F64,
-  y: F64,
-  width: F64,
-  height: F64,
-  passes: fn(TestColor) -> Bool,
-) -> Bool {
-  for k in 0..150 {
-    (across, down) = ((F64(k) * 0.618) % 1.0, F64(k) / 150.0)
-    if passes(color_at(tab, x + across * width, y + down * height)) { return true }
-  }
-
-  false
-}
-
-fn is_red(color: TestColor) -> Bool { color.r > 150 and color.g < 90 and color.b < 90 }
 
 test "the first screen has a sky, each of the soils, and two boots in the mud" {
   set_time_limit(180s)
@@ -90,7 +50,7 @@ test "a pull shows as a band on the leg and low pressure in the sand, and water 
   draw(tab)
   expect is_red(color_at(tab, 42.0, 17.0)) and not is_violet(color_at(tab, 42.0, 21.0))
 
-  pull(tab, 0.7)
+  press_and_pull(tab, 0.7)
   wait(2s)
   draw(tab)
   expect is_water(color_at(tab, 42.0, 18.8))
@@ -101,23 +61,17 @@ test "a pull shows as a band on the leg and low pressure in the sand, and water 
   expect band.r > 230 and band.r > band.g > band.b
 }
 
-fn hint(tab: BrowserTab) -> List<Text> { tab.texts(css("h2")) }
-
-fn gauges(tab: BrowserTab) -> List<Text> { tab.texts(css(".gauge .number")) }
-
-fn tally(tab: BrowserTab) -> List<Text> { tab.texts(css(".tally span")) }
-
 test "the gauges follow a pull, and the boot comes out of the sand and lands ahead" {
   set_time_limit(180s)
   tab = open_flat()
   tab.set_frame_rate(15)
   expect hint(tab) == ["Stuck in sand"] and gauges(tab) == ["0", "0"]
   expect tally(tab) == ["0% across", "0:00", "Slips: 0 of 3"]
-  expect tab.is_visible("Press anywhere to take the leg.")
+  expect is_invited(tab)
 
-  pull(tab, 0.7)
+  press_and_pull(tab, 0.7)
   wait(1s)
-  expect not tab.is_visible("Press anywhere to take the leg.")
+  expect not is_invited(tab)
   expect gauges(tab)[0] == "70" and 50 < (gauges(tab)[1].to_int() else 0) < 62
   expect becomes_true(8s, () => hint(tab) == ["Free!"])
   expect gauges(tab) == ["0", "0"]
@@ -141,7 +95,7 @@ test "holding the up arrow pulls the foot out, and three slips lose the boot" {
     expect tab.texts(css(".grip")) == ["grip {72 - 8 * slips}"]
   }
 
-  pull(tab, 1.0)
+  press_and_pull(tab, 1.0)
   expect becomes_true(2s, () => hint(tab) == ["The mud has kept a boot"])
   tab.pointer_up()
   tab.click("New flat")
@@ -152,10 +106,10 @@ test "the walker pulls alone while watched, and stops when the player says so" {
   set_time_limit(180s)
   tab = open_flat()
   wait(1500ms)
-  expect tab.attribute("Watch", "aria-pressed") == "true" and gauges(tab)[0] != "0"
+  expect is_pressed(tab, "Watch") and gauges(tab)[0] != "0"
   tab.click("Watch")
   wait(100ms)
-  expect tab.attribute("Watch", "aria-pressed") == "false" and gauges(tab)[0] == "0"
+  expect not is_pressed(tab, "Watch") and gauges(tab)[0] == "0"
 }
 
 // The pull's gauge, once it has had time to follow the hand or to fade.
@@ -164,17 +118,10 @@ fn settled_pull(tab: BrowserTab) -> Text {
   gauges(tab)[0]
 }
 
-// Puts a finger down, and slides it up by some share of the hardest pull.
-fn pull_by_finger(tab: BrowserTab, finger: Int, share: F64) {
-  x = 400.0 + F64(finger) * 50.0
-  tab.finger_down(css("canvas"), x, 300.0, finger: finger)
-  tab.finger_move(css("canvas"), x, 300.0 - share * 130.0, finger: finger)
-}
-
 test "leaving the window lets go of the pointer, until it's pressed again" {
   set_time_limit(180s)
   tab = open_flat()
-  pull(tab, 0.2)
+  press_and_pull(tab, 0.2)
   expect settled_pull(tab) == "20"
 
   tab.hide()
@@ -183,7 +130,7 @@ test "leaving the window lets go of the pointer, until it's pressed again" {
   expect settled_pull(tab) == "0"
 
   tab.pointer_up()
-  pull(tab, 0.3)
+  press_and_pull(tab, 0.3)
   expect settled_pull(tab) == "30"
 }
 
@@ -260,7 +207,7 @@ test "once no arrow is down on a Mac, the leg isn't held, whatever keys came bef
 test "a drag goes on through Command and a call for the browser's menu, until it's released" {
   set_time_limit(180s)
   tab = open_flat()
-  pull(tab, 0.2)
+  press_and_pull(tab, 0.2)
   tab.press("meta")
   expect settled_pull(tab) == "20"
   tab.fire_event(css("canvas"), "contextmenu")
@@ -272,7 +219,7 @@ test "a drag goes on through Command and a call for the browser's menu, until it
 test "letting go of a hard pull brings its gauge within the grip at once, and saves the foot" {
   set_time_limit(180s)
   tab = open_flat()
-  pull(tab, 1.0)
+  press_and_pull(tab, 1.0)
   wait(550ms)
   expect hint(tab) == ["Your heel is slipping!"] and gauges(tab)[0] == "100"
 
@@ -286,10 +233,10 @@ test "letting go of a hard pull brings its gauge within the grip at once, and sa
 test "a second finger can't take the leg from the first, move it or let it go" {
   set_time_limit(180s)
   tab = open_flat()
-  pull_by_finger(tab, 1, 0.2)
+  touch_and_pull(tab, 1, 0.2)
   expect settled_pull(tab) == "20"
 
-  pull_by_finger(tab, 2, 0.9)
+  touch_and_pull(tab, 2, 0.9)
   expect settled_pull(tab) == "20"
   tab.finger_up(finger: 2)
   expect settled_pull(tab) == "20"
@@ -299,20 +246,20 @@ test "a second finger can't take the leg from the first, move it or let it go" {
   tab.finger_up(finger: 1)
   expect settled_pull(tab) == "0"
 
-  pull_by_finger(tab, 2, 0.1)
+  touch_and_pull(tab, 2, 0.1)
   expect settled_pull(tab) == "10"
 }
 
 test "a touch that's canceled lets go, and the next one takes the leg" {
   set_time_limit(180s)
   tab = open_flat()
-  pull_by_finger(tab, 1, 0.2)
+  touch_and_pull(tab, 1, 0.2)
   expect settled_pull(tab) == "20"
 
   tab.cancel_touch()
   expect settled_pull(tab) == "0"
 
-  pull_by_finger(tab, 2, 0.3)
+  touch_and_pull(tab, 2, 0.3)
   expect settled_pull(tab) == "30"
 }
 
@@ -327,8 +274,8 @@ test "a drag lets go even if it ends over a button, which it doesn't press" {
   expect settled_pull(tab) == "30"
 
   tab.pointer_up()
-  expect settled_pull(tab) == "0" and tab.attribute("Watch", "aria-pressed") == "false"
-  expect tab.attribute("Cockles", "aria-pressed") == "false"
+  expect settled_pull(tab) == "0" and not is_pressed(tab, "Watch")
+  expect not is_pressed(tab, "Cockles")
 }
 
 test "the right button, other keys and the browser's shortcuts leave the walker alone" {
@@ -336,10 +283,10 @@ test "the right button, other keys and the browser's shortcuts leave the walker 
   tab = open_flat()
   tab.right_click(css("canvas"))
   for key in ["a", "ctrl+up", "alt+up", "meta+up"] { tab.press(key) }
-  expect tab.attribute("Watch", "aria-pressed") == "true"
+  expect is_pressed(tab, "Watch")
 
   tab.press("up")
-  expect tab.attribute("Watch", "aria-pressed") == "false"
+  expect not is_pressed(tab, "Watch")
 }
 
 test "the down arrow eases a pull that a side arrow is keeping up" {
@@ -381,20 +328,6 @@ test "the flat has grass on its bank, a boat, and birds on the mud" {
   expect any_color(tab, 18.0, 4.0, 5.0, 3.0, color => color.r + color.g + color.b < 130)
 }
 
-// The color at a point of the world, once the camera has drawn back to show the whole flat.
-fn color_from_afar(tab: BrowserTab, x: F64, y: F64) -> TestColor {
-  scale = 700.0 / 320.0
-  tab.color_at(css("canvas"), 350.0 + (x - 183.0) * scale, 430.0 + (y - 71.85) * scale)
-}
-
-// How many separate stretches along a row of the cut have a color that passes a test.
-fn stretches(tab: BrowserTab, y: F64, passes: fn(TestColor) -> Bool) -> Int {
-  row = List.filled_by(80, k => passes(color_from_afar(tab, 30.0 + F64(k) * 3.0, y)))
-  List.filled_by(79, k => row[k + 1] and not row[k]).count(is_start => is_start)
-}
-
-fn is_dark(color: TestColor) -> Bool { color.r + color.g + color.b < 150 }
-
 test "a whole crossing leaves a row of holes, which the tide fills, and then another begins" {
   set_time_limit(10m)
   tab = open_flat()
@@ -435,8 +368,6 @@ fn rock(tab: BrowserTab, times: Int) {
   }
 }
 
-fn is_air(color: TestColor) -> Bool { color.r > 160 and color.b > 225 and color.b > color.r + 20 }
-
 test "rocking opens a crack behind the boot, and then air puffs down it" {
   set_time_limit(180s)
   tab = open_flat()
@@ -459,46 +390,12 @@ test "rocking opens a crack behind the boot, and then air puffs down it" {
   expect any_color(tab, 33.0, 13.0, 10.0, 9.0, color => min(color.r, color.b) > 228)
 }
 
-// Frees the first boot and steps, so that the second is held.
-fn open_in_clay() -> BrowserTab {
-  tab = open_flat()
-  pull(tab, 0.65)
-  expect becomes_true(8s, () => hint(tab) == ["Free!"])
-  tab.pointer_up()
-  expect becomes_true(4s, () => hint(tab) == ["Stuck in clay"])
-  tab
-}
-
-// Calls `lean` with -1.0 and 1.0 in turn, once in each `side`. Returns the last two hints that the
-// page has given when the boot comes free or the time is up.
-fn hints_while_rocking(
-  tab: BrowserTab,
-  side: Duration,
-  limit: Duration,
-  lean: fn(F64) -> (),
-) -> List<Text> {
-  var hints = hint(tab) + hint(tab)
-  for k in 0..limit.ms() / side.ms() {
-    lean(if k % 2 == 0 { -1.0 } else { 1.0 })
-    for _ in 0..4 {
-      wait(side / 4)
-      if hint(tab) != [hints[1]] { hints = [hints[1]] + hint(tab) }
-      if hints[1] == "Free!" { return hints }
-    }
-  }
-
-  hints
-}
-
 test "rocking by the pointer lets air in and frees a boot from clay, quickly or at an easy pace" {
   set_time_limit(180s)
   (side, limit) = each((250ms, 15s), (400ms, 6s))
   tab = open_in_clay()
-  pull(tab, 0.65)
-  hints = hints_while_rocking(tab, side, limit, way => {
-    tab.point_at(css("canvas"), 500.0 + way * 45.0, 300.0 - 0.65 * 130.0)
-  })
-
+  press_and_pull(tab, 0.65)
+  hints = hints_while_rocking(tab, side, limit, way => drag_to(tab, 0.65, lean: way))
   expect hints == ["Air is in!", "Free!"] and tally(tab)[2] == "Slips: 0 of 3"
 }
 
@@ -522,10 +419,10 @@ test "at a tenth of a second a side, the boot is seen to rock and a crack opens 
   set_time_limit(180s)
   tab = open_in_clay()
   wait(1500ms)
-  pull(tab, 0.65)
+  press_and_pull(tab, 0.65)
   for stroke in 0..9 {
     is_forward = stroke % 2 == 1
-    tab.point_at(css("canvas"), if is_forward { 545.0 } else { 455.0 }, 300.0 - 0.65 * 130.0)
+    drag_to(tab, 0.65, lean: if is_forward { 1.0 } else { -1.0 })
     wait(30ms)
     if stroke < 7 {
       wait(70ms)
@@ -548,18 +445,12 @@ test "a foot that has slipped shows its striped sock above the empty boot" {
   tab = open_flat()
   draw(tab)
   expect not any_color(tab, 37.0, -11.0, 3.0, 6.0, is_green_stripe)
-  pull(tab, 1.0)
+  press_and_pull(tab, 1.0)
   wait(1500ms)
   draw(tab)
   expect any_color(tab, 37.0, -11.0, 3.0, 6.0, is_green_stripe)
   expect is_red(color_at(tab, 39.0, 9.0))
 }
-
-fn is_green_stripe(color: TestColor) -> Bool {
-  color.r < 50 and color.g > 120 and color.g > color.b
-}
-
-fn haul(tab: BrowserTab) -> List<Text> { tab.texts(css(".haul > *")) }
 
 test "Cockles starts a hunt 90 seconds before the tide, as does each new flat until it's off" {
   set_time_limit(10m)
@@ -569,13 +460,13 @@ test "Cockles starts a hunt 90 seconds before the tide, as does each new flat un
   tab.set_frame_rate(20)
   wait(20s)
   expect tally(tab)[0] != "0% across" and haul(tab) == []
-  expect tab.attribute("Cockles", "aria-pressed") == "false"
+  expect not is_pressed(tab, "Cockles")
 
   tab.click("Cockles")
   expect tally(tab) == ["0% across", "0:00", "Slips: 0 of 3"]
   expect haul(tab) == ["Flat 1", "Bucket: 0", "No best", "1:30 to tide"]
-  expect tab.attribute("Cockles", "aria-pressed") == "true"
-  expect tab.attribute("Watch", "aria-pressed") == "false"
+  expect is_pressed(tab, "Cockles")
+  expect not is_pressed(tab, "Watch")
 
   wait(89_800ms)
   expect hint(tab) == ["Stuck in sand"] and haul(tab).last() == "0:01 to tide"
@@ -591,66 +482,12 @@ test "Cockles starts a hunt 90 seconds before the tide, as does each new flat un
   wait(2s)
   tab.click("Cockles")
   expect haul(tab) == [] and tally(tab)[1] == "0:00"
-  expect tab.attribute("Watch", "aria-pressed") == "false"
+  expect not is_pressed(tab, "Watch")
 
   // That was still the second flat.
   tab.click("Cockles")
   expect haul(tab)[0] == "Flat 2"
 }
-
-fn start_hunt(tab: BrowserTab) {
-  tab.set_gpu_drawing(false)
-  tab.set_frame_rate(20)
-  wait(100ms)
-  tab.click("Cockles")
-}
-
-// Moves a drag that `pull` began.
-fn tug(tab: BrowserTab, share: F64, lean: F64) {
-  tab.point_at(css("canvas"), 500.0 + lean * 45.0, 300.0 - share * 130.0)
-}
-
-// Crosses by the longest strides. On the first flat those reach cockles worth 3, 1, 1, 3 and 1, and
-// it draws up those whose positions in that list are `wanted`. Returns what's said of the catch.
-fn bring_home(tab: BrowserTab, wanted: [Int]) -> List<Text> {
-  var reached = 0
-  while hint(tab) != ["Across, with both boots!"] {
-    expect tab.texts(css(".catch")) == []
-    pull(tab, 0.0)
-    is_over_cockle = tab.count(css(".need")) == 1
-    if is_over_cockle and wanted.has(reached) { draw_up(tab) }
-    if is_over_cockle { reached += 1 }
-
-    var strokes = 0
-    while hint(tab) != ["Free!"] {
-      tug(tab, 0.48, if strokes % 2 == 0 { -1.0 } else { 1.0 })
-      wait(150ms)
-      strokes += 1
-      expect strokes < 200
-    }
-
-    tug(tab, 0.0, 1.0)
-    wait(100ms)
-    tab.pointer_up()
-    expect becomes_true(5s, () => hint(tab) != ["Free!"])
-  }
-
-  tab.texts(css(".catch"))
-}
-
-fn draw_up(tab: BrowserTab) {
-  for _ in 0..6 {
-    for share in [0.83, 0.6] {
-      tug(tab, share, 0.0)
-      wait(800ms)
-      if tab.count(css(".need")) == 0 { return }
-    }
-  }
-
-  panic("the cockle didn't come up")
-}
-
-fn best(tab: BrowserTab) -> Text { haul(tab)[2] }
 
 const best_of_five = `{"by_flat":[[1,5]]}`
 
@@ -666,7 +503,7 @@ test "a catch that's brought home is that flat's best after a reload, and in ano
   // Watching the walker cheer takes nothing away.
   tab.click("Watch")
   wait(1s)
-  expect tab.texts(css(".catch")) == ["Catch: 5. A new best!"]
+  expect ending(tab) == ["Catch: 5. A new best!"]
   other.show()
   expect best(other) == "Best: 5"
   other.close()
@@ -688,13 +525,13 @@ fn open_with_saved(text: Str) -> BrowserTab {
 
 test "only a higher catch is a new best" {
   set_time_limit(10m)
-  (wanted, ending, expected) = each(
+  (wanted, said, expected) = each(
     ([0, 1], "Catch: 4.", "Best: 5"),
     ([0, 1, 2], "Catch: 5.", "Best: 5"),
     ([0, 3], "Catch: 6. A new best!", "Best: 6"),
   )
   tab = open_with_saved(best_of_five)
-  expect bring_home(tab, wanted) == [ending] and best(tab) == expected
+  expect bring_home(tab, wanted) == [said] and best(tab) == expected
 }
 
 test "a best that another tab has only just saved isn't replaced by a lower one" {
@@ -746,13 +583,9 @@ test "hunts go on when a best can't be saved, and it doesn't go down while the p
   start_hunt(tab)
   expect bring_home(tab, [0]) == ["Catch: 3. A new best, but it couldn't be saved."]
 
-  start_again(tab)
+  restart_hunt(tab)
   expect best(tab) == "Best: 3"
   expect bring_home(tab, [1]) == ["Catch: 1."] and best(tab) == "Best: 3"
-}
-
-fn start_again(tab: BrowserTab) {
-  for _ in 0..2 { tab.click("Cockles") }
 }
 
 // In the first tab a catch can't be saved. Then there's room, and the second tab saves its own.
@@ -777,10 +610,10 @@ test "after a failed save, a tab shows another tab's higher best, and saves one 
   set_time_limit(20m)
   (tab, other) = open_after_failed_save([1], [0, 1, 2])
   expect best(tab) == "Best: 5"
-  expect tab.texts(css(".catch")) == ["Catch: 1. A new best, but it couldn't be saved."]
-  start_again(tab)
+  expect ending(tab) == ["Catch: 1. A new best, but it couldn't be saved."]
+  restart_hunt(tab)
   expect bring_home(tab, [0]) == ["Catch: 3."]
-  start_again(tab)
+  restart_hunt(tab)
   expect bring_home(tab, [0, 1, 3]) == ["Catch: 7. A new best!"]
 
   other.show()
@@ -806,15 +639,6 @@ test "after a failed save, that best outlasts another tab's lower one, and is sa
   expect haul(tab)[..3] == ["Flat 2", "Bucket: 0", "Best: 3"]
 }
 
-fn lose_boot(tab: BrowserTab) {
-  for _ in 0..3 {
-    pull(tab, 1.0)
-    wait(1s)
-    tab.pointer_up()
-    wait(2s)
-  }
-}
-
 // A plain account of the first flat's best, where 0 is none. `owed` is what couldn't be saved.
 type Ledger { saved: Int = 0, owed: Int = 0 }
 
@@ -838,7 +662,7 @@ fn Ledger.take_turn(edit self, tab: BrowserTab, turn: Turn, worth: Int) {
   match turn {
     :lose_boot_when_full | :lose_boot_with_room => {
       tab.set_storage_full(turn == :lose_boot_when_full)
-      start_again(tab)
+      restart_hunt(tab)
       lose_boot(tab)
       tab.set_storage_full(false)
       @end_hunt(turn == :lose_boot_when_full)
@@ -863,7 +687,7 @@ test "a tab shows the higher of what's saved and what it couldn't save, whatever
     if worth > 0 {
       ledger.take_turn(tab, :erase, 0)
       tab.set_storage_full(true)
-      start_again(tab)
+      restart_hunt(tab)
       expect bring_home(tab, wanted) == ["Catch: {worth}. A new best, but it couldn't be saved."]
       tab.set_storage_full(false)
       ledger.owed = worth
@@ -884,24 +708,7 @@ test "losing a boot ends a hunt with no catch, and the best as it was" {
   tab = open_with_saved(best_of_five)
   lose_boot(tab)
   expect hint(tab) == ["The mud has kept a boot"] and best(tab) == "Best: 5"
-  expect tab.texts(css(".catch")) == ["No catch. The bucket is lost too."]
-}
-
-fn can_undo(tab: BrowserTab) -> Bool { not tab.is_disabled("Undo") }
-
-// Takes hold of a stuck boot, and keeps hold once it's in the air.
-fn rock_free(tab: BrowserTab) {
-  pull(tab, 0.0)
-  hints = hints_while_rocking(tab, 200ms, 30s, way => tug(tab, 0.48, way))
-  expect hints[1] == "Free!"
-}
-
-// Aims the held boot, lets go, and waits until it has landed.
-fn take_step(tab: BrowserTab, lean: F64) {
-  tug(tab, 0.0, lean)
-  wait(100ms)
-  tab.pointer_up()
-  expect becomes_true(5s, () => hint(tab) != ["Free!"])
+  expect ending(tab) == ["No catch. The bucket is lost too."]
 }
 
 test "Undo can't be pressed until a boot starts down, nor on a new flat" {
@@ -935,7 +742,7 @@ test "a step that's a little short can be taken again, to reach a large cockle" 
   if is_undone {
     tab.click("Undo")
     expect hint(tab) == ["Free!"]
-    pull(tab, 0.0)
+    press_and_pull(tab, 0.0)
     take_step(tab, 0.0)
   }
 
@@ -961,7 +768,7 @@ test "Backspace puts the clock and the tide back" {
   noted = tally(tab) + haul(tab)
   tab.set_frame_rate(20)
   expect becomes_true(4s, () => hint(tab) == ["Stuck in clay"])
-  pull(tab, 0.6)
+  press_and_pull(tab, 0.6)
   wait(5s)
   tab.pointer_up()
   expect hint(tab) == ["Stuck in clay"] and tally(tab) + haul(tab) != noted
@@ -985,7 +792,7 @@ test "an undone boot hangs until it's held, and each step after that can be undo
 
   // The button has the focus as it's disabled, and the arrows still have to be heard.
   for arrow in [some("left"), none, some("right")] {
-    if arrow is some(key) { tab.key_down(key) } else { pull(tab, 0.0) }
+    if arrow is some(key) { tab.key_down(key) } else { press_and_pull(tab, 0.0) }
     wait(1s)
     expect hint(tab) == ["Free!"] and not can_undo(tab)
     if arrow is some(key) { tab.key_up(key) } else { tab.pointer_up() }
@@ -994,7 +801,7 @@ test "an undone boot hangs until it's held, and each step after that can be undo
     expect hint(tab) == ["Free!"] and not can_undo(tab)
   }
 
-  pull(tab, 0.0)
+  press_and_pull(tab, 0.0)
   take_step(tab, 0.0)
   expect can_undo(tab)
   rock_free(tab)
@@ -1010,8 +817,8 @@ test "a leg that's held through an Undo steers the boot at once, and lands it wh
     tab.key_down("right")
     tab.click("Undo")
   } else {
-    pull(tab, 0.0)
-    tug(tab, 0.0, 1.0)
+    press_and_pull(tab, 0.0)
+    drag_to(tab, 0.0, lean: 1.0)
     tab.press("backspace")
   }
 
@@ -1025,7 +832,7 @@ test "a leg that's held through an Undo steers the boot at once, and lands it wh
 test "a second finger can press Undo while the first holds the leg, unless it slides off" {
   set_time_limit(180s)
   tab = open_in_clay()
-  pull_by_finger(tab, 1, 0.0)
+  touch_and_pull(tab, 1, 0.0)
   for (y, expected) in [(150.0, "Stuck in clay"), (10.0, "Free!")] {
     tab.finger_down("Undo", 10.0, 10.0, finger: 2)
     tab.finger_move("Undo", 10.0, y, finger: 2)
@@ -1051,7 +858,7 @@ test "the briefest hold lands a hanging boot, but not one that ended before the 
   for key in ["backspace", "left"] { tab.press(key) }
   expect becomes_true(4s, () => hint(tab) == ["Stuck in clay"])
 
-  pull(tab, 0.0)
+  press_and_pull(tab, 0.0)
   wait(100ms)
   tab.press("backspace")
   tab.pointer_up()
@@ -1069,16 +876,14 @@ test "a hunt with an undone step keeps its bucket, and counts" {
   }
 
   expect hint(tab) == ["A large cockle!"]
-  pull(tab, 0.0)
   draw_up(tab)
-  tab.pointer_up()
   rock_free(tab)
   always(
     () => haul(tab)[1] == "Bucket: 3",
     () => {
       take_step(tab, 0.0)
       tab.click("Undo")
-      pull(tab, 0.0)
+      press_and_pull(tab, 0.0)
       take_step(tab, 0.0)
     },
   )
@@ -1088,7 +893,7 @@ test "a hunt with an undone step keeps its bucket, and counts" {
     take_step(tab, 0.0)
   }
 
-  expect tab.texts(css(".catch")) == ["Catch: 3. A new best!"] and not can_undo(tab)
+  expect ending(tab) == ["Catch: 3. A new best!"] and not can_undo(tab)
 }
 
 test "Undo turns Watch off, and Watch then takes the step and goes on across" {
@@ -1101,14 +906,12 @@ test "Undo turns Watch off, and Watch then takes the step and goes on across" {
   expect becomes_true(15s, () => hint(tab) == ["Stuck in clay"])
   tab.press("backspace")
   wait(3s)
-  expect tab.attribute("Watch", "aria-pressed") == "false" and hint(tab) == ["Free!"]
+  expect not is_pressed(tab, "Watch") and hint(tab) == ["Free!"]
 
   tab.click("Watch")
   expect becomes_true(4s, () => hint(tab) == ["Stuck in clay"])
   expect becomes_true(2m, () => hint(tab) == ["Across, with both boots!"])
 }
-
-fn title_and_advice(tab: BrowserTab) -> List<Text> { tab.texts(css("h2, h2 + p")) }
 
 test "a boot that's slow to leave the sand is told to rock after eight seconds, and that frees it" {
   set_time_limit(10m)
@@ -1117,24 +920,24 @@ test "a boot that's slow to leave the sand is told to rock after eight seconds, 
   always(
     () => not tab.has_text(css("h2 + p"), "Still stuck?"),
     () => {
-      pull(tab, 0.56)
+      press_and_pull(tab, 0.56)
       expect becomes_true(7900ms, () => hint(tab) == ["Free!"])
       tab.pointer_up()
     },
   )
 
-  start_again(tab)
+  restart_hunt(tab)
   for _ in 0..7 {
     rock_free(tab)
     take_step(tab, 0.0)
   }
 
-  pull(tab, 0.56)
+  press_and_pull(tab, 0.56)
   wait(7s)
   expect title_and_advice(tab)
     == ["Stuck in sand", "Drag up and hold. Water seeps in quickly here."]
   wait(2s)
   expect title_and_advice(tab)
     == ["Stuck in sand", "Still stuck? Drag up, and rock from side to side to let air in."]
-  expect hints_while_rocking(tab, 300ms, 10s, way => tug(tab, 0.56, way))[1] == "Free!"
+  expect hints_while_rocking(tab, 300ms, 10s, way => drag_to(tab, 0.56, lean: way))[1] == "Free!"
 }
