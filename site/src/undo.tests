@@ -1,4 +1,4 @@
-// Tests of taking back a step. app.tests has those of the button and the key.
+// Tests of taking back a step. page_tests/undo.tests has those of the button and the key.
 import ./hunt/cockle { Cockle }
 import ./hunt/helpers { rocking }
 import ./hunt/hunt { Hunt, first_tick }
