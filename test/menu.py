@@ -239,6 +239,26 @@ def check_step(tab):
     player.flip("right")
 
 
+def check_late_press(tab):
+    """A press while another button is down never takes the leg, even once that one is up."""
+    player = Player(tab)
+    player.move(320, 250)
+    player.flip("middle")
+    player.drag_up(30)
+    player.wait(1)
+    assert player.pull() == 0, "the press took the leg"
+    player.flip("middle")
+    player.move(320, 250 - 0.35 * FULL_PULL)
+    player.wait(1)
+    assert player.pull() == 0, "releasing the middle button took the leg"
+
+    player.flip("left")
+    player.drag_up(30)
+    player.wait(1)
+    assert player.pull() == 30, "the next drag didn't take the leg"
+    player.flip("left")
+
+
 def check_any_buttons(tab):
     """A drag lasts just as long as the left button is down, whatever the others do."""
     player, rng, wrong = Player(tab), random.Random(1), []
@@ -261,7 +281,7 @@ def check_any_buttons(tab):
     assert not wrong, f"{len(wrong)} were wrong, such as: {min(wrong, key=len)}"
 
 
-CHECKS = [check_every_hold, check_drag, check_any_buttons, check_step]
+CHECKS = [check_every_hold, check_drag, check_any_buttons, check_step, check_late_press]
 CHECKS += [partial(check_hard_pull, other) for other in ["right", "middle"]]
 
 with tempfile.TemporaryDirectory(ignore_cleanup_errors=True) as profile:

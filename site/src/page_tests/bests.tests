@@ -3,7 +3,7 @@ import json
 import random
 import test_tabs { BrowserTab, wait }
 import ../hunt/bests { Bests }
-import ./helpers/moves { bring_home, lose_boot }
+import ./helpers/moves { bring_home, lose_boot, watch_to_the_end }
 import ./helpers/tabs { best, ending, haul, hint, open_flat, restart_hunt, start_hunt }
 
 with test_tabs
@@ -170,6 +170,29 @@ test "hunts go on when a best can't be saved, and it doesn't go down while the p
   restart_hunt(tab)
   expect best(tab) == "Best: 3"
   expect bring_home(tab, [1]) == ["Catch: 1."] and best(tab) == "Best: 3"
+}
+
+test "a best that couldn't be saved is saved as any hunt ends with room, and not by a new flat" {
+  set_time_limit(40m)
+  (is_hunt_ended, expected) = each((true, "Best: 3"), (false, "No best"))
+  tab = open_flat()
+  tab.set_storage_full(true)
+  start_hunt(tab)
+  expect bring_home(tab, [0]) == ["Catch: 3. A new best, but it couldn't be saved."]
+
+  tab.set_storage_full(false)
+  if is_hunt_ended {
+    restart_hunt(tab)
+    tab.click("Watch")
+    watch_to_the_end(tab, 2m)
+    expect ending(tab)[0].ends_with("It didn't count, since Watch was on.")
+  } else {
+    tab.click("New flat")
+  }
+
+  tab.reload()
+  start_hunt(tab)
+  expect haul(tab)[0] == "Flat 1" and best(tab) == expected
 }
 
 test "after a failed save, a tab shows another tab's higher best, and saves one that beats it" {

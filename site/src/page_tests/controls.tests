@@ -3,7 +3,7 @@
 import random
 import test_tabs { BrowserTab, css, wait }
 import ./helpers/moves { press_and_pull, touch_and_pull }
-import ./helpers/tabs { gauges, hint, is_pressed, open_flat, tally }
+import ./helpers/tabs { gauges, hint, is_pressed, open_flat, start_hunt, tally }
 
 with test_tabs
 
@@ -181,4 +181,25 @@ test "once no arrow is down on a Mac, the leg isn't held, whatever keys came bef
     expect gauges(tab)[0] == "0"
     for key in copy mac.held { mac.flip(tab, key) }
   }
+}
+
+test "opposite arrows cancel, and the two side ones still keep a pull steady" {
+  set_time_limit(180s)
+  tab = open_flat()
+  start_hunt(tab)
+  tab.key_down("up")
+  wait(750ms)
+  for key in ["left", "right"] { tab.key_down(key) }
+  tab.key_up("up")
+  pull = gauges(tab)[0]
+  wait(2s)
+  expect 48 <= (pull.to_int() else 0) <= 51 and gauges(tab)[0] == pull
+
+  for key in ["left", "right"] { tab.key_up(key) }
+  wait(1s)
+  expect gauges(tab)[0] == "0"
+
+  for key in ["up", "down"] { tab.key_down(key) }
+  wait(2s)
+  expect gauges(tab)[0] == "0"
 }

@@ -2,11 +2,11 @@
 import test_tabs { becomes_true, css, open_blank_tab, wait }
 import ./helpers/colors { color_at, draw, is_red }
 import ./helpers/moves {
-  drag_to, hints_while_rocking, open_in_clay, press_and_pull, rock_free, take_step,
+  drag_to, hints_while_rocking, open_in_clay, press_and_pull, walk_to_slow_sand, watch_to_the_end,
 }
 import ./helpers/tabs {
-  gauges, hint, is_invited, is_pressed, open_flat, restart_hunt, start_hunt, tally,
-  title_and_advice,
+  gauges, hint, is_invited, is_pressed, newly_stuck, open_flat, restart_hunt, start_hunt,
+  still_stuck, tally, title_and_advice,
 }
 
 with test_tabs
@@ -105,18 +105,13 @@ test "a boot that's slow to leave the sand is told to rock after eight seconds, 
   )
 
   restart_hunt(tab)
-  for _ in 0..7 {
-    rock_free(tab)
-    take_step(tab, 0.0)
-  }
+  walk_to_slow_sand(tab)
 
   press_and_pull(tab, 0.56)
   wait(7s)
-  expect title_and_advice(tab)
-    == ["Stuck in sand", "Drag up and hold. Water seeps in quickly here."]
+  expect title_and_advice(tab) == newly_stuck
   wait(2s)
-  expect title_and_advice(tab)
-    == ["Stuck in sand", "Still stuck? Drag up, and rock from side to side to let air in."]
+  expect title_and_advice(tab) == still_stuck
   expect hints_while_rocking(tab, 300ms, 10s, way => drag_to(tab, 0.56, lean: way))[1] == "Free!"
 }
 
@@ -128,6 +123,21 @@ test "the walker pulls alone while watched, and stops when the player says so" {
   tab.click("Watch")
   wait(100ms)
   expect not is_pressed(tab, "Watch") and gauges(tab)[0] == "0"
+}
+
+test "the walker takes over after a slip, puts the foot back and gets across" {
+  set_time_limit(10m)
+  tab = open_flat()
+  tab.set_frame_rate(20)
+  press_and_pull(tab, 1.0)
+  expect becomes_true(2s, () => hint(tab) == ["Your foot came out!"])
+  tab.pointer_up()
+  tab.click("Watch")
+  wait(3s)
+  expect hint(tab) != ["Your foot came out!"] and tab.texts(css(".grip")) == ["grip 64"]
+
+  watch_to_the_end(tab, 117s)
+  expect tally(tab)[2] == "Slips: 1 of 3"
 }
 
 test "a browser with no GPU is told so" {

@@ -2,8 +2,12 @@
 import test_tabs { BrowserTab, becomes_true, css, wait }
 import ./helpers/moves {
   drag_to, draw_up, open_in_clay, press_and_pull, rock_free, take_step, touch_and_pull,
+  walk_to_slow_sand,
 }
-import ./helpers/tabs { can_undo, ending, haul, hint, is_pressed, open_flat, start_hunt, tally }
+import ./helpers/tabs {
+  can_undo, ending, haul, hint, is_pressed, newly_stuck, open_flat, start_hunt, still_stuck, tally,
+  title_and_advice,
+}
 
 with test_tabs
 
@@ -207,4 +211,22 @@ test "Undo turns Watch off, and Watch then takes the step and goes on across" {
   tab.click("Watch")
   expect becomes_true(4s, () => hint(tab) == ["Stuck in clay"])
   expect becomes_true(2m, () => hint(tab) == ["Across, with both boots!"])
+}
+
+test "a step that's undone and taken again has its own eight seconds in sand" {
+  set_time_limit(10m)
+  tab = open_flat()
+  start_hunt(tab)
+  walk_to_slow_sand(tab)
+  wait(9s)
+  expect title_and_advice(tab) == still_stuck
+
+  tab.click("Undo")
+  wait(10s)
+  press_and_pull(tab, 0.0)
+  take_step(tab, 0.0)
+  wait(7s)
+  expect title_and_advice(tab) == newly_stuck
+  wait(2s)
+  expect title_and_advice(tab) == still_stuck
 }

@@ -71,6 +71,14 @@ pub fn open_in_clay() -> BrowserTab {
   tab
 }
 
+// Takes seven middle strides on flat 1, to a boot that a steady pull is slow to free from sand.
+pub fn walk_to_slow_sand(tab: BrowserTab) {
+  for _ in 0..7 {
+    rock_free(tab)
+    take_step(tab, 0.0)
+  }
+}
+
 // Pulls the foot out, and lets go for long enough to put it back.
 pub fn slip(tab: BrowserTab) {
   press_and_pull(tab, 1.0)
@@ -115,4 +123,14 @@ pub fn bring_home(tab: BrowserTab, wanted: [Int]) -> List<Text> {
   }
 
   ending(tab)
+}
+
+// Waits for the watched walker to get across. It looks seldom, since each look is slow to test.
+pub fn watch_to_the_end(tab: BrowserTab, limit: Duration) {
+  for _ in 0..limit.ms() / 3000 {
+    wait(3s)
+    if hint(tab) == ["Across, with both boots!"] { return }
+  }
+
+  panic("the walker didn't get across")
 }

@@ -32,6 +32,17 @@ pub fn hint(tab: BrowserTab) -> List<Text> { tab.texts(css("h2")) }
 
 pub fn title_and_advice(tab: BrowserTab) -> List<Text> { tab.texts(css("h2, h2 + p")) }
 
+// The title and the advice for a boot in sand, in its first eight seconds and after them.
+pub const newly_stuck: List<Text> = [
+  "Stuck in sand",
+  "Drag up and hold. Water seeps in quickly here.",
+]
+
+pub const still_stuck: List<Text> = [
+  "Stuck in sand",
+  "Still stuck? Drag up, and rock from side to side to let air in.",
+]
+
 // The pull and the suction.
 pub fn gauges(tab: BrowserTab) -> List<Text> { tab.texts(css(".gauge .number")) }
 
