@@ -22,9 +22,9 @@ pub fn next_tug(world: World) -> Tug {
   tug = @hand.tug()
 
   // A tap can begin and end between two steps, and a hanging boot is waiting for it.
-  is_tap = @was_taken and world.crossing.phase is :hanging(_)
+  is_brief_hold = @was_taken and world.crossing.phase is :hanging(_)
   @was_taken = false
-  Tug { ..tug, is_holding: tug.is_holding or is_tap }
+  Tug { ..tug, is_holding: tug.is_holding or is_brief_hold }
 }
 
 pub fn set_watching(is_on: Bool) {
@@ -38,12 +38,12 @@ pub fn note_undo() { (@is_watching, @was_taken) = (false, @hand.is_holding()) }
 pub fn press(event: PointerEvent) {
   if event.button != 0 or @pointer_id is not none { return }
   (@pointer_id, @is_watching, @was_taken) = (event.id, false, true)
-  @hand.press(place_of(event))
+  @hand.press(point_of(event))
 }
 
 pub fn move(event: PointerEvent) {
   if @pointer_id != event.id { return }
-  if is_left_release(event) { let_go() } else { @hand.move(place_of(event)) }
+  if is_left_release(event) { let_go() } else { @hand.move(point_of(event)) }
 }
 
 // Only the last button to be released makes a pointerup. Any other makes a move that names it.
@@ -62,7 +62,7 @@ fn let_go() {
   @hand.let_go()
 }
 
-fn place_of(event: PointerEvent) -> Vec2 {
+fn point_of(event: PointerEvent) -> Vec2 {
   vec2(F32(event.x), F32(event.y)) * camera.close_scale(F32(event.width), F32(event.height))
 }
 

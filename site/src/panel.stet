@@ -83,7 +83,7 @@ pub view Journey(
         aria-keyshortcuts="Backspace"
         disabled={not can_undo}
         on.click={on.undo()}
-        on.pointerup={if is_tap(event) { on.undo() }}
+        on.pointerup={if is_finger_lifted_inside(event) { on.undo() }}
       >
         <Icon name={icons.undo_2}/>"Undo"
       </button>
@@ -92,7 +92,7 @@ pub view Journey(
 }
 
 // A finger makes no click while another one is holding the leg, so Undo looks for it to lift.
-fn is_tap(event: PointerEvent) -> Bool {
+fn is_finger_lifted_inside(event: PointerEvent) -> Bool {
   event.touch and 0.0 <= event.x <= event.width and 0.0 <= event.y <= event.height
 }
 

@@ -27,6 +27,11 @@ pub table Hint | title: Str                 | advice: Str {
 // A steady pull frees some boots from sand within this many steps, but others take half a minute.
 const patience = 8 * 60
 
+// The way across is measured at the x that's midway between the boots. That begins just short of
+// the first line, and is near the second once both boots are ashore.
+const start_line: F32 = 55.0
+const finish_line = terrain.far_bank + 25.0
+
 // `need` is the suction that the held boot's cockle needs, until it's up. `seconds_to_tide` is 0
 // while the tide is in.
 pub data HuntReadout {
@@ -52,7 +57,7 @@ pub data Readout {
 
 pub fn Readout.of(crossing: Crossing, tug: Tug, hunt: Hunt? = none) -> Readout {
   middle = (crossing.held.pose.at.x + crossing.other.pose.at.x) / 2.0
-  share = (middle - 55.0) / (terrain.far_bank - 30.0)
+  share = (middle - start_line) / (finish_line - start_line)
   Readout {
     hint: hint(crossing, wanted: hunt?.wanted(crossing)),
     pull: if crossing.phase == :stuck { crossing.held.pull(tug) } else { 0 },

@@ -5,11 +5,11 @@ import ./hunt/helpers as hunts { Outing, on_flat, over_one, rocking }
 
 test "the hint names the soil that the held boot is in" {
   (soil, expected) = each((Soil.sand, Hint.sand), (:ooze, :ooze), (:clay, :clay))
-  expect hint(Crossing.over(level(soil), 1)) == expected
+  expect hint(Crossing.starting_on(level(soil), 1)) == expected
 }
 
 test "the hint says when air has reached the sole" {
-  var crossing = Crossing.over(level(:clay), 1)
+  var crossing = Crossing.starting_on(level(:clay), 1)
   while crossing.hold.vent is none and crossing.tick < 900 {
     crossing.step(Tug { is_holding: true, lean: (F32(crossing.tick) / 9.0).sin() })
   }
@@ -19,7 +19,7 @@ test "the hint says when air has reached the sole" {
 
 test "the hint says when the tide is in, and the clock counts minutes" {
   set_time_limit(120s)
-  var crossing = Crossing.over(level(:sand), 1)
+  var crossing = Crossing.starting_on(level(:sand), 1)
   for _ in 0..140 * 60 { crossing.step(Tug {}) }
   readout = Readout.of(crossing, Tug {})
   expect readout.hint == :flooded and readout.clock() == "2:20"
@@ -72,7 +72,7 @@ fn expect_eight_seconds(edit crossing: Crossing) {
 
 test "sand's advice changes after eight seconds, counted afresh after a slip and for each boot" {
   set_time_limit(120s)
-  var crossing = Crossing.over(level(:sand), 1)
+  var crossing = Crossing.starting_on(level(:sand), 1)
   expect_eight_seconds(edit crossing)
 
   while crossing.phase == :stuck {

@@ -152,8 +152,8 @@ test "what a slip spilled stays lost, and only another slip spills more" {
   take_step(edit world, 0.0)
   expect world.crossing.slips == 0
   for k, cockle in hunt_of(world).cockles {
-    expect cockle == if cockle.place == :mud { before.cockles[k] } else { spilled.cockles[k] }
-    expect cockle.place == spilled.cockles[k].place
+    expect cockle == if cockle.whereabouts == :mud { before.cockles[k] } else { spilled.cockles[k] }
+    expect cockle.whereabouts == spilled.cockles[k].whereabouts
   }
 
   expect hunt_of(world).bucket == spilled.bucket
@@ -239,7 +239,7 @@ test "a cockle that has been gathered and spilled doesn't go back to the mud" {
 
   world.undo()
   take_step(edit world, 0.0)
-  expect worth(world) == 0 and large_cockle(world).place == :lost
+  expect worth(world) == 0 and large_cockle(world).whereabouts == :lost
 }
 
 test "waiting out the tide with an empty bucket, and then undoing, saves no cockle from it" {

@@ -161,7 +161,7 @@ pub fn World.undo(edit self) {
       (y, drawn) = (earlier.cockles[k].y, earlier.cockles[k].drawn)
       identical(
         now.cockles[k],
-        if cockle.place == :mud { Cockle { ..cockle, y, drawn } } else { cockle },
+        if cockle.whereabouts == :mud { Cockle { ..cockle, y, drawn } } else { cockle },
       )
     }
   }

@@ -17,10 +17,10 @@ pub const steps_to_draw = 2 * 60
 
 pub type Drawn = Int where 0 <= it <= steps_to_draw
 
-pub type Place = mud | bucket | lost
+pub type Whereabouts = mud | bucket | lost
 
 // `x` and `y` are where its middle is in the mud, or last was.
-pub data Cockle { kind: Kind, x: Column, y: F32, drawn: Drawn = 0, place: Place = :mud }
+pub data Cockle { kind: Kind, x: Column, y: F32, drawn: Drawn = 0, whereabouts: Whereabouts = :mud }
 
 pub fn Cockle.middle(self) -> Vec2 { vec2(F32(@x), @y) }
 
@@ -28,9 +28,9 @@ pub fn Cockle.is_up(self) -> Bool { @drawn == steps_to_draw }
 
 // Whether it's there to be had by a boot that lands at `landing`.
 pub fn Cockle.is_reached_from(self, landing: F32) -> Bool {
-  claim result == (@place == :mud and (landing - F32(@x)).abs() <= 3.0)
+  claim result == (@whereabouts == :mud and (landing - F32(@x)).abs() <= 3.0)
 
-  @place == :mud and (landing - F32(@x)).abs() <= F32(reach)
+  @whereabouts == :mud and (landing - F32(@x)).abs() <= F32(reach)
 }
 
 // It goes an even share of the way that's left, so it meets the sole just as it's up.

@@ -12,7 +12,10 @@ pub data Outing { crossing: Crossing, hunt: Hunt }
 
 // A level flat with the tide out, whose held boot has landed at 42.
 pub fn over_one(soil: Soil, kind: Kind, x: Int) -> Outing {
-  Outing { crossing: Crossing.over(level(soil), 1), hunt: Hunt(1, [Cockle { kind, x, y: 26.6 }]) }
+  Outing {
+    crossing: Crossing.starting_on(level(soil), 1),
+    hunt: Hunt(1, [Cockle { kind, x, y: 26.6 }]),
+  }
 }
 
 pub fn on_flat(seed: u16) -> Outing {

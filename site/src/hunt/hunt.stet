@@ -28,19 +28,19 @@ pub type Hunt {
 }
   // Each cockle has just one place, and the bucket lists just those that are in it, once each.
   claim every k in @bucket { k < @cockles.size }
-  claim every k, cockle in @cockles { (cockle.place == :bucket) == @bucket.has(k) }
+  claim every k, cockle in @cockles { (cockle.whereabouts == :bucket) == @bucket.has(k) }
   claim every later in 0..@bucket.size {
     every earlier in 0..later { @bucket[earlier] != @bucket[later] }
   }
 
 pub fn Hunt.new(flat: u16, take cockles: List<Cockle>) -> Hunt {
-  require cockles.all(cockle => cockle.place == :mud and cockle.drawn == 0)
+  require cockles.all(cockle => cockle.whereabouts == :mud and cockle.drawn == 0)
 
   Hunt { flat, cockles }
 }
 
 pub fn Hunt.worth(self) -> Int {
-  @cockles.sum(cockle => if cockle.place == :bucket { Int(cockle.kind.worth) } else { 0 })
+  @cockles.sum(cockle => if cockle.whereabouts == :bucket { Int(cockle.kind.worth) } else { 0 })
 }
 
 // The steps of suction that have gone into all of the cockles, wherever they are now.
@@ -75,22 +75,22 @@ pub fn Hunt.rewind(edit self, earlier: Hunt) {
   (@slips, @soaked) = (earlier.slips, earlier.soaked)
   for k, then in earlier.cockles {
     edit cockle = @cockles[k]
-    if cockle.place == :mud { (cockle.y, cockle.drawn) = (then.y, then.drawn) }
+    if cockle.whereabouts == :mud { (cockle.y, cockle.drawn) = (then.y, then.drawn) }
   }
 }
 
 // Whether each cockle that's out of the mud had all of its suction by `earlier`.
 pub spec fn Hunt.was_all_drawn_by(self, earlier: Hunt) -> Bool {
   @cockles.size == earlier.cockles.size and every k, cockle in @cockles {
-    if cockle.place != :mud { cockle.drawn == earlier.cockles[k].drawn }
+    if cockle.whereabouts != :mud { cockle.drawn == earlier.cockles[k].drawn }
   }
 }
 
 spec fn is_same_cockle(was: Cockle, now: Cockle) -> Bool {
   now.kind == was.kind
     and now.x == was.x
-    and (was.place == :mud or now.place != :mud)
-    and (was.place != :lost or now.place == :lost)
+    and (was.whereabouts == :mud or now.whereabouts != :mud)
+    and (was.whereabouts != :lost or now.whereabouts == :lost)
 }
 
 pub spec fn is_still(was: Cockle, now: Cockle) -> Bool {
@@ -127,7 +127,7 @@ pub fn Hunt.step(edit self, crossing: Crossing) {
 
   // One only leaves the mud after two seconds of that, as that boot comes free.
   claim every k, was in old @cockles {
-    if was.place == :mud and @cockles[k].place != :mud {
+    if was.whereabouts == :mud and @cockles[k].whereabouts != :mud {
       was.drawn == 120
         and was.is_reached_from(crossing.held.landed_at)
         and crossing.phase is :swinging(_)
@@ -142,7 +142,7 @@ pub fn Hunt.step(edit self, crossing: Crossing) {
     if was.drawn < 120 {
       if has_enough_suction(was, crossing) { @cockles[k].drawn == was.drawn + 1 }
     } else if crossing.phase is :swinging(_) {
-      @cockles[k].place == :bucket
+      @cockles[k].whereabouts == :bucket
         or tide.covers_flat(crossing.tick)
         or crossing.slips != old @slips
     }
@@ -158,7 +158,9 @@ pub fn Hunt.step(edit self, crossing: Crossing) {
 
   // Only those and the tide take any, and nothing changes once the hunt has ended.
   claim if is_dry and crossing.slips == old @slips and crossing.phase != :boot_lost {
-    every k, was in old @cockles { (@cockles[k].place == :lost) == (was.place == :lost) }
+    every k, was in old @cockles {
+      (@cockles[k].whereabouts == :lost) == (was.whereabouts == :lost)
+    }
   }
 
   claim if old @stage != :under_way { identical(self, old self) }
@@ -185,7 +187,7 @@ fn Hunt.work_on_cockle(edit self, crossing: Crossing) {
   if not cockle.is_up() {
     if crossing.hold.suction >= cockle.kind.need { cockle.rise(crossing.held.pose.at.y) }
   } else if crossing.phase is :swinging(_) {
-    cockle.place = :bucket
+    cockle.whereabouts = :bucket
     @bucket.push(k)
   }
 }
@@ -209,5 +211,5 @@ fn Hunt.keep_first(edit self, count: Size) {
 }
 
 fn Hunt.lose_latest(edit self) {
-  if @bucket.pop() is some(k) { @cockles[k].place = :lost }
+  if @bucket.pop() is some(k) { @cockles[k].whereabouts = :lost }
 }

@@ -24,7 +24,7 @@ test "a small cockle 3 cells away needs two seconds of suction 40, and is gather
   expect (outing.cockle().y - 1.7 - outing.crossing.held.pose.at.y).abs() < 0.01
 
   outing.rock_free()
-  expect outing.hunt.worth() == 1 and outing.cockle().place == :bucket
+  expect outing.hunt.worth() == 1 and outing.cockle().whereabouts == :bucket
 }
 
 test "a cockle 4 cells away never moves, though rocking shifts the boot toward it" {
@@ -46,7 +46,7 @@ test "a boot that has shifted away from a cockle still reaches it" {
 test "rocking from the start leaves a small cockle behind" {
   var outing = over_one(:clay, :small, 45)
   outing.rock_free()
-  expect outing.hunt.worth() == 0 and outing.cockle().place == :mud
+  expect outing.hunt.worth() == 0 and outing.cockle().whereabouts == :mud
 }
 
 test "no steady pull draws up a large cockle, and one that's partway up stays there" {
@@ -93,7 +93,7 @@ test "a cockle that's up waits through a slip, and stays in the mud with a lost 
   }
 
   expect outing.crossing.slips == slips and outing.cockle().is_up()
-  expect outing.cockle().place == :mud
+  expect outing.cockle().whereabouts == :mud
   if slips == 1 { outing.rock_free() }
   expect outing.hunt.worth() == if slips == 1 { 1 } else { 0 }
 }
@@ -116,7 +116,8 @@ test "the hardest pull draws nothing once air is under the sole" {
 // A hunt that has gathered these, in this order. They're listed backward, so that the order of the
 // list can't pass for it.
 fn holding(kinds: [Kind]) -> Hunt {
-  cockles = kinds.reversed().map(kind => Cockle { kind, x: 0, y: 26.0, drawn: 120, place: :bucket })
+  cockles =
+    kinds.reversed().map(kind => Cockle { kind, x: 0, y: 26.0, drawn: 120, whereabouts: :bucket })
   Hunt { flat: 1, cockles, bucket: List.filled_by(kinds.size, k => kinds.size - 1 - k) }
 }
 
@@ -129,18 +130,26 @@ fn Outing.slip(edit self) {
 
 test "each slip spills the later half of the bucket, rounded up, and a lost boot loses it all" {
   (kinds, worths) = each((five, [9, 4, 3, 0]), (five + five, [18, 9, 4, 0]), ([], [0, 0, 0, 0]))
-  var outing = Outing { crossing: Crossing.over(flats.level(:clay), 1), hunt: holding(kinds) }
+  var outing = Outing {
+    crossing: Crossing.starting_on(flats.level(:clay), 1),
+    hunt: holding(kinds),
+  }
+
   for slips, worth in worths {
     expect outing.crossing.slips == slips and outing.hunt.worth() == worth
     outing.slip()
   }
 
   expect outing.crossing.phase == :boot_lost
-  expect outing.hunt.cockles.all(cockle => cockle.place == :lost)
+  expect outing.hunt.cockles.all(cockle => cockle.whereabouts == :lost)
 }
 
 test "a slip spills a bucket's only cockle" {
-  var outing = Outing { crossing: Crossing.over(flats.level(:clay), 1), hunt: holding([:large]) }
+  var outing = Outing {
+    crossing: Crossing.starting_on(flats.level(:clay), 1),
+    hunt: holding([:large]),
+  }
+
   outing.slip()
   expect outing.hunt.worth() == 0
 }

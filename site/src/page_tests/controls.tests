@@ -1,5 +1,5 @@
 // Taking and letting go of the leg, by the mouse, a finger or the keys. What a page test can't do
-// is in test/menu.py.
+// is in test/buttons_and_menu.py.
 import random
 import test_tabs { BrowserTab, css, wait }
 import ./helpers/moves { press_and_pull, touch_and_pull }
@@ -52,7 +52,7 @@ test "leaving the window lets go of the pointer, until it's pressed again" {
   expect settled_pull(tab) == "30"
 }
 
-// A page test can't see whether the menu opens, so test/menu.py checks that.
+// A page test can't see whether the menu opens, so test/buttons_and_menu.py checks that.
 test "a drag goes on through Command and a call for the browser's menu, until it's released" {
   set_time_limit(180s)
   tab = open_flat()

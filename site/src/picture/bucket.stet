@@ -1,6 +1,6 @@
 // The walker's bucket, and the cockles that are flying into it or falling out of it.
 import shading { Vec2, smoothstep, srgb, vec2 }
-import ../hunt/cockle { Kind, Place }
+import ../hunt/cockle { Kind, Whereabouts }
 import ../hunt/hunt { Hunt }
 import ./cockles
 import ./stroke { Stroke, line, outlined }
@@ -21,10 +21,10 @@ type Age = Int where 0 <= it <= fall_steps
 
 // A cockle that has gone `to` the bucket or been lost, and is still on its way. `number` is its
 // position in the hunt's list.
-pub data Flight { number: Int, kind: Kind, from: Vec2, to: Place, age: Age = 0 }
+pub data Flight { number: Int, kind: Kind, from: Vec2, to: Whereabouts, age: Age = 0 }
 
-// `places` is where each cockle was in the last step.
-pub type Bucket { pub readonly flights: List<Flight> = [], places: List<Place> = [] }
+// `whereabouts` is where each cockle was in the last step.
+pub type Bucket { pub readonly flights: List<Flight> = [], whereabouts: List<Whereabouts> = [] }
 
 pub fn Bucket.new() -> Bucket { Bucket {} }
 
@@ -32,13 +32,13 @@ pub fn Bucket.follow(edit self, hunt: Hunt, hand: Vec2) {
   for edit flight in @flights { flight.age = min(flight.age + 1, fall_steps) }
   @flights.retain(flight => flight.age < if flight.to == :lost { fall_steps } else { leap_steps })
   for number, cockle in hunt.cockles {
-    if cockle.place == (@places.get(number) else :mud) { continue }
-    from = if cockle.place == :lost { hand + vec2(0.0, handle) } else { cockle.middle() }
+    if cockle.whereabouts == (@whereabouts.get(number) else :mud) { continue }
+    from = if cockle.whereabouts == :lost { hand + vec2(0.0, handle) } else { cockle.middle() }
     @flights.retain(flight => flight.number != number)
-    @flights.push(Flight { number, kind: cockle.kind, from, to: cockle.place })
+    @flights.push(Flight { number, kind: cockle.kind, from, to: cockle.whereabouts })
   }
 
-  @places = hunt.cockles.map(cockle => cockle.place)
+  @whereabouts = hunt.cockles.map(cockle => cockle.whereabouts)
 }
 
 // Lost cockles are thrown by different amounts, so that each of them can be seen.

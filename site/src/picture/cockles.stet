@@ -46,7 +46,7 @@ pub fn strokes(hunt: Hunt, crossing: Crossing, time: F32) -> List<Stroke> {
   }
 
   for cockle in hunt.cockles {
-    if cockle.place != :mud { continue }
+    if cockle.whereabouts != :mud { continue }
     all.append(shell(cockle.kind, cockle.middle(), turn: sin(F32(cockle.drawn) * 0.42) * 0.2))
   }
 

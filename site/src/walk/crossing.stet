@@ -1,4 +1,5 @@
-// One walk across the flat, a sixtieth of a second at a time. It has no picture, and no clock.
+// One walk across the flat, a sixtieth of a second at a time. It has no picture, and keeps its own
+// time by counting ticks.
 import shading { vec2 }
 import ../flat/air
 import ../flat/grid
@@ -26,14 +27,17 @@ pub type Phase =
 // A foot can be put back twice, and the third slip loses the boot.
 pub const most_slips = 3
 
-// The x of the boot that's in front as a crossing begins.
+// The x of each boot as a crossing begins. They're a middle stride apart, which puts the back one,
+// that's held first, in the sand that every flat begins with.
 pub const front_boot: F32 = 67.0
+const back_boot = front_boot - (stride.shortest + stride.longest) / 2.0
 
 // A foot that has slipped out stays out for at least this many steps.
 const wobble_ticks = 90
 
 // The player has the `held` leg, and the walker stands on the `other`. `since` is the tick at which
-// the phase began, and `walked` is the number of ticks that the crossing has taken so far.
+// the phase began, and `walked` is the ticks that the crossing has taken, which the page's clock
+// shows.
 pub type Crossing {
   pub readonly seed: u16,
   pub readonly ground: Ground,
@@ -53,12 +57,12 @@ pub type Crossing {
 pub fn Crossing.new(seed: u16, tick: Size = 0) -> Crossing {
   claim result.since == result.tick
 
-  Crossing { ..Crossing.over(terrain.lay(seed), seed), tick, since: tick }
+  Crossing { ..Crossing.starting_on(terrain.lay(seed), seed), tick, since: tick }
 }
 
 // Begins with both boots already stuck.
-pub fn Crossing.over(take ground: Ground, seed: u16) -> Crossing {
-  held = plant(edit ground, 42.0, Pose { at: vec2(0.0, -50.0) })
+pub fn Crossing.starting_on(take ground: Ground, seed: u16) -> Crossing {
+  held = plant(edit ground, back_boot, Pose { at: vec2(0.0, -50.0) })
   other = plant(edit ground, front_boot, held.pose)
   Crossing { seed, pressures: List.filled(grid.size, 0), ground, held, other }
 }

@@ -6,7 +6,7 @@ import ./grip { Force }
 import ./plain { aired, is_by_sole, is_under_sole }
 import ./press
 
-fn stuck_in(soil: Soil) -> Crossing { Crossing.over(level(soil), 1) }
+fn stuck_in(soil: Soil) -> Crossing { Crossing.starting_on(level(soil), 1) }
 
 fn pulling(pull: Force) -> Tug { Tug { is_holding: true, pull } }
 
