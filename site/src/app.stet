@@ -1,4 +1,4 @@
-// The page: it steps the world 60 times a second, and draws it on each frame.
+// The page: it moves the world on by ticks, and draws it on each frame.
 import browser
 import gpu
 import graphics
@@ -6,9 +6,10 @@ import widgets/shortcuts { Command, Listener }
 import ./controls
 import ./panel { Gauges, Invitation, Journey }
 import ./scores
+import ./timing { ticks_per_second }
 import ./world { World }
 
-const step_seconds = 1.0 / 60.0
+const tick_seconds = 1.0 / F64(ticks_per_second)
 
 // The shaders work on every pixel, so a very large screen gets a smaller picture.
 const most_pixels = 2_400_000
@@ -46,16 +47,16 @@ task find_gpu {
 task play {
   run while @has_gpu == true and @screen is some(canvas)
 
-  var last_frame = await Window.next_frame(), unspent = step_seconds / 4.0
+  var last_frame = await Window.next_frame(), unspent = tick_seconds / 4.0
   loop {
     now = await Window.next_frame()
 
-    // Steps are all the same length. A hidden tab gets no frames, so the gap is limited.
-    unspent = min(unspent + (now - last_frame) / 1000.0, 4.25 * step_seconds)
+    // Ticks are all the same length. A hidden tab gets no frames, so the gap is limited.
+    unspent = min(unspent + (now - last_frame) / 1000.0, 4.25 * tick_seconds)
     last_frame = now
-    while unspent >= step_seconds {
-      step()
-      unspent -= step_seconds
+    while unspent >= tick_seconds {
+      advance()
+      unspent -= tick_seconds
     }
 
     if controls.is_watching and @world.is_stale() { next_flat() }
@@ -64,15 +65,15 @@ task play {
   }
 }
 
-fn step() {
+fn advance() {
   was_over = @world.crossing.is_over()
-  @world.step(controls.next_tug(@world))
+  @world.advance(controls.next_tug(@world))
   if not was_over and @world.crossing.is_over() and @world.hunt is some(hunt) {
     scores.record(hunt)
   }
 }
 
-// Watch may be off again before the next step, so these two tell the hunt at once.
+// Watch may be off again before the next tick, so these two tell the hunt at once.
 fn toggle_watching() {
   controls.set_watching(not controls.is_watching)
   if controls.is_watching { @world.note_watched() }

@@ -14,14 +14,14 @@ var hand = Hand()
 // Only the first finger holds the leg.
 var pointer_id: Int? = none
 
-// Whether the leg has been taken since the last step, though it may have been let go again.
+// Whether the leg has been taken since the last tick, though it may have been let go again.
 var was_taken = false
 
 pub fn next_tug(world: World) -> Tug {
   if @is_watching { return world.walkers_tug() }
   tug = @hand.tug()
 
-  // A tap can begin and end between two steps, and a hanging boot is waiting for it.
+  // A tap can begin and end between two ticks, and a hanging boot is waiting for it.
   is_brief_hold = @was_taken and world.crossing.phase is :hanging(_)
   @was_taken = false
   Tug { ..tug, is_holding: tug.is_holding or is_brief_hold }

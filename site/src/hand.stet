@@ -34,7 +34,7 @@ pub fn Hand.set_arrow(edit self, arrow: Arrow, is_down: Bool) {
 
 pub fn Hand.is_holding(self) -> Bool { @drag is not none or not @arrows.is_empty() }
 
-// Call this once for each step of the world.
+// Call this once for each tick.
 pub fn Hand.tug(edit self) -> Tug {
   claim never panics
 

@@ -3,8 +3,8 @@ import ./flat/helpers { everything_fits, level }
 import ./walk/crossing { Crossing }
 import ./walk/grip { Force }
 
-fn after(steps: Int, edit hand: Hand) -> Tug {
-  for _ in 1..steps { _ = hand.tug() }
+fn after(ticks: Int, edit hand: Hand) -> Tug {
+  for _ in 1..ticks { _ = hand.tug() }
   hand.tug()
 }
 
@@ -46,22 +46,22 @@ test "the up arrow builds a pull, which lasts while rocking and fades once let g
 fn yank(edit crossing: Crossing, edit hand: Hand, is_enough: fn(Crossing) -> Bool) {
   hand.press(vec2(0.0, 0.0))
   hand.move(vec2(0.0, -reach.y))
-  while not is_enough(crossing) { crossing.step(hand.tug()) }
+  while not is_enough(crossing) { crossing.advance(hand.tug()) }
   hand.let_go()
 }
 
 test "letting go saves a foot whose heel is most of the way out" {
   var crossing = Crossing.starting_on(level(:clay), 1), hand = Hand()
   yank(edit crossing, edit hand, now => now.held.foot.slide >= 70)
-  for _ in 0..60 { crossing.step(hand.tug()) }
+  for _ in 0..60 { crossing.advance(hand.tug()) }
   expect crossing.slips == 0 and crossing.held.foot.slide == 0
 }
 
 test "a foot that's put back by letting go doesn't start to slide out again" {
   var crossing = Crossing.starting_on(level(:clay), 1), hand = Hand()
-  yank(edit crossing, edit hand, now => now.slips == 1 and now.tick - now.since > 90)
+  yank(edit crossing, edit hand, now => now.slips == 1 and now.ticks_in_phase() > 90)
   for _ in 0..60 {
-    crossing.step(hand.tug())
+    crossing.advance(hand.tug())
     expect crossing.phase == :stuck and crossing.held.foot.slide == 0
   }
 }
@@ -75,12 +75,12 @@ type Pace = Int where 50 <= it <= 500
 // `width` is the share of a full lean that the pointer goes to.
 data Rocking { style: Style, pace: Pace, pull: Force, starts_forward: Bool, width: F32 = 1.0 }
 
-// Sets the hand for a step of rocking. The arrows have to build their pull first.
-fn Rocking.move(self, edit hand: Hand, step: Int) {
-  sides = (F32(step) + 0.5) * 1000.0 / 60.0 / F32(@pace) + if @starts_forward { 0.0 } else { 1.0 }
+// Sets the hand for a tick of rocking. The arrows have to build their pull first.
+fn Rocking.move(self, edit hand: Hand, tick: Int) {
+  sides = (F32(tick) + 0.5) * 1000.0 / 60.0 / F32(@pace) + if @starts_forward { 0.0 } else { 1.0 }
   sway = (sides * pi).sin()
   if @style == :arrows {
-    is_building = step < @pull * 10 / 11
+    is_building = tick < @pull * 10 / 11
     hand.set_arrow(:up, is_building)
     hand.set_arrow(:right, not is_building and sway > 0.0)
     hand.set_arrow(:left, not is_building and sway <= 0.0)
@@ -94,9 +94,9 @@ fn Rocking.move(self, edit hand: Hand, step: Int) {
 
 fn Rocking.frees(self, take crossing: Crossing, seconds: Int) -> Bool {
   var hand = Hand()
-  for step in 0..seconds * 60 {
-    @move(edit hand, step)
-    crossing.step(hand.tug())
+  for tick in 0..seconds * 60 {
+    @move(edit hand, tick)
+    crossing.advance(hand.tug())
     if crossing.phase != :stuck { break }
   }
 

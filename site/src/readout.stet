@@ -3,6 +3,7 @@ import ./flat/terrain
 import ./flat/tide
 import ./hunt/cockle { Cockle }
 import ./hunt/hunt { Hunt, Stage }
+import ./timing { ticks_per_second }
 import ./walk/crossing { Crossing }
 import ./walk/grip { Force }
 import ./walk/leg { Tug }
@@ -24,8 +25,8 @@ pub table Hint | title: Str                 | advice: Str {
   boot_lost    | "The mud has kept a boot"  | "That was one slip too many. Try a new flat."
 }
 
-// A steady pull frees some boots from sand within this many steps, but others take half a minute.
-const patience = 8 * 60
+// A steady pull frees some boots from sand within this many ticks, but others take half a minute.
+const patience = 8 * ticks_per_second
 
 // The way across is measured at the x that's midway between the boots. That begins just short of
 // the first line, and is near the second once both boots are ashore.
@@ -64,7 +65,7 @@ pub fn Readout.of(crossing: Crossing, tug: Tug, hunt: Hunt? = none) -> Readout {
     grip: crossing.held.foot.grip,
     suction: crossing.hold.suction,
     progress: if crossing.phase == :across { 100 } else { (share * 100.0).to_int_clamped(0, 99) },
-    seconds: crossing.walked / 60,
+    seconds: crossing.walked / ticks_per_second,
     slips: crossing.slips,
     hunt: hunt.map(it => HuntReadout.of(it, crossing)),
   }
@@ -75,7 +76,7 @@ fn HuntReadout.of(hunt: Hunt, crossing: Crossing) -> HuntReadout {
     flat: hunt.flat,
     worth: hunt.worth(),
     need: hunt.wanted(crossing).map(cockle => cockle.kind.need),
-    seconds_to_tide: tide.steps_until_in(crossing.tick).ceil_div(60),
+    seconds_to_tide: tide.ticks_until_in(crossing.tick).ceil_div(ticks_per_second),
     stage: hunt.stage,
     was_watched: hunt.was_watched,
   }
@@ -122,7 +123,7 @@ fn hint(crossing: Crossing, wanted: Cockle? = none) -> Hint {
 fn soil_hint(crossing: Crossing) -> Hint {
   soil = press.soil_near(crossing.ground, crossing.held.pose.at.x, crossing.held.bed + 0.5)
   if soil.sand > soil.ooze + soil.clay {
-    if crossing.tick - crossing.since < patience { :sand } else { :slow_sand }
+    if crossing.ticks_in_phase() < patience { :sand } else { :slow_sand }
   } else if soil.ooze > soil.clay {
     :ooze
   } else {

@@ -11,7 +11,7 @@ test "the hint names the soil that the held boot is in" {
 test "the hint says when air has reached the sole" {
   var crossing = Crossing.starting_on(level(:clay), 1)
   while crossing.hold.vent is none and crossing.tick < 900 {
-    crossing.step(Tug { is_holding: true, lean: (F32(crossing.tick) / 9.0).sin() })
+    crossing.advance(Tug { is_holding: true, lean: (F32(crossing.tick) / 9.0).sin() })
   }
 
   expect hint(crossing) == :vented
@@ -20,7 +20,7 @@ test "the hint says when air has reached the sole" {
 test "the hint says when the tide is in, and the clock counts minutes" {
   set_time_limit(120s)
   var crossing = Crossing.starting_on(level(:sand), 1)
-  for _ in 0..140 * 60 { crossing.step(Tug {}) }
+  for _ in 0..140 * 60 { crossing.advance(Tug {}) }
   readout = Readout.of(crossing, Tug {})
   expect readout.hint == :flooded and readout.clock() == "2:20"
 }
@@ -48,13 +48,13 @@ test "it doesn't replace the hints about air, a slip, a free boot or the tide" {
   set_time_limit(120s)
   var outing = over_one(:clay, :large, 42)
   var flooded = copy outing
-  while not tide.covers_flat(flooded.crossing.tick) { flooded.step(Tug {}) }
+  while not tide.covers_flat(flooded.crossing.tick) { flooded.advance(Tug {}) }
   expect flooded.shown() == (:flooded, 60)
 
   outing.pull(100, 40)
   expect outing.shown() == (:slipped, 60)
-  for _ in 0..100 { outing.step(Tug {}) }
-  while outing.crossing.hold.vent is none { outing.step(rocking(outing.crossing, 0)) }
+  for _ in 0..100 { outing.advance(Tug {}) }
+  while outing.crossing.hold.vent is none { outing.advance(rocking(outing.crossing, 0)) }
   expect outing.shown() == (:vented, 60)
   outing.rock_free()
   expect outing.shown() == (:free, none)
@@ -64,7 +64,7 @@ test "it doesn't replace the hints about air, a slip, a free boot or the tide" {
 fn expect_eight_seconds(edit crossing: Crossing) {
   for _ in 0..8 * 60 {
     expect hint(crossing) == :sand
-    crossing.step(Tug {})
+    crossing.advance(Tug {})
   }
 
   expect hint(crossing) == :slow_sand
@@ -76,15 +76,15 @@ test "sand's advice changes after eight seconds, counted afresh after a slip and
   expect_eight_seconds(edit crossing)
 
   while crossing.phase == :stuck {
-    crossing.step(Tug { is_holding: true, pull: 100 })
+    crossing.advance(Tug { is_holding: true, pull: 100 })
     expect hint(crossing) is :sliding | :slipped
   }
 
-  while crossing.phase == :slipped { crossing.step(Tug {}) }
+  while crossing.phase == :slipped { crossing.advance(Tug {}) }
   expect_eight_seconds(edit crossing)
 
-  while crossing.phase == :stuck { crossing.step(rocking(crossing, 56)) }
-  while crossing.phase != :stuck { crossing.step(Tug {}) }
+  while crossing.phase == :stuck { crossing.advance(rocking(crossing, 56)) }
+  while crossing.phase != :stuck { crossing.advance(Tug {}) }
   expect_eight_seconds(edit crossing)
 }
 
@@ -108,12 +108,12 @@ test "a player who does as the advice says frees every boot within 18 seconds" {
   (seed, stride) = each((u16(1), F32(0.0)), (2, -1.0), (3, 1.0), (4, 0.5))
   var crossing = Crossing(seed), is_rocking = false
   while not crossing.is_over() {
-    (shown, steps) = (hint(crossing), crossing.tick - crossing.since)
-    expect steps <= 18 * 60
+    (shown, ticks) = (hint(crossing), crossing.ticks_in_phase())
+    expect ticks <= 18 * 60
     if shown != :vented { is_rocking = shown.advice.contains("rock") }
-    crossing.step(match crossing.phase {
+    crossing.advance(match crossing.phase {
       :stuck => tug_at(crossing, is_rocking)
-      :swinging(_) => Tug { is_holding: steps < 2, lean: stride }
+      :swinging(_) => Tug { is_holding: ticks < 2, lean: stride }
       else => Tug {}
     })
   }
@@ -124,13 +124,13 @@ test "a player who does as the advice says frees every boot within 18 seconds" {
 test "near high tide the advice is to let the sea or air in, and air then breaks the suction" {
   set_time_limit(120s)
   var outing = on_flat(1), has_had_air = false
-  for _ in 0..108 * 60 { outing.step(Tug {}) }
+  for _ in 0..108 * 60 { outing.advance(Tug {}) }
   shown = outing.shown().0
   expect shown.title == "The tide is in"
   expect shown.advice == "Pull, and rock to let the sea or air under the sole."
 
   while outing.crossing.phase == :stuck {
-    outing.step(Tug { ..tug_at(outing.crossing, true), pull: 60 })
+    outing.advance(Tug { ..tug_at(outing.crossing, true), pull: 60 })
     if outing.shown().0 != :vented { continue }
     expect outing.crossing.hold.suction == 0
     has_had_air = true
@@ -148,7 +148,7 @@ test "whatever gets under a sole at any stage of the tide is what the advice say
     while tide.covers_flat(crossing.tick) and not crossing.is_over() {
       if hint(crossing) == :flooded { advice = hint(crossing).advice }
       was_sealed = crossing.phase == :stuck and crossing.hold.vent is none
-      crossing.step(if crossing.phase == :stuck { tug_at(crossing, true) } else { Tug {} })
+      crossing.advance(if crossing.phase == :stuck { tug_at(crossing, true) } else { Tug {} })
 
       is_air = crossing.hold.vent is not none
       if not was_sealed or not (is_air or crossing.is_in_air()) { continue }

@@ -6,18 +6,18 @@ import ./walk/grip { Force }
 import ./walk/leg { Tug }
 import ./world { World }
 
-fn rest(edit world: World, steps: Int) {
-  for _ in 0..steps { world.step(Tug {}) }
+fn rest(edit world: World, ticks: Int) {
+  for _ in 0..ticks { world.advance(Tug {}) }
 }
 
-fn pull(edit world: World, force: Force, steps: Int) {
-  for _ in 0..steps { world.step(Tug { is_holding: true, pull: force }) }
+fn pull(edit world: World, force: Force, ticks: Int) {
+  for _ in 0..ticks { world.advance(Tug { is_holding: true, pull: force }) }
 }
 
 fn play_until(edit world: World, is_there: fn(World) -> Bool, tug: fn(World) -> Tug) {
   for _ in 0..150 * 60 {
     if is_there(world) { return }
-    world.step(tug(world))
+    world.advance(tug(world))
   }
 
   panic("it never got there")
@@ -29,7 +29,7 @@ fn rock_free(edit world: World) {
 
 // Aims the boot that's in the air, and lets go until it starts down.
 fn start_down(edit world: World, lean: F32) {
-  world.step(Tug { is_holding: true, lean })
+  world.advance(Tug { is_holding: true, lean })
   play_until(edit world, now => now.crossing.phase is :treading(_), _ => Tug {})
 }
 
@@ -78,7 +78,7 @@ test "there's a step to undo just from when a boot starts down until the next is
   set_time_limit(120s)
   var world = World(1), is_down = false, chances = 0
   while not world.crossing.is_over() {
-    world.step(world.walkers_tug())
+    world.advance(world.walkers_tug())
     if world.crossing.phase is :treading(_) and not is_down {
       (is_down, chances) = (true, chances + 1)
     }
@@ -162,9 +162,9 @@ test "what a slip spilled stays lost, and only another slip spills more" {
   expect hunt_of(world).bucket == []
 }
 
-// Rests until the hunt's clock is at this step, and returns how many cockles the bucket has.
-fn count_at(edit world: World, steps: Int) -> Int {
-  rest(edit world, first_tick + steps - world.crossing.tick)
+// Rests until the hunt's clock is at this tick, and returns how many cockles the bucket has.
+fn count_at(edit world: World, ticks: Int) -> Int {
+  rest(edit world, first_tick + ticks - world.crossing.tick)
   hunt_of(world).bucket.size
 }
 
@@ -218,14 +218,14 @@ test "one that was up or half drawn takes the full two seconds again, and is gat
   world.undo()
   take_step(edit world, 0.0)
 
-  var steps_of_suction = 0
+  var ticks_of_suction = 0
   while not large_cockle(world).is_up() and world.crossing.phase == :stuck {
-    world.step(world.walkers_tug())
-    if world.crossing.hold.suction >= 60 { steps_of_suction += 1 }
+    world.advance(world.walkers_tug())
+    if world.crossing.hold.suction >= 60 { ticks_of_suction += 1 }
   }
 
   rock_free(edit world)
-  expect steps_of_suction == 2 * 60 and hunt_of(world).bucket == [1] and worth(world) == 3
+  expect ticks_of_suction == 2 * 60 and hunt_of(world).bucket == [1] and worth(world) == 3
 }
 
 test "a cockle that has been gathered and spilled doesn't go back to the mud" {
@@ -286,7 +286,7 @@ test "nothing that's done after a step leaves a trace in the mud once it's undon
   rock_free(edit direct)
   start_down(edit direct, lean)
   var roundabout = copy direct
-  for _ in 0..each(15, 60, 90) { roundabout.step(rocking(roundabout.crossing, 80)) }
+  for _ in 0..each(15, 60, 90) { roundabout.advance(rocking(roundabout.crossing, 80)) }
   expect roundabout.can_undo()
 
   roundabout.undo()

@@ -23,6 +23,7 @@ import ./picture/stroke { Stroke }
 import ./picture/tether
 import ./picture/walker
 import ./readout { Readout }
+import ./timing { in_seconds, ticks_per_second }
 import ./walk/autopilot
 import ./walk/crossing { Crossing, count_up }
 import ./walk/leg { Tug }
@@ -56,7 +57,7 @@ pub type World {
   }
 
 spec fn is_paid_for(hunt: Hunt?, crossing: Crossing) -> Bool {
-  if hunt is some(it) { it.steps_drawn() <= crossing.walked } else { true }
+  if hunt is some(it) { it.ticks_drawn() <= crossing.walked } else { true }
 }
 
 pub fn World.new(seed: u16, tick: Size = 0) -> World {
@@ -73,8 +74,8 @@ pub fn World.hunting(seed: u16) -> World {
   World { ..World(seed, tick: first_tick), hunt: Hunt(seed, layout.lay(seed)) }
 }
 
-// Moves on by a sixtieth of a second.
-pub fn World.step(edit self, tug: Tug) {
+// Moves on by one tick.
+pub fn World.advance(edit self, tug: Tug) {
   claim terminates
   claim never panics except [count_up]
 
@@ -106,12 +107,12 @@ pub fn World.step(edit self, tug: Tug) {
 
   was_in_air = @crossing.is_in_air()
   @tug = tug
-  @crossing.step(tug)
+  @crossing.advance(tug)
   if @crossing.is_in_air() or @crossing.is_over() { @checkpoint = none }
-  if edit @hunt is some(hunt) { hunt.step(@crossing) }
+  if edit @hunt is some(hunt) { hunt.advance(@crossing) }
   @camera.follow(@crossing)
   @lip.follow(@crossing)
-  @specks.step(@crossing)
+  @specks.advance(@crossing)
   @posture.follow(@crossing, tug)
   if @hunt is some(hunt) { @bucket.follow(hunt, @bucket_hand()) }
 
@@ -172,7 +173,7 @@ pub fn World.undo(edit self) {
   if edit @hunt is some(hunt) and then.hunt is some(earlier) { hunt.rewind(earlier) }
 }
 
-fn World.time(self) -> F32 { F32(@crossing.tick) / 60.0 }
+fn World.time(self) -> F32 { in_seconds(@crossing.tick) }
 
 fn World.bucket_hand(self) -> Vec2 { walker.bucket_hand(@posture, @time()) }
 
@@ -212,7 +213,7 @@ fn World.start(edit self, seed: u16, is_hunt: Bool) {
 
 // Whether the crossing ended long enough ago for a watcher to have seen the holes close.
 pub fn World.is_stale(self) -> Bool {
-  @crossing.is_over() and @crossing.tick - @crossing.since > 25 * 60
+  @crossing.is_over() and @crossing.ticks_in_phase() > 25 * ticks_per_second
 }
 
 fn World.scene(self, width: F32, height: F32) -> Scene {

@@ -79,10 +79,10 @@ fn expect_clear(tab: BrowserTab, screen: Screen, sights: [BoundingBox]) {
   for sight in sights { expect panels.filter(panel => panel.overlaps(sight)) == [] }
 }
 
-// A test can't see into the page, so it steps a world of its own to learn where the walker is.
+// A test can't see into the page, so it runs a world of its own to learn where the walker is.
 fn World.watch(edit self, tab: BrowserTab, seconds: Int) {
   wait(1s * seconds)
-  for _ in 0..seconds * 60 { @step(autopilot.tug(@crossing)) }
+  for _ in 0..seconds * 60 { @advance(autopilot.tug(@crossing)) }
   expect @crossing.phase == :stuck and tab.texts(css("h2")) == [@readout().hint.title]
 }
 
@@ -136,7 +136,7 @@ test "a boot that's deep in ooze is in sight on the smallest phone, played or wa
 
   tab.finger_down(css("canvas"), 160.0, 300.0)
   wait(1s)
-  for _ in 0..60 { world.step(Tug { is_holding: true }) }
+  for _ in 0..60 { world.advance(Tug { is_holding: true }) }
   expect not tab.is_visible(invitation)
   expect_clear(tab, screens[0], world.sights(screens[0]))
 
@@ -174,14 +174,14 @@ const face_room = Area { from: vec2(-20.0, -39.5), to: vec2(27.0, -10.0) }
 // Goes to every extreme in turn before freeing a boot. It rocks one that's still at its deepest,
 // pulls too hard while leaning each way, and steps as far as `stride` leans.
 fn tug_to_extremes(crossing: Crossing, stride: F32) -> Tug {
-  steps = crossing.tick - crossing.since
+  ticks = crossing.ticks_in_phase()
   match crossing.phase {
-    :stuck if steps < 240 => Tug {
+    :stuck if ticks < 240 => Tug {
       is_holding: true,
-      pull: if steps >= 120 and crossing.held.foot.slide < 80 { 100 } else { 0 },
-      lean: if steps / (if steps < 120 { 15 } else { 60 }) % 2 == 0 { 1.0 } else { -1.0 },
+      pull: if ticks >= 120 and crossing.held.foot.slide < 80 { 100 } else { 0 },
+      lean: if ticks / (if ticks < 120 { 15 } else { 60 }) % 2 == 0 { 1.0 } else { -1.0 },
     }
-    :swinging(_) => Tug { is_holding: steps < 2, lean: stride }
+    :swinging(_) => Tug { is_holding: ticks < 2, lean: stride }
     else => autopilot.tug(crossing)
   }
 }
@@ -191,7 +191,7 @@ test "a stuck walker keeps to the room that the panels leave, all the way across
   (seed, stride) = each((u16(1), F32(-1.0)), (13, -1.0), (1, 0.3), (4, 0.8), (5, 1.0), (7, 1.0))
   var world = World(seed)
   while not world.crossing.is_over() {
-    world.step(tug_to_extremes(world.crossing, stride))
+    world.advance(tug_to_extremes(world.crossing, stride))
     if world.crossing.phase != :stuck { continue }
     for screen in screens {
       boxes = world.sights(screen)
@@ -254,8 +254,8 @@ test "the same play leaves the same mud, water, boots and slips in a hunt as in 
   while not plain.crossing.is_over() {
     is_rash = plain.crossing.strides == 7 and plain.crossing.slips == 0
     tug = if is_rash { Tug { is_holding: true, pull: 100 } } else { hunting.walkers_tug() }
-    hunting.step(tug)
-    plain.step(tug)
+    hunting.advance(tug)
+    plain.advance(tug)
     if plain.crossing.tick % 30 == 0 { expect hunting.crossing == plain.crossing }
   }
 
@@ -265,9 +265,9 @@ test "the same play leaves the same mud, water, boots and slips in a hunt as in 
 
 test "Undo leaves no mound along the back of the cut, and no splash" {
   var world = World(1)
-  while not world.can_undo() { world.step(world.walkers_tug()) }
+  while not world.can_undo() { world.advance(world.walkers_tug()) }
   noted = copy world
-  for _ in 0..3 * 60 { world.step(world.walkers_tug()) }
+  for _ in 0..3 * 60 { world.advance(world.walkers_tug()) }
   expect world.lip != noted.lip and world.specks != noted.specks
 
   world.undo()
@@ -291,11 +291,11 @@ fn Twin.pass(edit self, frames: Int) {
   @pass_until(world => world.crossing.tick == until)
 }
 
-// There are three steps to a frame.
+// There are three ticks to a frame.
 fn Twin.pass_until(edit self, is_there: fn(World) -> Bool) {
   var frames = 0
   while not is_there(@world) {
-    for _ in 0..3 { @world.step(@held else @world.walkers_tug()) }
+    for _ in 0..3 { @world.advance(@held else @world.walkers_tug()) }
     frames += 1
     expect frames < 2000
   }
@@ -503,7 +503,9 @@ test "the held boot's cockle and the bucket keep to their room, all the way acro
 
     middle = Area.around([world.bucket_middle()]).in_pixels(world.camera, screens[0])
     expect is_inside(middle, bucket_room.in_pixels(still_camera, screens[0]))
-    world.step(stride.map(lean => tug_to_extremes(world.crossing, lean)) else world.walkers_tug())
+    world.advance(
+      stride.map(lean => tug_to_extremes(world.crossing, lean)) else world.walkers_tug()
+    )
   }
 
   expect world.crossing.phase == :across and seen > 0

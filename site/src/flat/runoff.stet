@@ -3,7 +3,7 @@ import ./cell { fits_as_well, narrowest_gap }
 import ./grid { Column, Row }
 import ./ground { Ground }
 
-pub fn step(edit ground: Ground, tick: Size) {
+pub fn advance(edit ground: Ground, tick: Size) {
   claim ground.sea == old ground.sea
   claim fits_as_well(old ground.cells, ground.cells)
 

@@ -5,7 +5,7 @@ test "water that's poured into a hole lies level at the bottom" {
   var ground = with_pit(:clay, 4, 6)
   side = each(100, 103)
   for row in 0..6 { ground.draw_from_sea(grid.place(side, top + row), full) }
-  for tick in 0..120 { step(edit ground, tick) }
+  for tick in 0..120 { advance(edit ground, tick) }
   for column in 100..104 {
     expect ground.at(column, top + 5).water == full
     expect (ground.at(column, top + 4).water - full / 2).abs() < 10
@@ -24,6 +24,6 @@ test "water doesn't run out of the mud's pores, or out of a gap that's too narro
   var cells = level(:clay).cells
   (cells[grid.place(100, top + 2)], cells[grid.place(100, top + 3)]) = (over_air, Cell {})
   var ground = Ground(cells)
-  step(edit ground, 0)
+  advance(edit ground, 0)
   expect ground.at(100, top + 3).water == runs
 }

@@ -11,7 +11,7 @@ pub type Pressure = Int where -full <= it <= 0
 const water_table = 18
 const draw_per_row = 70
 
-// How many thousandths of a difference in pressure cross in a step. Above 250, water would slosh.
+// How many thousandths of a difference in pressure cross in a tick. Above 250, water would slosh.
 const fastest = 240
 
 pub fn permeability(cell: Cell) -> Int {
@@ -43,7 +43,7 @@ pub fn pressures(ground: Ground, hollow: [Place], in_hollow: Pressure) -> List<P
   field
 }
 
-pub fn step(edit ground: Ground, field: [Pressure]) {
+pub fn advance(edit ground: Ground, field: [Pressure]) {
   require field.size == grid.size
   claim fits_as_well(old ground.cells, ground.cells)
 

@@ -7,7 +7,7 @@ fn drawn_through(soil: Soil, suction: Pressure) -> Int {
   var cells = level(soil).cells
   for at in hollow { cells[at] = Cell {} }
   var ground = Ground(cells)
-  for _ in 0..120 { step(edit ground, pressures(ground, hollow, suction)) }
+  for _ in 0..120 { advance(edit ground, pressures(ground, hollow, suction)) }
   expect everything_fits(ground)
   free_water(ground)
 }
@@ -26,7 +26,7 @@ test "a lower pressure draws more water, and still water draws none" {
 
 test "a hole in sand fills from the bottom, but not past the water table" {
   var ground = with_pit(:sand, 3, 9)
-  for _ in 0..900 { step(edit ground, pressures(ground, [], 0)) }
+  for _ in 0..900 { advance(edit ground, pressures(ground, [], 0)) }
   expect ground.at(100, top + 8).air() == 0
   expect ground.at(100, water_table - 1).water == 0
 }
@@ -36,7 +36,7 @@ test "the sea makes up what's drawn from the bed of sand" {
   cells[grid.place(100, grid.rows - 1)].water -= 3000
   var ground = Ground(cells)
   sea = ground.sea
-  for _ in 0..60 { step(edit ground, pressures(ground, [], 0)) }
+  for _ in 0..60 { advance(edit ground, pressures(ground, [], 0)) }
   expect ground.sea < sea - 2000 and ground.at(100, grid.rows - 1).water == full / 2
 }
 
@@ -44,7 +44,7 @@ test "water doesn't seep from one end of the flat round to the other" {
   var cells = level(:sand).cells
   cells[grid.place(0, top + 5)].water = 0
   var ground = Ground(cells)
-  step(edit ground, pressures(ground, [], 0))
+  advance(edit ground, pressures(ground, [], 0))
   expect ground.at(0, top + 5).water > 0
   expect ground.at(grid.columns - 1, top + 4) == solid(:sand)
 }

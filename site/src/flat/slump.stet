@@ -5,7 +5,7 @@ import ./ground { Ground }
 import ./shove { shove }
 import ./terrain
 
-// Mud is slow, so a step only visits one column in this many.
+// Mud is slow, so a tick only visits one column in this many.
 const turns = 4
 
 const nearly_full = full * 9 / 10
@@ -20,7 +20,7 @@ const farthest_feed = 13
 // How many units creep out of an upright wall in a turn.
 fn softness(cell: Cell) -> Int { cell.blend(sand: 36, ooze: 80, clay: 18) }
 
-pub fn step(edit ground: Ground, tick: Size) {
+pub fn advance(edit ground: Ground, tick: Size) {
   claim ground.sea == old ground.sea
 
   for column in tick % turns..grid.columns by turns {

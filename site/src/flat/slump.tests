@@ -2,7 +2,7 @@ import ./helpers { everything_fits, heave, level, top, with_pit }
 import ./terrain { Soil }
 
 fn after(seconds: Int, take ground: Ground) -> Ground {
-  for tick in 0..seconds * 60 { step(edit ground, tick) }
+  for tick in 0..seconds * 60 { advance(edit ground, tick) }
   ground
 }
 

@@ -17,7 +17,7 @@ const bank_height: F32 = 4.0
 const patch_width: F32 = 27.0
 const bed_top: F32 = 32.0
 
-// A cell's soil is sampled at four points, so that the edge of a patch doesn't go in steps.
+// A cell's soil is sampled at four points, so that the edge of a patch isn't jagged.
 const quarters = [vec2(-0.38, -0.12), vec2(0.12, -0.38), vec2(0.38, 0.12), vec2(-0.12, 0.38)]
 
 // The y of the surface before anyone has stepped on it. A bank rises at each end.

@@ -1,14 +1,15 @@
 // The tide comes in over the flat from behind the cut, and goes out again, leaving the holes full.
 import math { tau }
+import ../timing { ticks_per_second }
 import ./cell { Cell, full }
 import ./grid { Column, Place }
 import ./ground { Ground }
 import ./terrain
 
-// The number of steps from one high tide to the next.
-pub const period = 200 * 60
+// The number of ticks from one high tide to the next.
+pub const period = 200 * ticks_per_second
 
-// A step only visits one column in this many.
+// A tick only visits one column in this many.
 const turns = 8
 
 // The y of the sea's surface. It's going out at first, and is over the flat for a fifth of the
@@ -18,12 +19,12 @@ pub fn level(tick: Size) -> F32 {
   terrain.level + 9.0 - (phase * tau).cos() * 11.5
 }
 
-// The first step of each period at which the sea is over the flat, and the first after that at
+// The first tick of each period at which the sea is over the flat, and the first after that at
 // which it isn't.
-pub const comes_in = first_step(0, true)
-const goes_out = first_step(comes_in, false)
+pub const comes_in = first_tick(0, is_covered: true)
+const goes_out = first_tick(comes_in, is_covered: false)
 
-fn first_step(from: Size, is_covered: Bool) -> Size {
+fn first_tick(from: Size, is_covered: Bool) -> Size {
   var tick = from
   while (level(tick) < terrain.level) != is_covered { tick += 1 }
   tick
@@ -31,8 +32,8 @@ fn first_step(from: Size, is_covered: Bool) -> Size {
 
 pub fn covers_flat(tick: Size) -> Bool { comes_in <= tick % period < goes_out }
 
-// The number of steps until the sea covers the flat, which is 0 while it does.
-pub fn steps_until_in(tick: Size) -> Size {
+// The number of ticks until the sea covers the flat, which is 0 while it does.
+pub fn ticks_until_in(tick: Size) -> Size {
   if covers_flat(tick) { 0 } else { (comes_in - tick % period).floor_mod(period) }
 }
 
@@ -55,7 +56,7 @@ spec fn is_only_washed(before: [Cell], after: [Cell]) -> Bool {
   }
 }
 
-pub fn step(edit ground: Ground, seed: u16, tick: Size) {
+pub fn advance(edit ground: Ground, seed: u16, tick: Size) {
   claim is_only_washed(old ground.cells, ground.cells)
 
   sea = level(tick)

@@ -3,8 +3,8 @@ import ./runoff
 
 fn run(edit ground: Ground, from: Size) {
   for tick in from..from + 240 {
-    step(edit ground, 1, tick)
-    runoff.step(edit ground, tick)
+    advance(edit ground, 1, tick)
+    runoff.advance(edit ground, tick)
   }
 }
 
@@ -28,10 +28,10 @@ test "the tide is over the flat once in every 200 seconds, for about a fifth of 
   }
 }
 
-test "the flat is covered just while the sea is above it, and the steps until then count down" {
+test "the flat is covered just while the sea is above it, and the ticks until then count down" {
   for tick in 0..2 * period {
     expect covers_flat(tick) == (level(tick) < terrain.level)
-    expect (steps_until_in(tick) == 0) == covers_flat(tick)
-    expect covers_flat(tick) or steps_until_in(tick + 1) == steps_until_in(tick) - 1
+    expect (ticks_until_in(tick) == 0) == covers_flat(tick)
+    expect covers_flat(tick) or ticks_until_in(tick + 1) == ticks_until_in(tick) - 1
   }
 }

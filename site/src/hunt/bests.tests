@@ -4,7 +4,7 @@ import ./helpers { on_flat, gathering, over_one }
 test "a best is set by a hunt that got home unwatched, and only on its own flat" {
   set_time_limit(120s)
   var outing = on_flat(1), bests = Bests()
-  while outing.hunt.worth() == 0 { outing.step(gathering(outing)) }
+  while outing.hunt.worth() == 0 { outing.advance(gathering(outing)) }
   expect not bests.record(outing.hunt)
 
   var watched = copy outing

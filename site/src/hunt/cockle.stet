@@ -1,6 +1,7 @@
 // One cockle. It takes no room, so the mud knows nothing of it.
 import shading { Vec2, vec2 }
 import ../flat/grid { Column }
+import ../timing { ticks_per_second }
 import ../walk/grip { Force }
 
 // `need` is the least suction that draws one up.
@@ -12,10 +13,10 @@ pub table Kind | worth: u8 | need: Force | radius: F32 {
 // How far along the flat the middle of a sole can land from a cockle, and still reach it.
 pub const reach = 3
 
-// It takes this many steps of enough suction to draw one up.
-pub const steps_to_draw = 2 * 60
+// It takes this many ticks of enough suction to draw one up.
+pub const ticks_to_draw = 2 * ticks_per_second
 
-pub type Drawn = Int where 0 <= it <= steps_to_draw
+pub type Drawn = Int where 0 <= it <= ticks_to_draw
 
 pub type Whereabouts = mud | bucket | lost
 
@@ -24,7 +25,7 @@ pub data Cockle { kind: Kind, x: Column, y: F32, drawn: Drawn = 0, whereabouts: 
 
 pub fn Cockle.middle(self) -> Vec2 { vec2(F32(@x), @y) }
 
-pub fn Cockle.is_up(self) -> Bool { @drawn == steps_to_draw }
+pub fn Cockle.is_up(self) -> Bool { @drawn == ticks_to_draw }
 
 // Whether it's there to be had by a boot that lands at `landing`.
 pub fn Cockle.is_reached_from(self, landing: F32) -> Bool {
@@ -37,7 +38,7 @@ pub fn Cockle.is_reached_from(self, landing: F32) -> Bool {
 pub fn Cockle.rise(edit self, sole_y: F32) {
   require not @is_up()
 
-  y = @y + (sole_y + @kind.radius - @y) / F32(steps_to_draw - @drawn)
+  y = @y + (sole_y + @kind.radius - @y) / F32(ticks_to_draw - @drawn)
   if y < @y { @y = y }
   @drawn += 1
 }

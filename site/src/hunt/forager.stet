@@ -21,7 +21,7 @@ pub fn tug(crossing: Crossing, hunt: Hunt) -> Tug {
     return Tug { ..plain, lean: richest_lean(crossing, hunt) else plain.lean }
   }
 
-  seconds = F32(crossing.tick - crossing.since) / 60.0
+  seconds = crossing.seconds_in_phase()
   is_worth_trying =
     seconds < patience and crossing.hold.vent is none and not tide.covers_flat(crossing.tick)
   if is_worth_trying and hunt.wanted(crossing) is some(cockle) {

@@ -21,9 +21,9 @@ test "the walker draws up a large cockle without a slip, even with a wet sock" {
   slips = each(0, 2)
   for _ in 0..slips {
     outing.pull(100, 40)
-    for _ in 0..100 { outing.step(Tug {}) }
+    for _ in 0..100 { outing.advance(Tug {}) }
   }
 
-  while outing.crossing.phase == :stuck { outing.step(tug(outing.crossing, outing.hunt)) }
+  while outing.crossing.phase == :stuck { outing.advance(tug(outing.crossing, outing.hunt)) }
   expect outing.hunt.worth() == 3 and outing.crossing.slips == slips
 }

@@ -22,13 +22,13 @@ pub fn on_flat(seed: u16) -> Outing {
   Outing { crossing: Crossing(seed, tick: first_tick), hunt: Hunt(seed, layout.lay(seed)) }
 }
 
-pub fn Outing.step(edit self, tug: Tug) {
-  @crossing.step(tug)
-  @hunt.step(@crossing)
+pub fn Outing.advance(edit self, tug: Tug) {
+  @crossing.advance(tug)
+  @hunt.advance(@crossing)
 }
 
-pub fn Outing.pull(edit self, pull: Force, steps: Int) {
-  for _ in 0..steps { @step(Tug { is_holding: true, pull }) }
+pub fn Outing.pull(edit self, pull: Force, ticks: Int) {
+  for _ in 0..ticks { @advance(Tug { is_holding: true, pull }) }
 }
 
 // Full strokes of a tenth of a second a side.
@@ -40,7 +40,7 @@ pub fn rocking(crossing: Crossing, pull: Force) -> Tug {
 pub fn Outing.rock_free(edit self) {
   worth = @hunt.worth()
   for _ in 0..15 * 60 {
-    @step(rocking(@crossing, 56))
+    @advance(rocking(@crossing, 56))
     if @crossing.phase is :swinging(_) { return }
     expect @hunt.worth() == worth
   }
@@ -49,17 +49,17 @@ pub fn Outing.rock_free(edit self) {
 }
 
 pub fn Outing.finish(edit self, tug: fn(Outing) -> Tug) {
-  while not @crossing.is_over() and @crossing.walked < 180 * 60 { @step(tug(self)) }
+  while not @crossing.is_over() and @crossing.walked < 180 * 60 { @advance(tug(self)) }
 }
 
 // A player who aims at the best cockle in reach, draws it up by bursts, and then rocks.
 pub fn gathering(outing: Outing) -> Tug {
   (crossing, hunt) = (outing.crossing, outing.hunt)
-  steps = crossing.tick - crossing.since
+  ticks = crossing.ticks_in_phase()
   match crossing.phase {
     :stuck if hunt.wanted(crossing) is not none => Tug {
       is_holding: true,
-      pull: if steps % 90 < 30 { 82 } else { 50 },
+      pull: if ticks % 90 < 30 { 82 } else { 50 },
     }
     :stuck => rocking(crossing, 56)
     :swinging(_) => {
@@ -67,7 +67,7 @@ pub fn gathering(outing: Outing) -> Tug {
       in_reach = hunt.cockles.filter(cockle => 17.0 <= F32(cockle.x) - from <= 33.0)
       aim = in_reach.max_by(cockle => cockle.kind.worth).map(cockle => F32(cockle.x))
         else from + 25.0
-      Tug { is_holding: steps < 30, lean: ((aim - from - 25.0) / 5.0).clamp(-1.0, 1.0) }
+      Tug { is_holding: ticks < 30, lean: ((aim - from - 25.0) / 5.0).clamp(-1.0, 1.0) }
     }
     else => Tug {}
   }

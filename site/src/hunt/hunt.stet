@@ -1,20 +1,21 @@
 // A hunt for cockles. It only looks on at a crossing, so the mud behaves as it always does.
 import ../flat/tide
+import ../timing { ticks_per_second }
 import ../walk/crossing { Crossing }
 import ./cockle { Cockle }
 
 // A hunt's crossing begins at this tick.
-pub const first_tick = tide.comes_in - 90 * 60
+pub const first_tick = tide.comes_in - 90 * ticks_per_second
 
-// The sea takes a cockle each time that it has covered the flat for this many more steps.
-const steps_to_take = 5 * 60
+// The sea takes a cockle each time that it has covered the flat for this many more ticks.
+const ticks_to_take = 5 * ticks_per_second
 
-type Soaked = Int where 0 <= it <= steps_to_take
+type Soaked = Int where 0 <= it <= ticks_to_take
 
 pub type Stage = under_way | home | boot_lost
 
 // `bucket` has the positions in `cockles` of those that are in it, in the order gathered. `slips`
-// is the crossing's count as of the last step, and `soaked` counts toward the sea's next cockle.
+// is the crossing's count as of the last tick, and `soaked` counts toward the sea's next cockle.
 // `last_taken` is the tick at which the sea last took one.
 pub type Hunt {
   pub readonly flat: u16,
@@ -43,8 +44,8 @@ pub fn Hunt.worth(self) -> Int {
   @cockles.sum(cockle => if cockle.whereabouts == :bucket { Int(cockle.kind.worth) } else { 0 })
 }
 
-// The steps of suction that have gone into all of the cockles, wherever they are now.
-pub spec fn Hunt.steps_drawn(self) -> Int { @cockles.sum(cockle => cockle.drawn) }
+// The ticks of suction that have gone into all of the cockles, wherever they are now.
+pub spec fn Hunt.ticks_drawn(self) -> Int { @cockles.sum(cockle => cockle.drawn) }
 
 // The cockle that a boot in the air would reach.
 pub fn Hunt.aimed_at(self, crossing: Crossing) -> Cockle? {
@@ -108,8 +109,8 @@ spec fn is_drawn(was: Cockle, now: Cockle, crossing: Crossing) -> Bool {
     and (now.y < was.y or identical(now.y, was.y))
 }
 
-// Call this after each step of the crossing.
-pub fn Hunt.step(edit self, crossing: Crossing) {
+// Call this after each tick of the crossing.
+pub fn Hunt.advance(edit self, crossing: Crossing) {
   claim terminates
   claim never panics
 
@@ -122,8 +123,8 @@ pub fn Hunt.step(edit self, crossing: Crossing) {
     is_still(was, @cockles[k]) or is_drawn(was, @cockles[k], crossing)
   }
 
-  // A step of suction only counts toward one of them.
-  claim @steps_drawn() <= (old self).steps_drawn() + if crossing.hold.suction > 0 { 1 } else { 0 }
+  // A tick of suction only counts toward one of them.
+  claim @ticks_drawn() <= (old self).ticks_drawn() + if crossing.hold.suction > 0 { 1 } else { 0 }
 
   // One only leaves the mud after two seconds of that, as that boot comes free.
   claim every k, was in old @cockles {
@@ -193,7 +194,7 @@ fn Hunt.work_on_cockle(edit self, crossing: Crossing) {
 }
 
 fn Hunt.soak(edit self, tick: Size) {
-  if @soaked == steps_to_take {
+  if @soaked == ticks_to_take {
     // After an Undo the same seconds come round again, and the sea may have had their cockle.
     if tick > @last_taken and not @bucket.is_empty() {
       @lose_latest()

@@ -31,7 +31,7 @@ test "a cockle 4 cells away never moves, though rocking shifts the boot toward i
   (x, lean) = each((38, F32(-1.0)), (46, 1.0))
   var outing = over_one(:clay, :small, x)
   laid = outing.cockle()
-  for _ in 0..3 * 60 { outing.step(Tug { is_holding: true, pull: 70, lean }) }
+  for _ in 0..3 * 60 { outing.advance(Tug { is_holding: true, pull: 70, lean }) }
   expect (outing.crossing.held.pose.at.x - F32(x)).abs() < 4.0
   outing.rock_free()
   expect outing.cockle() == laid and outing.hunt.worth() == 0
@@ -39,7 +39,10 @@ test "a cockle 4 cells away never moves, though rocking shifts the boot toward i
 
 test "a boot that has shifted away from a cockle still reaches it" {
   var outing = over_one(:clay, :small, 39)
-  for _ in 0..2 * 60 { outing.step(Tug { is_holding: true, pull: 70, lean: 1.0 }) }
+  for _ in 0..2 * 60 {
+    outing.advance(Tug { is_holding: true, pull: 70, lean: 1.0 })
+  }
+
   expect outing.crossing.held.pose.at.x > 42.0 and outing.cockle().is_up()
 }
 
@@ -59,7 +62,7 @@ test "no steady pull draws up a large cockle, and one that's partway up stays th
   partway = outing.cockle()
   expect outing.crossing.phase == :slipped and partway.y < laid.y - 1.0 and not partway.is_up()
 
-  for _ in 0..5 * 60 { outing.step(Tug {}) }
+  for _ in 0..5 * 60 { outing.advance(Tug {}) }
   expect outing.crossing.phase == :stuck and outing.cockle() == partway
 
   // What was drawn before the slip still counts.
@@ -89,7 +92,7 @@ test "a cockle that's up waits through a slip, and stays in the mud with a lost 
   outing.pull(64, 120)
   for _ in 0..slips {
     outing.pull(100, 60)
-    for _ in 0..2 * 60 { outing.step(Tug {}) }
+    for _ in 0..2 * 60 { outing.advance(Tug {}) }
   }
 
   expect outing.crossing.slips == slips and outing.cockle().is_up()
@@ -100,17 +103,17 @@ test "a cockle that's up waits through a slip, and stays in the mud with a lost 
 
 test "the hardest pull draws nothing once air is under the sole" {
   var outing = over_one(:clay, :small, 42)
-  while outing.crossing.hold.vent is none { outing.step(rocking(outing.crossing, 0)) }
-  var steps_with_air = 0
+  while outing.crossing.hold.vent is none { outing.advance(rocking(outing.crossing, 0)) }
+  var ticks_with_air = 0
   while outing.crossing.phase == :stuck {
     before = outing.cockle()
-    outing.step(rocking(outing.crossing, 100))
+    outing.advance(rocking(outing.crossing, 100))
     if outing.crossing.hold.vent is none { continue }
     expect outing.cockle() == before
-    steps_with_air += 1
+    ticks_with_air += 1
   }
 
-  expect steps_with_air > 0
+  expect ticks_with_air > 0
 }
 
 // A hunt that has gathered these, in this order. They're listed backward, so that the order of the
@@ -125,7 +128,7 @@ const five: List<Kind> = [:large, :small, :small, :large, :small]
 
 fn Outing.slip(edit self) {
   @pull(100, 60)
-  for _ in 0..2 * 60 { @step(Tug {}) }
+  for _ in 0..2 * 60 { @advance(Tug {}) }
 }
 
 test "each slip spills the later half of the bucket, rounded up, and a lost boot loses it all" {
@@ -154,9 +157,9 @@ test "a slip spills a bucket's only cockle" {
   expect outing.hunt.worth() == 0
 }
 
-// Plays until the hunt is this many steps old, and returns what the bucket is worth.
-fn Outing.worth_at(edit self, steps: Int, tug: fn(Crossing) -> Tug) -> Int {
-  while @crossing.tick < first_tick + steps { @step(tug(@crossing)) }
+// Plays until the hunt is this many ticks old, and returns what the bucket is worth.
+fn Outing.worth_at(edit self, ticks: Int, tug: fn(Crossing) -> Tug) -> Int {
+  while @crossing.tick < first_tick + ticks { @advance(tug(@crossing)) }
   @hunt.worth()
 }
 
@@ -164,7 +167,7 @@ fn Outing.worth_at(edit self, steps: Int, tug: fn(Crossing) -> Tug) -> Int {
 fn hurrying(crossing: Crossing) -> Tug {
   match crossing.phase {
     :stuck => rocking(crossing, 56)
-    :swinging(_) => Tug { is_holding: crossing.tick - crossing.since < 2, lean: 1.0 }
+    :swinging(_) => Tug { is_holding: crossing.ticks_in_phase() < 2, lean: 1.0 }
     else => Tug {}
   }
 }
@@ -179,14 +182,14 @@ fn dawdling(crossing: Crossing) -> Tug {
 test "the sea takes the latest cockle every five seconds, until the walker is across" {
   set_time_limit(120s)
   var outing = Outing { crossing: Crossing(1, tick: first_tick), hunt: holding(five) }
-  for (steps, worth) in [
+  for (ticks, worth) in [
     (94 * 60, 9),
     (95 * 60 - 1, 9),
     (95 * 60, 8),
     (96 * 60, 8),
     (101 * 60, 5),
   ] {
-    expect outing.worth_at(steps, dawdling) == worth and not outing.crossing.is_over()
+    expect outing.worth_at(ticks, dawdling) == worth and not outing.crossing.is_over()
   }
 
   expect outing.worth_at(103 * 60, dawdling) == 5 and outing.crossing.phase == :across

@@ -110,7 +110,7 @@ test "only a higher catch is a new best" {
   expect bring_home(tab, wanted) == [said] and best(tab) == expected
 }
 
-test "a catch doesn't count if Watch was on, even for less than a step" {
+test "a catch doesn't count if Watch was on, even for less than a tick" {
   set_time_limit(10m)
   tab = open_with_saved(best_of_five)
   wait(1s)

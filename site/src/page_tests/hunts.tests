@@ -10,8 +10,6 @@ with test_tabs
 test "Cockles starts a hunt 90 seconds before the tide, as does each new flat until it's off" {
   set_time_limit(10m)
   tab = open_flat()
-
-  // At 15 frames a second the page is at its limit of steps in a frame, and falls behind the clock.
   tab.set_frame_rate(20)
   wait(20s)
   expect tally(tab)[0] != "0% across" and haul(tab) == []

@@ -61,7 +61,7 @@ test "Backspace puts the clock and the tide back" {
   start_hunt(tab)
   rock_free(tab)
 
-  // With one step to a frame, this reads the page in the very step in which the boot starts down.
+  // With one tick to a frame, this reads the page in the very tick in which the boot starts down.
   tab.set_frame_rate(60)
   wait(1s)
   tab.pointer_up()

@@ -46,13 +46,13 @@ fn oystercatcher(k: Int, scene: Scene) -> List<Stroke> {
   feet = backdrop.project(modulo(F32(k) * 97.0, 260.0) + 10.0 + sin(phase) * 12.0, distance, scene)
   size = vec2(if cos(phase) < 0.0 { -1.0 } else { 1.0 }, 1.0) / distance
   probing = smoothstep(0.6, 0.3, cos(phase).abs()) * (0.8 + sin(scene.time * 9.0) * 0.2)
-  step = sin(scene.time * 8.0 + F32(k)) * cos(phase)
+  gait = sin(scene.time * 8.0 + F32(k)) * cos(phase)
 
   (breast, tail) = (feet + vec2(0.8, -3.8) * size, feet + vec2(-3.2, -3.9 - probing) * size)
   head = breast + direction(-1.0 + probing * 1.2) * 2.2 * size
   parts = [
-    line(feet + vec2(step, 0.0) * size, feet + vec2(0.0, -3.0) * size, 0.16 / distance, bill),
-    line(feet - vec2(step, 0.0) * size, feet + vec2(0.0, -3.0) * size, 0.16 / distance, bill),
+    line(feet + vec2(gait, 0.0) * size, feet + vec2(0.0, -3.0) * size, 0.16 / distance, bill),
+    line(feet - vec2(gait, 0.0) * size, feet + vec2(0.0, -3.0) * size, 0.16 / distance, bill),
     taper(breast + vec2(-0.2, 0.5) * size, tail, 1.4 / distance, 0.3 / distance, white),
     taper(breast - vec2(0.0, 0.4) * size, tail, 1.2 / distance, 0.3 / distance, black_feathers),
     taper(

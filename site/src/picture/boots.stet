@@ -32,7 +32,7 @@ fn BootLook.color_at(self, at: Vec2, scene: Scene) -> Rgba {
   local = @pose.to_local(at)
   inset = -boot.distance(local)
 
-  // A small step toward the sun leaves the boot sooner on the side that faces it.
+  // A small move toward the sun leaves the boot sooner on the side that faces it.
   sunward = boot.distance(local + vec2(0.9, -0.8)) + inset
   gloss = exp(-((inset - 1.3) / 0.4).powi(2)) * smoothstep(0.5, 1.1, sunward)
   var color =

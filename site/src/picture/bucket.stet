@@ -13,24 +13,24 @@ pub const handle: F32 = 5.0
 pub const height: F32 = 6.0
 pub const radius: F32 = 3.9
 
-// How many steps a cockle takes to get to the bucket, and to fall out of sight.
-const leap_steps = 24
-const fall_steps = 70
+// How many ticks a cockle takes to get to the bucket, and to fall out of sight.
+const leap_ticks = 24
+const fall_ticks = 70
 
-type Age = Int where 0 <= it <= fall_steps
+type Age = Int where 0 <= it <= fall_ticks
 
 // A cockle that has gone `to` the bucket or been lost, and is still on its way. `number` is its
 // position in the hunt's list.
 pub data Flight { number: Int, kind: Kind, from: Vec2, to: Whereabouts, age: Age = 0 }
 
-// `whereabouts` is where each cockle was in the last step.
+// `whereabouts` is where each cockle was in the last tick.
 pub type Bucket { pub readonly flights: List<Flight> = [], whereabouts: List<Whereabouts> = [] }
 
 pub fn Bucket.new() -> Bucket { Bucket {} }
 
 pub fn Bucket.follow(edit self, hunt: Hunt, hand: Vec2) {
-  for edit flight in @flights { flight.age = min(flight.age + 1, fall_steps) }
-  @flights.retain(flight => flight.age < if flight.to == :lost { fall_steps } else { leap_steps })
+  for edit flight in @flights { flight.age = min(flight.age + 1, fall_ticks) }
+  @flights.retain(flight => flight.age < if flight.to == :lost { fall_ticks } else { leap_ticks })
   for number, cockle in hunt.cockles {
     if cockle.whereabouts == (@whereabouts.get(number) else :mud) { continue }
     from = if cockle.whereabouts == :lost { hand + vec2(0.0, handle) } else { cockle.middle() }
@@ -49,13 +49,13 @@ pub fn Flight.at(self, hand: Vec2) -> Vec2 {
     return @from + throw * age + vec2(0.0, 0.012 * age * age)
   }
 
-  share = age / F32(leap_steps)
+  share = age / F32(leap_ticks)
   @from.mix(hand + vec2(0.0, handle), share) - vec2(0.0, 50.0 * share * (1.0 - share))
 }
 
 pub fn Bucket.flight_strokes(self, hand: Vec2) -> List<Stroke> {
   @flights.flat_map(flight => {
-    alpha = smoothstep(1.0, 0.8, F32(flight.age) / F32(fall_steps))
+    alpha = smoothstep(1.0, 0.8, F32(flight.age) / F32(fall_ticks))
     cockles.shell(flight.kind, flight.at(hand), turn: F32(flight.age) * 0.2, alpha: alpha)
   })
 }

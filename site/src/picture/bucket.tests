@@ -13,7 +13,7 @@ test "a cockle leaps from the mud to the bucket, and a spilled one falls from th
   expect leap[0] == outing.hunt.cockles[0].middle() and leap.size == 24
   expect (leap[23] - vec2(60.0, -15.0)).length() < 2.0
 
-  while outing.crossing.phase != :stuck { outing.step(Tug {}) }
+  while outing.crossing.phase != :stuck { outing.advance(Tug {}) }
   outing.pull(100, 40)
   fall = way_of_flight(edit bucket, outing.hunt, hand)
   expect fall[0] == vec2(60.0, -15.0) and fall.size == 70 and fall[69].y > 10.0

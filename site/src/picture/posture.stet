@@ -19,7 +19,7 @@ pub data Posture {
 pub fn cuff(pose: Pose) -> Vec2 { pose.to_world(vec2(boot.shaft_middle, -boot.height)) }
 
 pub fn Posture.of(crossing: Crossing, tug: Tug) -> Posture {
-  seconds = F32(crossing.tick - crossing.since) / 60.0
+  seconds = crossing.seconds_in_phase()
   (held, other) = (cuff(crossing.held.pose), cuff(crossing.other.pose))
   effort = F32(crossing.hold.tension) / 100.0
   slide = F32(crossing.held.foot.slide) / F32(grip.way_out)

@@ -15,7 +15,7 @@ pub table Kind | lifetime: Int | radius: F32 | color: u32 {
   clod         | 60            | 0.5         | 0x5c4030
 }
 
-// `velocity` is in cells a step, and `age` is in steps.
+// `velocity` is in cells a tick, and `age` is in ticks.
 pub data Speck { kind: Kind, at: Vec2, velocity: Vec2 = Vec2.zero(), age: Int = 0 }
 
 pub type Specks { pub readonly all: List<Speck> = [], seed: u32 = 0, was_down: Bool = true }
@@ -23,7 +23,7 @@ pub type Specks { pub readonly all: List<Speck> = [], seed: u32 = 0, was_down: B
 
 pub fn Specks.new() -> Specks { Specks {} }
 
-pub fn Specks.step(edit self, crossing: Crossing) {
+pub fn Specks.advance(edit self, crossing: Crossing) {
   if crossing.hold.suction > 0 { @add_trickles(crossing) }
   if crossing.hold.vent is some(path) and crossing.hold.tension > 0 { @add_puffs(crossing, path) }
 
@@ -37,7 +37,7 @@ pub fn Specks.step(edit self, crossing: Crossing) {
 
   @was_down = is_down
 
-  for edit speck in @all { speck.step(crossing) }
+  for edit speck in @all { speck.advance(crossing) }
   @all.retain(speck => speck.age < speck.kind.lifetime)
 }
 
@@ -86,7 +86,7 @@ fn Specks.add_spray(edit self, sole: Vec2, count: Int) {
   }
 }
 
-fn Speck.step(edit self, crossing: Crossing) {
+fn Speck.advance(edit self, crossing: Crossing) {
   match @kind {
     :trickle => {
       @velocity = @velocity.mix(seepage_at(crossing, @at), 0.2)

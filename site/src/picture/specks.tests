@@ -7,8 +7,8 @@ import ../walk/leg { Tug }
 fn trickles_in(soil: Soil) -> (List<Speck>, Vec2) {
   var crossing = Crossing.starting_on(level(soil), 1), specks = Specks()
   for _ in 0..90 {
-    crossing.step(Tug { is_holding: true, pull: 65 })
-    specks.step(crossing)
+    crossing.advance(Tug { is_holding: true, pull: 65 })
+    specks.advance(crossing)
   }
 
   (specks.all.filter(speck => speck.kind == :trickle and speck.age > 10), crossing.held.pose.at)
@@ -26,8 +26,8 @@ test "air puffs in before a boot comes out of clay, and mud flies when it does" 
   var crossing = Crossing.starting_on(level(:clay), 1), specks = Specks(), has_puffed = false
   while crossing.phase == :stuck and crossing.tick < 1200 {
     expect not specks.all.any(speck => speck.kind == :clod)
-    crossing.step(autopilot.tug(crossing))
-    specks.step(crossing)
+    crossing.advance(autopilot.tug(crossing))
+    specks.advance(crossing)
     if specks.all.any(speck => speck.kind == :puff) { has_puffed = true }
   }
 

@@ -10,7 +10,7 @@ import ./stride
 pub fn tug(crossing: Crossing) -> Tug {
   claim never panics
 
-  seconds = F32(crossing.tick - crossing.since) / 60.0
+  seconds = crossing.seconds_in_phase()
   match crossing.phase {
     :stuck if seconds > 0.5 => work_loose(crossing, seconds - 0.5)
     :swinging(_) if seconds < 0.8 => Tug { is_holding: true, lean: firmest_lean(crossing) }

@@ -25,10 +25,10 @@ test "the walker gets across with both boots, and the mud always fits where it's
   set_time_limit(120s)
   (seed, start) = each((u16(1), 0), (2, tide.period * 55 / 100))
   var crossing = Crossing.new(seed, tick: start)
-  for step in 0..150 * 60 {
-    crossing.step(tug(crossing))
-    if step % 20 == 0 { expect everything_fits(crossing.ground) }
-    if step % 20 == 10 { expect boots_are_in_place(crossing) }
+  for tick in 0..150 * 60 {
+    crossing.advance(tug(crossing))
+    if tick % 20 == 0 { expect everything_fits(crossing.ground) }
+    if tick % 20 == 10 { expect boots_are_in_place(crossing) }
     if crossing.is_over() { break }
   }
 

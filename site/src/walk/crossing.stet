@@ -1,5 +1,4 @@
-// One walk across the flat, a sixtieth of a second at a time. It has no picture, and keeps its own
-// time by counting ticks.
+// One walk across the flat, a tick at a time. It has no picture, and reads no clock but its own.
 import shading { vec2 }
 import ../flat/air
 import ../flat/grid
@@ -9,6 +8,7 @@ import ../flat/seep { Pressure }
 import ../flat/slump
 import ../flat/terrain
 import ../flat/tide
+import ../timing { in_seconds, ticks_per_second }
 import ./boot { Pose }
 import ./leg { Leg, Tug }
 import ./stride
@@ -32,8 +32,8 @@ pub const most_slips = 3
 pub const front_boot: F32 = 67.0
 const back_boot = front_boot - (stride.shortest + stride.longest) / 2.0
 
-// A foot that has slipped out stays out for at least this many steps.
-const wobble_ticks = 90
+// A foot that has slipped out stays out for at least this many ticks.
+const wobble_ticks = ticks_per_second * 3 / 2
 
 // The player has the `held` leg, and the walker stands on the `other`. `since` is the tick at which
 // the phase began, and `walked` is the ticks that the crossing has taken, which the page's clock
@@ -76,12 +76,16 @@ fn plant(edit ground: Ground, x: F32, other: Pose) -> Leg {
 
   var tick = 0
   while not stride.tread(edit leg, edit ground, x, other) {
-    slump.step(edit ground, tick)
+    slump.advance(edit ground, tick)
     tick += 1
   }
 
   leg
 }
+
+pub fn Crossing.ticks_in_phase(self) -> Int { @tick - @since }
+
+pub fn Crossing.seconds_in_phase(self) -> F32 { in_seconds(@ticks_in_phase()) }
 
 pub fn Crossing.is_over(self) -> Bool { @phase is :across | :boot_lost }
 
@@ -92,8 +96,8 @@ pub fn Crossing.is_foot_out(self) -> Bool { @phase is :slipped | :boot_lost }
 pub spec fn Crossing.has_air(self) -> Bool { suction.is_vented(@ground, @held.pose.sole()) }
 
 // The hold and the pressures are worked out after everything has moved, so that air breaks the
-// suction in the same step.
-pub fn Crossing.step(edit self, tug: Tug) {
+// suction in the same tick.
+pub fn Crossing.advance(edit self, tug: Tug) {
   claim terminates
   claim never panics except [count_up]
 
@@ -102,8 +106,8 @@ pub fn Crossing.step(edit self, tug: Tug) {
 
   // The water's total includes the sea, so it can't show a leak. These rule one out: only the tide
   // takes water away, and only the tide and the bed of sand bring any.
-  claim never uses Ground.drain_to_sea except [tide.step]
-  claim never uses Ground.draw_from_sea except [tide.step, seep.soak_bed]
+  claim never uses Ground.drain_to_sea except [tide.advance]
+  claim never uses Ground.draw_from_sea except [tide.advance, seep.soak_bed]
 
   // There's no suction once air has a path to the sole. Until then, it takes all of the pull that
   // the mud's drag doesn't.
@@ -112,7 +116,7 @@ pub fn Crossing.step(edit self, tug: Tug) {
     @hold.suction == max(@held.pull(tug) - @held.drag(@ground), 0)
   }
 
-  // The mud only gives up a boot that has air or water under its sole, as the step begins or ends.
+  // The mud only gives up a boot that has air or water under its sole, as the tick begins or ends.
   // There's no other way for one to move on.
   claim if @phase is :swinging(_) and old @phase is not :swinging(_) | :hanging(_) {
     old @hold.vent is not none or @has_air() or suction.is_flooded(@ground, @held.pose.sole())
@@ -128,7 +132,7 @@ pub fn Crossing.step(edit self, tug: Tug) {
     @since == if old @phase is :stuck { old @since } else { @tick }
   }
 
-  // No step leaves a boot hanging. One that is stays put, with the clock running, until it's held.
+  // No tick leaves a boot hanging. One that is stays put, with the clock running, until it's held.
   claim (@phase is :hanging(_)) == (old @phase is :hanging(_) and not tug.is_holding)
   claim if @phase is :hanging(_) {
     identical(@held.pose, old @held.pose) and @walked == old @walked + 1
@@ -151,9 +155,9 @@ pub fn Crossing.step(edit self, tug: Tug) {
   }
 
   // The water seeps by those pressures, so nothing draws on it once the suction has gone.
-  claim before seep.step(_, field) { field == old @pressures }
+  claim before seep.advance(_, field) { field == old @pressures }
 
-  // The foot only comes out, and a boot is only lost, in a step when the pull exceeds the grip.
+  // The foot only comes out, and a boot is only lost, in a tick when the pull exceeds the grip.
   claim if @is_foot_out() and not (old self).is_foot_out() { tug.pull > @held.foot.grip }
   claim if @slips != old @slips { tug.pull > @held.foot.grip }
   claim if @phase == :boot_lost and old @phase != :boot_lost { tug.pull > @held.foot.grip }
@@ -183,7 +187,7 @@ pub fn Crossing.step(edit self, tug: Tug) {
 
   count_up(edit @tick)
   if not @is_over() { count_up(edit @walked) }
-  seep.step(edit @ground, @pressures)
+  seep.advance(edit @ground, @pressures)
   @move_leg(tug)
   @move_ground()
   @take_strain(tug)
@@ -191,7 +195,7 @@ pub fn Crossing.step(edit self, tug: Tug) {
   @pressures = seep.pressures(@ground, hollow, @hold.pressure())
 }
 
-// This is the one place where a step may panic, which would take 38 million years of play.
+// This is the one place where a tick may panic, which would take 38 million years of play.
 pub fn count_up(edit count: Size) { count += 1 }
 
 // Stops a boot that has only just started down.
@@ -211,7 +215,7 @@ fn Crossing.move_leg(edit self, tug: Tug) {
 
   match @phase {
     :stuck => @wiggle(tug)
-    :slipped => if not tug.is_holding and @tick - @since >= wobble_ticks {
+    :slipped => if not tug.is_holding and @ticks_in_phase() >= wobble_ticks {
       @held.foot.put_back()
       @enter(:stuck)
     }
@@ -247,9 +251,9 @@ fn Crossing.change_legs(edit self) {
 }
 
 fn Crossing.move_ground(edit self) {
-  runoff.step(edit @ground, @tick)
-  slump.step(edit @ground, @tick)
-  tide.step(edit @ground, @seed, @tick)
+  runoff.advance(edit @ground, @tick)
+  slump.advance(edit @ground, @tick)
+  tide.advance(edit @ground, @seed, @tick)
 }
 
 fn Crossing.take_strain(edit self, tug: Tug) {
@@ -278,7 +282,7 @@ fn Crossing.take_strain(edit self, tug: Tug) {
 }
 
 // A bank can be low while the sole is still sealed, so being level with it isn't enough. The air
-// that lifted a boot in this step counts, even if the same stroke has pinched the crack shut.
+// that lifted a boot in this tick counts, even if the same stroke has pinched the crack shut.
 fn Crossing.is_free(self, had_air: Bool) -> Bool {
   @held.is_up(@ground)
     and (had_air or @hold.vent is not none or suction.is_flooded(@ground, @held.pose.sole()))

@@ -10,12 +10,12 @@ fn stuck_in(soil: Soil) -> Crossing { Crossing.starting_on(level(soil), 1) }
 
 fn pulling(pull: Force) -> Tug { Tug { is_holding: true, pull } }
 
-// Rocks from side to side and back once in `period` steps.
+// Rocks from side to side and back once in `period` ticks.
 fn rocking(crossing: Crossing, pull: Force, period: F32) -> Tug {
   Tug { ..pulling(pull), lean: (F32(crossing.tick) * 6.283 / period).sin() }
 }
 
-// Jumps from one side to the other every `side` steps.
+// Jumps from one side to the other every `side` ticks.
 fn jerking(crossing: Crossing, pull: Force, side: Int, width: F32 = 1.0) -> Tug {
   Tug { ..pulling(pull), lean: if crossing.tick / side % 2 == 0 { width } else { -width } }
 }
@@ -26,7 +26,7 @@ fn play(edit crossing: Crossing, seconds: Int, tug: fn(Crossing) -> Tug) -> Bool
   var has_vented = false
   since = crossing.since
   for _ in 0..seconds * 60 {
-    crossing.step(tug(crossing))
+    crossing.advance(tug(crossing))
     is_deep = press.depth(crossing.ground, crossing.held.pose) > 2.0
     if is_deep and crossing.hold.vent is not none { has_vented = true }
     if crossing.since != since { break }
@@ -81,30 +81,30 @@ test "rocking lets air under a boot in clay, and then a gentle pull is enough" {
   expect crossing.phase is :swinging(_) and has_vented
 }
 
-test "air breaks the suction in the step when a plain search finds it under the leaning sole" {
+test "air breaks the suction in the tick when a plain search finds it under the leaning sole" {
   set_time_limit(120s)
   (soil, period) = (each(Soil.all), each(F32(12.0), 30.0, 45.0, 60.0))
-  var crossing = stuck_in(soil), steps_with_air = 0
+  var crossing = stuck_in(soil), ticks_with_air = 0
   for _ in 0..15 * 60 {
-    crossing.step(rocking(crossing, 45, period))
+    crossing.advance(rocking(crossing, 45, period))
     if crossing.phase != :stuck { break }
     (pose, reached) = (crossing.held.pose, aired(crossing.ground.cells))
     if reached.any(at => is_under_sole(pose, at)) {
       expect crossing.hold.vent is not none and crossing.hold.suction == 0
-      steps_with_air += 1
+      ticks_with_air += 1
     } else if not reached.any(at => is_by_sole(pose, at)) {
       expect crossing.hold.vent is none and crossing.hold.suction >= 45 - 28
     }
   }
 
-  expect steps_with_air > 0 and crossing.phase is :swinging(_)
+  expect ticks_with_air > 0 and crossing.phase is :swinging(_)
 }
 
-test "the low pressure under a sole has gone in the step when air gets there" {
+test "the low pressure under a sole has gone in the tick when air gets there" {
   var crossing = stuck_in(:clay), suction = 0
   while crossing.hold.vent is none and crossing.tick < 900 {
     suction = crossing.hold.suction
-    crossing.step(rocking(crossing, 70, 45.0))
+    crossing.advance(rocking(crossing, 70, 45.0))
   }
 
   // A hollow begins to glow violet at -470.
@@ -138,9 +138,9 @@ test "a walker who sways quickly and takes the longest strides is across in two 
   set_time_limit(180s)
   var crossing = Crossing.new(each(u16(1), 5, 6, 7))
   while not crossing.is_over() and crossing.tick < 120 * 60 {
-    crossing.step(match crossing.phase {
+    crossing.advance(match crossing.phase {
       :stuck => rocking(crossing, 56, 30.0)
-      :swinging(_) if crossing.tick - crossing.since < 30 => Tug { ..pulling(0), lean: 1.0 }
+      :swinging(_) if crossing.ticks_in_phase() < 30 => Tug { ..pulling(0), lean: 1.0 }
       else => Tug {}
     })
   }
@@ -154,9 +154,9 @@ test "a walker who sways quickly and takes the longest strides is across in two 
 fn cross(take crossing: Crossing, lean: F32) {
   far_end = heave(crossing.ground, grid.columns - 1)
   while not crossing.is_over() and crossing.walked < 180 * 60 {
-    crossing.step(match crossing.phase {
+    crossing.advance(match crossing.phase {
       :stuck => rocking(crossing, 60, 20.0)
-      :swinging(_) if crossing.tick - crossing.since < 30 => Tug { ..pulling(0), lean }
+      :swinging(_) if crossing.ticks_in_phase() < 30 => Tug { ..pulling(0), lean }
       else => Tug {}
     })
 
@@ -249,13 +249,13 @@ test "nor is one whose bank has been worn down by a minute of rocking" {
   set_time_limit(120s)
   var crossing = Crossing.new(1)
   while crossing.strides < 2 or crossing.phase == :stuck {
-    steps = crossing.tick - crossing.since
-    crossing.step(match crossing.phase {
+    ticks = crossing.ticks_in_phase()
+    crossing.advance(match crossing.phase {
       :stuck if crossing.strides == 0 => pulling(65)
-      :stuck if steps < 60 * 60 => rocking(crossing, 0, 20.0)
-      :stuck if steps < 70 * 60 => Tug { ..pulling(70), lean: 1.0 }
+      :stuck if ticks < 60 * 60 => rocking(crossing, 0, 20.0)
+      :stuck if ticks < 70 * 60 => Tug { ..pulling(70), lean: 1.0 }
       :stuck => rocking(crossing, 60, 20.0)
-      :swinging(_) if steps < 30 => pulling(0)
+      :swinging(_) if ticks < 30 => pulling(0)
       else => Tug {}
     })
   }
@@ -302,7 +302,7 @@ test "a hanging boot waits with the clock running, and lands once it's been held
   expect crossing.phase == :hanging(87.0) and crossing.held.pose == pose
   expect crossing.walked == walked + 600
 
-  crossing.step(Tug { ..pulling(0), lean: 1.0 })
+  crossing.advance(Tug { ..pulling(0), lean: 1.0 })
   expect crossing.phase == :swinging(97.0)
   for _ in 0..2 { _ = play(edit crossing, 2, _ => Tug {}) }
   expect crossing.phase == :stuck and crossing.strides == 1 and crossing.other.pose.at.x == 97.0
@@ -351,7 +351,7 @@ test "however the leg is handled, everything fits and the boots stay in the flat
   var crossing = Crossing.new(seed, tick: tick)
   for move in moves + moves + moves {
     tug = Tug { is_holding: move.is_holding, pull: move.pull, lean: F32(move.lean) / 100.0 }
-    for _ in 0..15 { crossing.step(tug) }
+    for _ in 0..15 { crossing.advance(tug) }
     expect everything_fits(crossing.ground)
     expect 0.0 < crossing.held.pose.at.y < 28.0 and 30.0 < crossing.held.pose.at.x < 310.0
   }

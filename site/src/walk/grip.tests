@@ -1,16 +1,16 @@
-fn steps_to_slip(take foot: Foot, pull: Force) -> Int? {
-  for step in 1..=600 {
+fn ticks_to_slip(take foot: Foot, pull: Force) -> Int? {
+  for tick in 1..=600 {
     foot.strain(pull)
-    if foot.is_out() { return step }
+    if foot.is_out() { return tick }
   }
 
   none
 }
 
 test "a pull that only equals the grip can be kept up, and a harder one slips sooner" {
-  expect steps_to_slip(Foot(), 72) is none
-  expect steps_to_slip(Foot(), 73) == 100
-  expect steps_to_slip(Foot(), 100) == 34
+  expect ticks_to_slip(Foot(), 72) is none
+  expect ticks_to_slip(Foot(), 73) == 100
+  expect ticks_to_slip(Foot(), 100) == 34
 }
 
 test "easing off lets the heel back in" {
@@ -23,7 +23,7 @@ test "easing off lets the heel back in" {
 test "a foot that has been out slips more easily" {
   var foot = Foot()
   foot.put_back()
-  expect steps_to_slip(foot, 70) is not none
+  expect ticks_to_slip(foot, 70) is not none
 }
 
 test "each slip takes 8 from the grip, down to 48" {

@@ -13,7 +13,7 @@ pub data Tug { is_holding: Bool = false, pull: Force = 0, lean: F32 = 0.0 }
 // `landed_at` is the x that the middle of the sole came down at, which rocking may shift it from,
 // and `bed` is the y that it sinks to. `packed` is the mud that this stroke of rocking has pushed
 // ahead of it, and `trapped_air` is what was under the sole when it was last sealed. `pace` is
-// how far the boot has turned in a step, on average over about the last second.
+// how far the boot has turned in a tick, on average over about the last second.
 pub data Leg {
   pose: Pose,
   landed_at: F32,
@@ -31,12 +31,12 @@ pub type Packed = Int where 0 <= it <= most_give
 
 const widest_tilt: F32 = 0.24
 
-// In a step, a boot can turn far enough to go from side to side in a twentieth of a second. It
+// In a tick, a boot can turn far enough to go from side to side in a twentieth of a second. It
 // turns by nudges, so that packed mud stops a quick stroke where it would stop a slow one.
 const longest_nudge: F32 = 0.016
 const most_nudges = 10
 
-// The share of `pace` that comes from the latest step.
+// The share of `pace` that comes from the latest tick.
 const pace_share: F32 = 0.02
 
 // Each unit of suction stretches the hollow under the sole by this many units of room.
