@@ -5,6 +5,7 @@ import graphics
 import widgets/shortcuts { Command, Listener }
 import ./controls
 import ./panel { Gauges, Invitation, Journey }
+import ./readout { Ending }
 import ./scores
 import ./timing { ticks_per_second }
 import ./world { World }
@@ -25,6 +26,9 @@ var has_gpu: Bool? = none
 // The world keeps nothing on the GPU, so it outlasts one that's taken away.
 var world = World(1)
 live readout = @world.readout()
+
+// It's shown from when a hunt ends until a flat is next started.
+var ending: Ending? = none
 
 // Nothing turns Watch on, or starts a hunt while it's on, without the hunt knowing.
 tested claim if controls.is_watching and @world.hunt is some(hunt) {
@@ -69,7 +73,7 @@ fn advance() {
   was_over = @world.crossing.is_over()
   @world.advance(controls.next_tug(@world))
   if not was_over and @world.crossing.is_over() and @world.hunt is some(hunt) {
-    scores.record(hunt)
+    @ending = scores.record(hunt)
   }
 }
 
@@ -81,12 +85,14 @@ fn toggle_watching() {
 
 fn next_flat() {
   @world.next_flat()
+  @ending = none
   if controls.is_watching { @world.note_watched() }
 }
 
 fn toggle_hunting() {
   controls.set_watching(false)
   @world.toggle_hunting()
+  @ending = none
 }
 
 fn undo() {
@@ -119,7 +125,7 @@ view Page() {
     if @has_gpu == false {
       <p class="panel no-gpu">"This page needs WebGPU."</p>
     } else {
-      <Gauges readout={@readout}/>
+      <Gauges readout={@readout} ending={@ending}/>
       <Journey
         readout={@readout}
         is_watching={controls.is_watching}

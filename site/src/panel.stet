@@ -1,18 +1,16 @@
 // The words, gauges and buttons that lie over the picture.
 import icons { Icon }
 import widgets/shortcuts { KeyCaps }
-import ./readout { Readout }
+import ./readout { Ending, Readout }
 import ./scores
 import ./walk/crossing { most_slips }
 
-pub view Gauges(readout: Readout) {
+pub view Gauges(readout: Readout, ending: Ending?) {
   <section class="panel gauges hint-{readout.hint.name}" aria-label="The held boot">
     <div role="status">
       <h2>{readout.hint.title}</h2>
       <p>{readout.hint.advice}</p>
-      if readout.hunt?.ending(scores.is_new_best, scores.is_unsaved) is some(ending) {
-        <p class="catch">{ending}</p>
-      }
+      if ending is some(it) { <p class="catch">{it.words()}</p> }
     </div>
     <Gauge name="Pull" value={readout.pull} limit={readout.grip} need={none}/>
     <Gauge name="Suction" value={readout.suction} limit={none} need={readout.hunt?.need}/>

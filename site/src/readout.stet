@@ -2,7 +2,7 @@
 import ./flat/terrain
 import ./flat/tide
 import ./hunt/cockle { Cockle }
-import ./hunt/hunt { Hunt, Stage }
+import ./hunt/hunt { Hunt }
 import ./timing { ticks_per_second }
 import ./walk/crossing { Crossing }
 import ./walk/grip { Force }
@@ -35,14 +35,15 @@ const finish_line = terrain.far_bank + 25.0
 
 // `need` is the suction that the held boot's cockle needs, until it's up. `seconds_to_tide` is 0
 // while the tide is in.
-pub data HuntReadout {
-  flat: u16,
-  worth: Int,
-  need: Force?,
-  seconds_to_tide: Int,
-  stage: Stage,
-  was_watched: Bool,
-}
+pub data HuntReadout { flat: u16, worth: Int, need: Force?, seconds_to_tide: Int }
+
+// What became of a hunt's catch.
+pub type Ending =
+  | boot_lost
+  | watched(worth: Int)
+  | no_best(worth: Int)
+  | new_best(worth: Int)
+  | unsaved_best(worth: Int)
 
 // `progress` is in hundredths of the way across.
 pub data Readout {
@@ -77,8 +78,6 @@ fn HuntReadout.of(hunt: Hunt, crossing: Crossing) -> HuntReadout {
     worth: hunt.worth(),
     need: hunt.wanted(crossing).map(cockle => cockle.kind.need),
     seconds_to_tide: tide.ticks_until_in(crossing.tick).ceil_div(ticks_per_second),
-    stage: hunt.stage,
-    was_watched: hunt.was_watched,
   }
 }
 
@@ -88,15 +87,18 @@ pub fn HuntReadout.tide(self) -> Text {
   if @seconds_to_tide == 0 { "Tide is in" } else { "{in_minutes(@seconds_to_tide)} to tide" }
 }
 
-// What's said of the catch, once the hunt has ended.
-pub fn HuntReadout.ending(self, is_new_best: Bool, is_unsaved: Bool) -> Text? {
-  match @stage {
-    :under_way => none
+pub fn Ending.without_best(hunt: Hunt) -> Ending {
+  if hunt.stage == :boot_lost { return :boot_lost }
+  if hunt.was_watched { :watched(hunt.worth()) } else { :no_best(hunt.worth()) }
+}
+
+pub fn Ending.words(self) -> Text {
+  match self {
     :boot_lost => "No catch. The bucket is lost too."
-    :home if @was_watched => "Catch: {@worth}. It didn't count, since Watch was on."
-    :home if is_new_best and is_unsaved => "Catch: {@worth}. A new best, but it couldn't be saved."
-    :home if is_new_best => "Catch: {@worth}. A new best!"
-    :home => "Catch: {@worth}."
+    :watched(worth) => "Catch: {worth}. It didn't count, since Watch was on."
+    :no_best(worth) => "Catch: {worth}."
+    :new_best(worth) => "Catch: {worth}. A new best!"
+    :unsaved_best(worth) => "Catch: {worth}. A new best, but it couldn't be saved."
   }
 }
 

@@ -2,33 +2,38 @@
 import storage
 import ./hunt/bests { Bests }
 import ./hunt/hunt { Hunt }
+import ./readout { Ending }
 
-// A slot whose save has failed stops following other tabs, so the one that's read never saves.
-live saved = storage.slot("bests", Bests())
+// These are two slots on one key. A slot whose save has failed stops following other tabs, so the
+// one that's read never writes.
+live reader = storage.slot("bests", Bests())
 
 // The end of a hunt says if its best couldn't be saved, where a notice would cover the picture.
-live saver = storage.slot("bests", Bests(), shows_notice: false)
+live writer = storage.slot("bests", Bests(), shows_notice: false)
 
-// The bests that this tab has yet to save.
-var unsaved = Bests()
+// The bests that this tab has set, and has yet to save.
+var pending = Bests()
 
-live known = @saved.value.joined(@unsaved)
+// The bests that the page shows, and that a catch has to beat.
+live shown = @reader.value.joined(@pending)
 
-// Whether the last hunt that ended set a new best.
-pub var is_new_best = false
+pub fn best(flat: u16) -> Int? { @shown.on(flat) }
 
-pub live is_unsaved = not @unsaved.is_empty()
-
-pub fn best(flat: u16) -> Int? { @known.on(flat) }
-
-// Call this once, as a hunt ends.
-pub fn record(hunt: Hunt) {
+// Call this once, as a hunt ends. Only `Bests.record` decides whether it has set a new best.
+pub fn record(hunt: Hunt) -> Ending {
   // A tab that has been frozen may have missed another's save.
-  @saved.read_again()
-  @is_new_best = @known.is_beaten_by(hunt)
-  if @is_new_best { _ = @unsaved.record(hunt) }
-  if @unsaved.is_empty() { return }
+  @reader.read_again()
+  var bests = copy @shown
+  is_new_best = bests.record(hunt)
+  if is_new_best { @pending = @pending.joined(bests.only(hunt.flat)) }
+  save_pending()
 
-  @saver.set(@known)
-  if not @saver.has_failed { @unsaved = Bests() }
+  if not is_new_best { return Ending.without_best(hunt) }
+  if @pending.is_empty() { :new_best(hunt.worth()) } else { :unsaved_best(hunt.worth()) }
+}
+
+fn save_pending() {
+  if @pending.is_empty() { return }
+  @writer.set(@shown)
+  if not @writer.has_failed { @pending = Bests() }
 }

@@ -31,8 +31,15 @@ pub fn Bests.joined(self, other: Bests) -> Bests {
   Bests { by_flat }
 }
 
-pub fn Bests.is_beaten_by(self, hunt: Hunt) -> Bool {
-  hunt.stage == :home and not hunt.was_watched and hunt.worth() > (@on(hunt.flat) else 0)
+// The best on this flat, without those on any other.
+pub fn Bests.only(self, flat: u16) -> Bests {
+  claim every other: u16 {
+    result.on(other) == if other == flat { @on(flat) } else { none }
+  }
+
+  var by_flat = Map<u16, Best>()
+  if @by_flat.get(flat) is some(best) { by_flat[flat] = best }
+  Bests { by_flat }
 }
 
 // Returns whether the hunt has set a new best.
@@ -53,7 +60,8 @@ pub fn Bests.record(edit self, hunt: Hunt) -> Bool {
   claim result
     == (hunt.stage == :home and not hunt.was_watched and hunt.worth() > (old @on(hunt.flat) else 0))
 
-  if not @is_beaten_by(hunt) { return false }
+  if hunt.stage != :home or hunt.was_watched { return false }
+  if hunt.worth() <= (@on(hunt.flat) else 0) { return false }
   @by_flat[hunt.flat] = hunt.worth()
   true
 }

@@ -141,6 +141,9 @@ test "losing a boot ends a hunt with no catch, and the best as it was" {
   lose_boot(tab)
   expect hint(tab) == ["The mud has kept a boot"] and best(tab) == "Best: 5"
   expect ending(tab) == ["No catch. The bucket is lost too."]
+
+  tab.click(each("New flat", "Cockles"))
+  expect ending(tab) == []
 }
 
 test "a hunt starts with no best when what's saved is nonsense" {
