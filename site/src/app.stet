@@ -5,6 +5,7 @@ import graphics
 import widgets/shortcuts { Command, Listener }
 import ./controls
 import ./panel { Gauges, Invitation, Journey }
+import ./picture/drawing
 import ./readout { Ending }
 import ./scores
 import ./timing { ticks_per_second }
@@ -65,7 +66,7 @@ task play {
 
     if controls.is_watching and @world.is_stale() { next_flat() }
     graphics.resize_to_display(canvas, most_pixels)
-    @world.draw(canvas)
+    drawing.draw(@world, canvas)
   }
 }
 

@@ -1,46 +1,26 @@
-// A crossing, with all that's needed to show it. app.stet calls these methods.
-import browser
-import graphics { Frame, RenderPass }
-import shading { Vec2, black, smoothstep }
-import ./flat/tide
+// The game as a whole: a crossing, any hunt on it, and the animation that follows them. app.stet
+// calls these methods, and picture/drawing.stet draws the result.
 import ./hunt/cockle { Cockle }
 import ./hunt/forager
 import ./hunt/hunt { Hunt, first_tick, is_still }
 import ./hunt/layout
-import ./picture/backdrop
-import ./picture/birds
-import ./picture/boots { BootLook }
-import ./picture/bucket { Bucket }
-import ./picture/camera { Camera }
-import ./picture/cockles
-import ./picture/cutaway { Cutaway }
-import ./picture/lip { Lip }
-import ./picture/posture { Posture }
-import ./picture/scene { Scene }
-import ./picture/shore
-import ./picture/specks { Specks }
-import ./picture/stroke { Stroke }
-import ./picture/tether
-import ./picture/walker
+import ./picture/animation { Animation }
 import ./readout { Readout }
-import ./timing { in_seconds, ticks_per_second }
+import ./timing { ticks_per_second }
 import ./walk/autopilot
 import ./walk/crossing { Crossing, count_up }
 import ./walk/leg { Tug }
 
-// How things were as the latest boot started down. The camera isn't kept, so it glides back.
-data Checkpoint { crossing: Crossing, hunt: Hunt?, lip: Lip, posture: Posture, specks: Specks }
+// How things were as the latest boot started down.
+data Checkpoint { crossing: Crossing, hunt: Hunt?, animation: Animation }
 
+// `tug` is the one that the latest tick was given.
 pub type World {
   pub readonly crossing: Crossing,
   pub readonly hunt: Hunt? = none,
+  pub readonly tug: Tug = Tug {},
+  pub readonly animation: Animation,
   checkpoint: Checkpoint? = none,
-  camera: Camera,
-  lip: Lip,
-  posture: Posture,
-  specks: Specks = Specks(),
-  bucket: Bucket = Bucket(),
-  tug: Tug = Tug {},
 }
   // There's only a step to undo until the next boot comes free, or the crossing ends.
   claim if @checkpoint is some(then) {
@@ -62,12 +42,7 @@ spec fn is_paid_for(hunt: Hunt?, crossing: Crossing) -> Bool {
 
 pub fn World.new(seed: u16, tick: Size = 0) -> World {
   crossing = Crossing(seed, tick: tick)
-  World {
-    camera: Camera.on(crossing),
-    lip: Lip.of(crossing),
-    posture: Posture.of(crossing, Tug {}),
-    crossing,
-  }
+  World { animation: Animation.of(crossing), crossing }
 }
 
 pub fn World.hunting(seed: u16) -> World {
@@ -97,7 +72,7 @@ pub fn World.advance(edit self, tug: Tug) {
   // What Undo goes back to is noted as a boot starts down, and kept for as long as it may be used.
   claim if old @crossing.phase is :swinging(_) and @crossing.phase is :treading(_) {
     @checkpoint is some(then)
-      and identical((then.crossing, then.hunt, then.lip), (@crossing, @hunt, @lip))
+      and identical((then.crossing, then.hunt, then.animation), (@crossing, @hunt, @animation))
   }
 
   claim if old @crossing.phase is :treading(_) | :stuck | :slipped
@@ -110,20 +85,10 @@ pub fn World.advance(edit self, tug: Tug) {
   @crossing.advance(tug)
   if @crossing.is_in_air() or @crossing.is_over() { @checkpoint = none }
   if edit @hunt is some(hunt) { hunt.advance(@crossing) }
-  @camera.follow(@crossing)
-  @lip.follow(@crossing)
-  @specks.advance(@crossing)
-  @posture.follow(@crossing, tug)
-  if @hunt is some(hunt) { @bucket.follow(hunt, @bucket_hand()) }
+  @animation.follow(@crossing, @hunt, tug)
 
   if was_in_air and @crossing.phase is :treading(_) {
-    @checkpoint = Checkpoint {
-      crossing: @crossing,
-      hunt: @hunt,
-      lip: @lip,
-      posture: @posture,
-      specks: @specks,
-    }
+    @checkpoint = Checkpoint { crossing: @crossing, hunt: @hunt, animation: @animation }
   }
 }
 
@@ -138,7 +103,7 @@ pub fn World.undo(edit self) {
   // The crossing is as it was, with the boot left hanging. So is every hole and mound.
   claim if old @checkpoint is some(then) {
     @crossing.phase is :hanging(_)
-      and identical((@crossing.ground, @lip), (then.crossing.ground, then.lip))
+      and identical((@crossing.ground, @animation.lip), (then.crossing.ground, then.animation.lip))
       and identical((@crossing.held, @crossing.other), (then.crossing.held, then.crossing.other))
       and (@crossing.tick, @crossing.walked, @crossing.slips)
         == (then.crossing.tick, then.crossing.walked, then.crossing.slips)
@@ -168,17 +133,11 @@ pub fn World.undo(edit self) {
   }
 
   then = @checkpoint.take() else return
-  (@crossing, @lip, @posture, @specks) = (then.crossing, then.lip, then.posture, then.specks)
+  @crossing = then.crossing
   @crossing.hang()
+  @animation.rewind(then.animation)
   if edit @hunt is some(hunt) and then.hunt is some(earlier) { hunt.rewind(earlier) }
 }
-
-fn World.time(self) -> F32 { in_seconds(@crossing.tick) }
-
-fn World.bucket_hand(self) -> Vec2 { walker.bucket_hand(@posture, @time()) }
-
-// The bucket grows as the view draws back, or it would be a speck on a phone.
-fn World.bucket_scale(self) -> F32 { 1.0 + smoothstep(100.0, 320.0, @camera.width) }
 
 // What the walker would do next, if left alone.
 pub fn World.walkers_tug(self) -> Tug {
@@ -214,71 +173,4 @@ fn World.start(edit self, seed: u16, is_hunt: Bool) {
 // Whether the crossing ended long enough ago for a watcher to have seen the holes close.
 pub fn World.is_stale(self) -> Bool {
   @crossing.is_over() and @crossing.ticks_in_phase() > 25 * ticks_per_second
-}
-
-fn World.scene(self, width: F32, height: F32) -> Scene {
-  time = @time()
-  view = @camera.view(width / height)
-  Scene {
-    view,
-    pixel: view.size.y / height,
-    time,
-    seed: @crossing.seed,
-    tide: tide.level(@crossing.tick),
-    evening: scene.evening_at(time),
-  }
-}
-
-pub fn World.draw(self, canvas: HTMLCanvasElement) {
-  var frame = Frame.new(canvas)
-  scene = @scene(F32(frame.width), F32(frame.height))
-  cut = Cutaway.of(edit frame, @crossing.ground, @crossing.pressures, @lip)
-  frame.render_to_screen(black, (edit pass) => {
-    pass.camera = scene.view
-    pass.fill(pixel => backdrop.color_at(pixel.position_2d(), scene))
-    stroke.draw(edit pass, birds.strokes(scene) + shore.strokes(scene), scene)
-    cut.draw(edit pass, scene)
-    @draw_walker(edit pass, scene)
-    stroke.draw(edit pass, @specks.strokes() + @hunt_strokes(), scene)
-    if not @crossing.is_foot_out() and not @crossing.is_over() {
-      stroke.draw(edit pass, tether.strokes(@crossing.held, @tug), scene)
-    }
-  })
-}
-
-// These go over the boots and the specks, so that neither hides a cockle.
-fn World.hunt_strokes(self) -> List<Stroke> {
-  hunt = @hunt else return []
-  cockles.strokes(hunt, @crossing, @time())
-    + @bucket.strokes(hunt, @bucket_hand(), @bucket_scale())
-    + @bucket.flight_strokes(@bucket_hand())
-}
-
-// The legs take turns to be held, and the one that's held first is the nearer.
-fn World.draw_walker(self, edit pass: RenderPass, scene: Scene) {
-  is_near_held = @crossing.strides % 2 == 0
-  stroke.draw(
-    edit pass,
-    walker.arm(@posture, scene.time, true, is_carrying: @hunt is not none),
-    scene,
-  )
-  @draw_leg(edit pass, scene, not is_near_held, true)
-  @draw_leg(edit pass, scene, is_near_held, false)
-  stroke.draw(
-    edit pass,
-    walker.body(@posture, scene.time) + walker.arm(@posture, scene.time, false),
-    scene,
-  )
-}
-
-fn World.draw_leg(self, edit pass: RenderPass, scene: Scene, is_held: Bool, is_far: Bool) {
-  pose = if is_held { @crossing.held.pose } else { @crossing.other.pose }
-  lift = if is_held { @posture.foot_lift } else { 0.0 }
-  look = BootLook { pose, dirt: min(4.0 + F32(@crossing.strides), 11.0) }
-
-  // The near side of the boot turns clear, to show a foot that's on its way out.
-  clearness = smoothstep(0.0, 0.6, lift)
-  if clearness > 0.0 { look.draw(edit pass, scene) }
-  stroke.draw(edit pass, walker.leg(pose, lift, @posture.hip, is_far), scene)
-  BootLook { ..look, clearness }.draw(edit pass, scene)
 }

@@ -2,6 +2,8 @@
 import shading { Camera2d, Vec2, vec2 }
 import test_tabs { BoundingBox, BrowserTab, TestColor, becomes_true, css, open_blank_tab, wait }
 import ./picture/bucket { Flight }
+import ./picture/camera { Camera }
+import ./picture/cockles
 import ./readout { Hint }
 import ./walk/autopilot
 import ./walk/boot { Pose }
@@ -46,7 +48,7 @@ fn World.boot_areas(self) -> List<Area> {
 
 // All of the head from its back to its nose, including what's under the hat.
 fn World.face_area(self) -> Area {
-  middle = @posture.place(0.8, -20.0)
+  middle = @animation.posture.place(0.8, -20.0)
   Area { from: middle - vec2(5.6, 5.6), to: middle + vec2(6.5, 5.6) }
 }
 
@@ -87,7 +89,7 @@ fn World.watch(edit self, tab: BrowserTab, seconds: Int) {
 }
 
 fn World.sights(self, screen: Screen) -> List<BoundingBox> {
-  (@boot_areas() + [@face_area()]).map(area => area.in_pixels(@camera, screen))
+  (@boot_areas() + [@face_area()]).map(area => area.in_pixels(@animation.camera, screen))
 }
 
 // The picture has the boots and the face where this world does.
@@ -99,10 +101,10 @@ fn World.expect_drawn(self, tab: BrowserTab, screen: Screen) {
   points = [
     @crossing.held.pose.to_world(shaft),
     @crossing.other.pose.to_world(shaft),
-    @posture.place(2.5, -18.8),
+    @animation.posture.place(2.5, -18.8),
   ]
   colors = points.map(point => {
-    at = Area.around([point]).in_pixels(@camera, screen)
+    at = Area.around([point]).in_pixels(@animation.camera, screen)
     tab.color_at(css("canvas"), at.x, at.y)
   })
 
@@ -268,10 +270,12 @@ test "Undo leaves no mound along the back of the cut, and no splash" {
   while not world.can_undo() { world.advance(world.walkers_tug()) }
   noted = copy world
   for _ in 0..3 * 60 { world.advance(world.walkers_tug()) }
-  expect world.lip != noted.lip and world.specks != noted.specks
+  expect world.animation.lip != noted.animation.lip
+    and world.animation.specks != noted.animation.specks
 
   world.undo()
-  expect (world.lip, world.specks, world.posture) == (noted.lip, noted.specks, noted.posture)
+  expect (world.animation.lip, world.animation.specks, world.animation.posture)
+    == (noted.animation.lip, noted.animation.specks, noted.animation.posture)
 }
 
 // A hunt on the page, and a world of the test's own that's given the same tugs.
@@ -325,14 +329,15 @@ fn Twin.draw(edit self) {
 }
 
 fn Twin.color_at(self, point: Vec2) -> TestColor {
-  at = Area.around([point]).in_pixels(@world.camera, @screen)
+  at = Area.around([point]).in_pixels(@world.animation.camera, @screen)
   @tab.color_at(css("canvas"), at.x, at.y)
 }
 
 fn World.cockles(self) -> List<Cockle> { @hunt?.cockles else [] }
 
 fn World.bucket_middle(self) -> Vec2 {
-  @bucket_hand() + vec2(0.0, bucket.handle + bucket.height / 2.0) * @bucket_scale()
+  @animation.bucket_hand(@crossing)
+    + vec2(0.0, bucket.handle + bucket.height / 2.0) * @animation.bucket_scale()
 }
 
 fn is_pink(color: TestColor) -> Bool { color.r > 200 and color.r - 50 > color.b > color.g + 5 }
@@ -381,18 +386,22 @@ test "a cockle is seen to glow, creep up, go into the bucket and fall out of it"
   twin.draw()
   expect twin.tab.texts(css(".haul strong")) == ["Bucket: 3"]
   expect not is_gold(twin.color_at(risen.middle()))
-  expect is_gold(twin.color_at(twin.world.bucket_hand() + vec2(0.0, 3.9)))
+  expect is_gold(
+    twin.color_at(twin.world.animation.bucket_hand(twin.world.crossing) + vec2(0.0, 3.9))
+  )
 
   twin.take_leg(100)
   twin.pass_until(
-    world => world.bucket.flights.any(flight => flight.to == :lost and flight.age > 45)
+    world => world.animation.bucket.flights.any(flight => flight.to == :lost and flight.age > 45)
   )
   twin.draw()
   expect twin.tab.texts(css(".haul strong")) == ["Bucket: 0"]
-  expect not is_gold(twin.color_at(twin.world.bucket_hand() + vec2(0.0, 3.9)))
+  expect not is_gold(
+    twin.color_at(twin.world.animation.bucket_hand(twin.world.crossing) + vec2(0.0, 3.9))
+  )
 
   // The page's pull took a moment to build up, so its cockle is a little way behind.
-  flight = twin.world.bucket.flights[0]
+  flight = twin.world.animation.bucket.flights[0]
   way = List.filled_by(10, k => Flight { ..flight, age: flight.age - k }.at(flight.from))
   expect way.any(point => is_gold(twin.color_at(point)))
 }
@@ -495,13 +504,13 @@ test "the held boot's cockle and the bucket keep to their room, all the way acro
   while not world.crossing.is_over() {
     for area in world.cockle_areas() {
       expect is_inside(
-        area.in_pixels(world.camera, screens[0]),
+        area.in_pixels(world.animation.camera, screens[0]),
         cockle_room.in_pixels(still_camera, screens[0]),
       )
       seen += 1
     }
 
-    middle = Area.around([world.bucket_middle()]).in_pixels(world.camera, screens[0])
+    middle = Area.around([world.bucket_middle()]).in_pixels(world.animation.camera, screens[0])
     expect is_inside(middle, bucket_room.in_pixels(still_camera, screens[0]))
     world.advance(
       stride.map(lean => tug_to_extremes(world.crossing, lean)) else world.walkers_tug()
@@ -572,7 +581,7 @@ fn Twin.expect_on_each_screen(edit self, is_shown: fn(Twin) -> Bool) {
     @draw()
     middle = @world.bucket_middle()
     areas = @world.cockle_areas() + [Area { from: middle - 3.0, to: middle + 3.0 }]
-    sights = areas.map(area => area.in_pixels(@world.camera, screen))
+    sights = areas.map(area => area.in_pixels(@world.animation.camera, screen))
     window = BoundingBox { x: 0.0, y: 0.0, width: F64(screen.0), height: F64(screen.1) }
     expect sights.all(sight => is_inside(sight, window))
     expect_clear(@tab, screen, sights)

@@ -13,9 +13,12 @@ const hair = srgb(0x5a301c)
 const features = srgb(0x33242a)
 const scarf = srgb(0xdc3428)
 
+// A limb on the far side is behind the body, and in its shade.
+pub type Side = near | far
+
 // A leg whose foot has come `lift` cells up its boot. The toes point down to get through the shaft.
-pub fn leg(pose: Pose, lift: F32, hip: Vec2, is_far: Bool) -> List<Stroke> {
-  shade: F32 = if is_far { 0.7 } else { 1.0 }
+pub fn leg(pose: Pose, lift: F32, hip: Vec2, side: Side) -> List<Stroke> {
+  shade: F32 = if side == :far { 0.7 } else { 1.0 }
   ankle = vec2(boot.shaft_middle - 0.4, -4.2 - lift)
   pointing = smoothstep(0.0, 7.0, lift) * 1.2 - smoothstep(16.0, 19.0, lift) * 0.8
   toe = ankle + direction(0.16 + pointing) * 7.4
@@ -41,27 +44,29 @@ data Arm { shoulder: Vec2, elbow: Vec2, forearm: Vec2 }
 
 // The arms go out for balance, flail when the foot slips, and go up in delight. One that's carrying
 // a bucket does much less of that, which keeps it away from the face.
-fn Arm.of(body: Posture, time: F32, is_far: Bool, is_carrying: Bool) -> Arm {
-  side: F32 = if is_far { -1.0 } else { 1.0 }
+fn Arm.of(body: Posture, time: F32, side: Side, is_carrying: Bool) -> Arm {
+  way: F32 = if side == :far { -1.0 } else { 1.0 }
   swing = 0.55
     + body.effort * 0.9
     + body.joy * 1.3
-    + sin(time * 1.7 + side) * 0.08
-    + body.alarm * (1.0 + sin(time * 13.0 + side * 1.5) * 0.7)
+    + sin(time * 1.7 + way) * 0.08
+    + body.alarm * (1.0 + sin(time * 13.0 + way * 1.5) * 0.7)
   raised = if is_carrying { 0.85 + swing * 0.15 } else { swing }
-  shoulder = body.place(-side * 1.6, -11.0)
-  elbow = shoulder + direction(1.57 + side * raised) * 5.2
-  Arm { shoulder, elbow, forearm: direction(1.57 + side * (raised + 0.45)) }
+  shoulder = body.place(-way * 1.6, -11.0)
+  elbow = shoulder + direction(1.57 + way * raised) * 5.2
+  Arm { shoulder, elbow, forearm: direction(1.57 + way * (raised + 0.45)) }
 }
 
 fn Arm.hand(self) -> Vec2 { @elbow + @forearm * 5.6 }
 
 // A bucket is carried in the far hand, which is the one in front.
-pub fn bucket_hand(body: Posture, time: F32) -> Vec2 { Arm.of(body, time, true, true).hand() }
+pub fn bucket_hand(body: Posture, time: F32) -> Vec2 {
+  Arm.of(body, time, :far, is_carrying: true).hand()
+}
 
-pub fn arm(body: Posture, time: F32, is_far: Bool, is_carrying: Bool = false) -> List<Stroke> {
-  limb = Arm.of(body, time, is_far, is_carrying)
-  cloth = coat * if is_far { 0.75 } else { 1.0 }
+pub fn arm(body: Posture, time: F32, side: Side, is_carrying: Bool = false) -> List<Stroke> {
+  limb = Arm.of(body, time, side, is_carrying)
+  cloth = coat * if side == :far { 0.75 } else { 1.0 }
   outlined([dot(limb.hand(), 1.5, skin)]) + outlined([
     taper(limb.shoulder, limb.elbow, 2.1, 1.9, cloth),
     taper(limb.elbow, limb.elbow + limb.forearm * 4.6, 1.9, 2.0, cloth, style: :hem),
