@@ -1,5 +1,5 @@
 // The game as a whole: a crossing, any hunt on it, and the animation that follows them. app.stet
-// calls these methods, and picture/drawing.stet draws the result.
+// calls these methods, undo.stet takes back a step, and picture/drawing.stet draws the result.
 import ./hunt/cockle { Cockle }
 import ./hunt/forager
 import ./hunt/hunt { Hunt, first_tick, is_still }
@@ -11,8 +11,7 @@ import ./walk/autopilot
 import ./walk/crossing { Crossing, count_up }
 import ./walk/leg { Tug }
 
-// How things were as the latest boot started down.
-data Checkpoint { crossing: Crossing, hunt: Hunt?, animation: Animation }
+part undo
 
 // `tug` is the one that the latest tick was given.
 pub type World {
@@ -83,60 +82,9 @@ pub fn World.advance(edit self, tug: Tug) {
   was_in_air = @crossing.is_in_air()
   @tug = tug
   @crossing.advance(tug)
-  if @crossing.is_in_air() or @crossing.is_over() { @checkpoint = none }
   if edit @hunt is some(hunt) { hunt.advance(@crossing) }
   @animation.follow(@crossing, @hunt, tug)
-
-  if was_in_air and @crossing.phase is :treading(_) {
-    @checkpoint = Checkpoint { crossing: @crossing, hunt: @hunt, animation: @animation }
-  }
-}
-
-pub fn World.can_undo(self) -> Bool { @checkpoint is not none }
-
-// Takes back the latest step, if there's one to take back.
-pub fn World.undo(edit self) {
-  claim never panics
-  claim not @can_undo()
-  claim if not old @can_undo() { identical(self, old self) }
-
-  // The crossing is as it was, with the boot left hanging. So is every hole and mound.
-  claim if old @checkpoint is some(then) {
-    @crossing.phase is :hanging(_)
-      and identical((@crossing.ground, @animation.lip), (then.crossing.ground, then.animation.lip))
-      and identical((@crossing.held, @crossing.other), (then.crossing.held, then.crossing.other))
-      and (@crossing.tick, @crossing.walked, @crossing.slips)
-        == (then.crossing.tick, then.crossing.walked, then.crossing.slips)
-  }
-
-  claim @crossing.ground.count() == (old @crossing).ground.count()
-
-  // The bucket stays as it is, and a hunt counts just if it did before.
-  claim if old @hunt is some(was) {
-    @hunt is some(now)
-      and (now.cockles.size, now.bucket) == (was.cockles.size, was.bucket)
-      and (now.was_watched, now.stage) == (was.was_watched, was.stage)
-  }
-
-  // A cockle that's in the mud gets back its depth and its seconds, and no other changes at all.
-  claim if old @checkpoint is some(then)
-      and then.hunt is some(earlier)
-      and old @hunt is some(was)
-      and @hunt is some(now) {
-    every k, cockle in was.cockles {
-      (y, drawn) = (earlier.cockles[k].y, earlier.cockles[k].drawn)
-      identical(
-        now.cockles[k],
-        if cockle.whereabouts == :mud { Cockle { ..cockle, y, drawn } } else { cockle },
-      )
-    }
-  }
-
-  then = @checkpoint.take() else return
-  @crossing = then.crossing
-  @crossing.hang()
-  @animation.rewind(then.animation)
-  if edit @hunt is some(hunt) and then.hunt is some(earlier) { hunt.rewind(earlier) }
+  update_checkpoint(edit @checkpoint, @crossing, @hunt, @animation, was_in_air)
 }
 
 // What the walker would do next, if left alone.
@@ -161,9 +109,9 @@ pub fn World.readout(self) -> Readout {
   Readout.of(@crossing, @tug, hunt: @hunt)
 }
 
-pub fn World.next_flat(edit self) { @start(@crossing.seed +% 1, @hunt is not none) }
+pub fn World.next_flat(edit self) { @start(@crossing.seed +% 1, is_hunt: @hunt is not none) }
 
-pub fn World.toggle_hunting(edit self) { @start(@crossing.seed, @hunt is none) }
+pub fn World.toggle_hunting(edit self) { @start(@crossing.seed, is_hunt: @hunt is none) }
 
 // A plain crossing starts at the same time of day and state of the tide.
 fn World.start(edit self, seed: u16, is_hunt: Bool) {
