@@ -1,7 +1,8 @@
 import math { pi }
-import ./flat/helpers { everything_fits, level }
+import ./flat/helpers { everything_fits }
 import ./walk/crossing { Crossing }
 import ./walk/grip { Force }
+import ./walk/helpers as walks { stuck_in }
 
 fn after(ticks: Int, edit hand: Hand) -> Tug {
   for _ in 1..ticks { _ = hand.tug() }
@@ -51,14 +52,14 @@ fn yank(edit crossing: Crossing, edit hand: Hand, is_enough: fn(Crossing) -> Boo
 }
 
 test "letting go saves a foot whose heel is most of the way out" {
-  var crossing = Crossing.starting_on(level(:clay), 1), hand = Hand()
+  var crossing = stuck_in(:clay), hand = Hand()
   yank(edit crossing, edit hand, now => now.held.foot.slide >= 70)
   for _ in 0..60 { crossing.advance(hand.tug()) }
   expect crossing.slips == 0 and crossing.held.foot.slide == 0
 }
 
 test "a foot that's put back by letting go doesn't start to slide out again" {
-  var crossing = Crossing.starting_on(level(:clay), 1), hand = Hand()
+  var crossing = stuck_in(:clay), hand = Hand()
   yank(edit crossing, edit hand, now => now.slips == 1 and now.ticks_in_phase() > 90)
   for _ in 0..60 {
     crossing.advance(hand.tug())
@@ -114,13 +115,13 @@ test "rocking fully frees a boot within 15 seconds, at any brisk pace and by eit
   starts_forward: Bool,
 ) {
   set_time_limit(120s)
-  crossing = Crossing.starting_on(level(if is_ooze { :ooze } else { :clay }), 1)
+  crossing = stuck_in(if is_ooze { :ooze } else { :clay })
   expect Rocking { style, pace, pull, starts_forward }.frees(crossing, 15)
 }
 
 test "the quickest paces work by either control, at the gentlest of those pulls" {
   set_time_limit(120s)
-  crossing = Crossing.starting_on(level(each(:clay, :ooze)), 1)
+  crossing = stuck_in(each(:clay, :ooze))
   (style, pace) = (each(Style.all), each(50, 100))
   expect Rocking { style, pace, pull: 56, starts_forward: true }.frees(crossing, 15)
 }
@@ -138,7 +139,7 @@ test "quick rocking never leaves a boot stuck that an easy pace would free in se
   starts_forward: Bool,
 ) {
   set_time_limit(180s)
-  crossing = Crossing.starting_on(level(if is_ooze { :ooze } else { :clay }), 1)
+  crossing = stuck_in(if is_ooze { :ooze } else { :clay })
   for percent in 50..=80 by 5 {
     rocking = Rocking { style, pace: quick, pull, starts_forward, width: F32(percent) / 100.0 }
     expect rocking.frees(crossing, 15) or not Rocking { ..rocking, pace: easy }.frees(crossing, 12)

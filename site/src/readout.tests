@@ -1,17 +1,19 @@
-import ./flat/helpers { level }
 import ./flat/terrain { Soil }
+import ./helpers/moves { pull, rest, rock_free, slip }
+import ./helpers/tugs { pulling, rocking, swaying, walking }
 import ./hunt/cockle { Kind }
-import ./hunt/helpers as hunts { Outing, on_flat, over_one, rocking }
+import ./hunt/helpers { Outing, on_flat, over_one }
+import ./walk/helpers as walks { stuck_in }
 
 test "the hint names the soil that the held boot is in" {
   (soil, expected) = each((Soil.sand, Hint.sand), (:ooze, :ooze), (:clay, :clay))
-  expect hint(Crossing.starting_on(level(soil), 1)) == expected
+  expect hint(stuck_in(soil)) == expected
 }
 
 test "the hint says when air has reached the sole" {
-  var crossing = Crossing.starting_on(level(:clay), 1)
+  var crossing = stuck_in(:clay)
   while crossing.hold.vent is none and crossing.tick < 900 {
-    crossing.advance(Tug { is_holding: true, lean: (F32(crossing.tick) / 9.0).sin() })
+    crossing.advance(swaying(crossing, 0, 56.5))
   }
 
   expect hint(crossing) == :vented
@@ -19,8 +21,8 @@ test "the hint says when air has reached the sole" {
 
 test "the hint says when the tide is in, and the clock counts minutes" {
   set_time_limit(120s)
-  var crossing = Crossing.starting_on(level(:sand), 1)
-  for _ in 0..140 * 60 { crossing.advance(Tug {}) }
+  var crossing = stuck_in(:sand)
+  rest(edit crossing, 140 * 60)
   readout = Readout.of(crossing, Tug {})
   expect readout.hint == :flooded and readout.clock() == "2:20"
 }
@@ -36,9 +38,9 @@ test "a cockle's hint replaces the soil's, and its need is marked, until it's up
   var outing = over_one(:clay, kind, 45)
   for _ in 0..4 {
     expect outing.shown() == (expected, need)
-    outing.pull(82, 30)
+    pull(edit outing, 82, 30)
     expect outing.shown().0 == :sliding
-    outing.pull(50, 60)
+    pull(edit outing, 50, 60)
   }
 
   expect outing.shown() == (:clay, none)
@@ -51,12 +53,12 @@ test "it doesn't replace the hints about air, a slip, a free boot or the tide" {
   while not tide.covers_flat(flooded.crossing.tick) { flooded.advance(Tug {}) }
   expect flooded.shown() == (:flooded, 60)
 
-  outing.pull(100, 40)
+  slip(edit outing)
   expect outing.shown() == (:slipped, 60)
-  for _ in 0..100 { outing.advance(Tug {}) }
+  rest(edit outing, 100)
   while outing.crossing.hold.vent is none { outing.advance(rocking(outing.crossing, 0)) }
   expect outing.shown() == (:vented, 60)
-  outing.rock_free()
+  rock_free(edit outing)
   expect outing.shown() == (:free, none)
 }
 
@@ -72,18 +74,18 @@ fn expect_eight_seconds(edit crossing: Crossing) {
 
 test "sand's advice changes after eight seconds, counted afresh after a slip and for each boot" {
   set_time_limit(120s)
-  var crossing = Crossing.starting_on(level(:sand), 1)
+  var crossing = stuck_in(:sand)
   expect_eight_seconds(edit crossing)
 
   while crossing.phase == :stuck {
-    crossing.advance(Tug { is_holding: true, pull: 100 })
+    crossing.advance(pulling(100))
     expect hint(crossing) is :sliding | :slipped
   }
 
   while crossing.phase == :slipped { crossing.advance(Tug {}) }
   expect_eight_seconds(edit crossing)
 
-  while crossing.phase == :stuck { crossing.advance(rocking(crossing, 56)) }
+  rock_free(edit crossing)
   while crossing.phase != :stuck { crossing.advance(Tug {}) }
   expect_eight_seconds(edit crossing)
 }
@@ -93,14 +95,8 @@ test "those eight seconds change no other soil's hint, and a cockle's still repl
   (soil, x, expected) =
     each((Soil.ooze, 46, Hint.ooze), (:clay, 46, :clay), (:sand, 42, :small_cockle))
   var outing = over_one(soil, :small, x)
-  outing.pull(0, 9 * 60)
+  pull(edit outing, 0, 9 * 60)
   expect outing.shown().0 == expected
-}
-
-// Pulls at 56, and rocks at 0.3 seconds a side if asked to.
-fn tug_at(crossing: Crossing, is_rocking: Bool) -> Tug {
-  side: F32 = if crossing.tick / 18 % 2 == 0 { 1.0 } else { -1.0 }
-  Tug { is_holding: true, pull: 56, lean: if is_rocking { side } else { 0.0 } }
 }
 
 test "a player who does as the advice says frees every boot within 18 seconds" {
@@ -111,11 +107,8 @@ test "a player who does as the advice says frees every boot within 18 seconds" {
     (shown, ticks) = (hint(crossing), crossing.ticks_in_phase())
     expect ticks <= 18 * 60
     if shown != :vented { is_rocking = shown.advice.contains("rock") }
-    crossing.advance(match crossing.phase {
-      :stuck => tug_at(crossing, is_rocking)
-      :swinging(_) => Tug { is_holding: ticks < 2, lean: stride }
-      else => Tug {}
-    })
+    tug = if is_rocking { rocking(crossing, 56, side: 18) } else { pulling(56) }
+    crossing.advance(walking(crossing, tug, stride))
   }
 
   expect crossing.phase == :across
@@ -124,13 +117,13 @@ test "a player who does as the advice says frees every boot within 18 seconds" {
 test "near high tide the advice is to let the sea or air in, and air then breaks the suction" {
   set_time_limit(120s)
   var outing = on_flat(1), has_had_air = false
-  for _ in 0..108 * 60 { outing.advance(Tug {}) }
+  rest(edit outing, 108 * 60)
   shown = outing.shown().0
   expect shown.title == "The tide is in"
   expect shown.advice == "Pull, and rock to let the sea or air under the sole."
 
   while outing.crossing.phase == :stuck {
-    outing.advance(Tug { ..tug_at(outing.crossing, true), pull: 60 })
+    outing.advance(rocking(outing.crossing, 60, side: 18))
     if outing.shown().0 != :vented { continue }
     expect outing.crossing.hold.suction == 0
     has_had_air = true
@@ -148,7 +141,7 @@ test "whatever gets under a sole at any stage of the tide is what the advice say
     while tide.covers_flat(crossing.tick) and not crossing.is_over() {
       if hint(crossing) == :flooded { advice = hint(crossing).advice }
       was_sealed = crossing.phase == :stuck and crossing.hold.vent is none
-      crossing.advance(if crossing.phase == :stuck { tug_at(crossing, true) } else { Tug {} })
+      crossing.advance(walking(crossing, rocking(crossing, 56, side: 18), 0.0, aim_ticks: 0))
 
       is_air = crossing.hold.vent is not none
       if not was_sealed or not (is_air or crossing.is_in_air()) { continue }

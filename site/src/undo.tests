@@ -1,54 +1,9 @@
 // Tests of taking back a step. page_tests/undo.tests has those of the button and the key.
+import ./helpers/moves { land, play_until, pull, rest, rock_free, slip, start_down, take_step }
+import ./helpers/tugs { rocking }
 import ./hunt/cockle { Cockle }
-import ./hunt/helpers { rocking }
 import ./hunt/hunt { Hunt, first_tick }
-import ./walk/grip { Force }
-import ./walk/leg { Tug }
 import ./world { World }
-
-fn rest(edit world: World, ticks: Int) {
-  for _ in 0..ticks { world.advance(Tug {}) }
-}
-
-fn pull(edit world: World, force: Force, ticks: Int) {
-  for _ in 0..ticks { world.advance(Tug { is_holding: true, pull: force }) }
-}
-
-fn play_until(edit world: World, is_there: fn(World) -> Bool, tug: fn(World) -> Tug) {
-  for _ in 0..150 * 60 {
-    if is_there(world) { return }
-    world.advance(tug(world))
-  }
-
-  panic("it never got there")
-}
-
-fn rock_free(edit world: World) {
-  play_until(edit world, now => now.crossing.is_in_air(), now => rocking(now.crossing, 56))
-}
-
-// Aims the boot that's in the air, and lets go until it starts down.
-fn start_down(edit world: World, lean: F32) {
-  world.advance(Tug { is_holding: true, lean })
-  play_until(edit world, now => now.crossing.phase is :treading(_), _ => Tug {})
-}
-
-fn land(edit world: World) {
-  play_until(edit world, now => now.crossing.phase is not :treading(_), _ => Tug {})
-}
-
-fn take_step(edit world: World, lean: F32) {
-  start_down(edit world, lean)
-  land(edit world)
-}
-
-fn slip(edit world: World) {
-  play_until(
-    edit world,
-    now => now.crossing.is_foot_out(),
-    _ => Tug { is_holding: true, pull: 100 },
-  )
-}
 
 fn expect_nothing_to_undo(world: World) {
   var undone = copy world
@@ -207,7 +162,7 @@ test "a cockle that's up goes back to its first depth, and isn't gathered for no
 
   take_step(edit world, 0.0)
   expect (world.readout().hint, world.readout().hunt?.need) == (:large_cockle, 60)
-  play_until(edit world, now => now.crossing.is_in_air(), now => rocking(now.crossing, 48))
+  rock_free(edit world, force: 48)
   expect large_cockle(world) == laid and worth(world) == 0
 }
 

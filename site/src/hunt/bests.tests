@@ -1,3 +1,4 @@
+import ../helpers/moves { finish, pull, rock_free }
 import ../walk/leg { Tug }
 import ./helpers { on_flat, gathering, over_one }
 
@@ -9,11 +10,11 @@ test "a best is set by a hunt that got home unwatched, and only on its own flat"
 
   var watched = copy outing
   watched.hunt.note_watched()
-  watched.finish(gathering)
+  finish(edit watched, gathering)
   expect watched.hunt.worth() >= 8 and not bests.record(watched.hunt) and bests.on(1) is none
 
   // Watching once the walker is across changes nothing.
-  outing.finish(gathering)
+  finish(edit outing, gathering)
   outing.hunt.note_watched()
   expect bests.record(outing.hunt) and bests.on(1) == outing.hunt.worth() and bests.on(2) is none
   expect not bests.record(outing.hunt)
@@ -27,8 +28,8 @@ test "a best is set by a hunt that got home unwatched, and only on its own flat"
 
 test "a lost boot leaves the best as it was" {
   var outing = over_one(:clay, :small, 42), bests = Bests()
-  outing.pull(64, 120)
-  outing.rock_free()
-  outing.finish(now => Tug { is_holding: now.crossing.phase == :stuck, pull: 100 })
+  pull(edit outing, 64, 120)
+  rock_free(edit outing)
+  finish(edit outing, now => Tug { is_holding: now.crossing.phase == :stuck, pull: 100 })
   expect outing.hunt.stage == :boot_lost and not bests.record(outing.hunt) and bests.on(1) is none
 }

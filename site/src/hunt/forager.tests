@@ -1,10 +1,11 @@
 import ../flat/terrain { Soil }
+import ../helpers/moves { finish, rest, slip }
 import ./helpers { gathering, on_flat, over_one }
 
 test "the watched walker gets across with a catch, and no slip" {
   set_time_limit(120s)
   var outing = on_flat(each(u16(1), 2, 3))
-  outing.finish(now => tug(now.crossing, now.hunt))
+  finish(edit outing, now => tug(now.crossing, now.hunt))
   expect outing.crossing.phase == :across and outing.crossing.slips == 0
   expect outing.hunt.worth() >= 2
 }
@@ -12,7 +13,7 @@ test "the watched walker gets across with a catch, and no slip" {
 test "a player who aims at cockles and pulls in bursts brings home at least 8" {
   set_time_limit(120s)
   var outing = on_flat(each(u16(1), 2, 3))
-  outing.finish(gathering)
+  finish(edit outing, gathering)
   expect outing.crossing.phase == :across and outing.hunt.worth() >= 8
 }
 
@@ -20,8 +21,8 @@ test "the walker draws up a large cockle without a slip, even with a wet sock" {
   var outing = over_one(each(Soil.clay, :ooze), :large, 42)
   slips = each(0, 2)
   for _ in 0..slips {
-    outing.pull(100, 40)
-    for _ in 0..100 { outing.advance(Tug {}) }
+    slip(edit outing)
+    rest(edit outing, 100)
   }
 
   while outing.crossing.phase == :stuck { outing.advance(tug(outing.crossing, outing.hunt)) }

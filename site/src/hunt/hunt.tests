@@ -1,8 +1,10 @@
-import ../flat/helpers as flats
+import ../helpers/moves { pull, rest, rock_free, slip }
+import ../helpers/tugs { leaning, rocking, walking }
+import ../walk/helpers as walks { stuck_in }
 import ../walk/leg { Tug }
 import ../walk/stride
 import ./cockle { Kind }
-import ./helpers { Outing, over_one, rocking }
+import ./helpers { Outing, over_one }
 
 fn Outing.cockle(self) -> Cockle { @hunt.cockles[0] }
 
@@ -10,20 +12,20 @@ test "a small cockle 3 cells away needs two seconds of suction 40, and is gather
   set_time_limit(60s)
   var outing = over_one(:clay, :small, each(39, 45))
   laid = outing.cockle()
-  outing.pull(50, 1)
+  pull(edit outing, 50, 1)
   expect outing.crossing.hold.suction == 31
 
   // The drag eases a little as the hollow stretches.
-  outing.pull(50, 10 * 60)
+  pull(edit outing, 50, 10 * 60)
   expect outing.crossing.hold.suction == 32 and outing.cockle() == laid
 
-  outing.pull(64, 119)
+  pull(edit outing, 64, 119)
   expect 45 <= outing.crossing.hold.suction <= 47 and not outing.cockle().is_up()
-  outing.pull(64, 1)
+  pull(edit outing, 64, 1)
   expect outing.cockle().is_up() and outing.hunt.worth() == 0
   expect (outing.cockle().y - 1.7 - outing.crossing.held.pose.at.y).abs() < 0.01
 
-  outing.rock_free()
+  rock_free(edit outing)
   expect outing.hunt.worth() == 1 and outing.cockle().whereabouts == :bucket
 }
 
@@ -31,73 +33,71 @@ test "a cockle 4 cells away never moves, though rocking shifts the boot toward i
   (x, lean) = each((38, F32(-1.0)), (46, 1.0))
   var outing = over_one(:clay, :small, x)
   laid = outing.cockle()
-  for _ in 0..3 * 60 { outing.advance(Tug { is_holding: true, pull: 70, lean }) }
+  for _ in 0..3 * 60 { outing.advance(leaning(lean, pull: 70)) }
   expect (outing.crossing.held.pose.at.x - F32(x)).abs() < 4.0
-  outing.rock_free()
+  rock_free(edit outing)
   expect outing.cockle() == laid and outing.hunt.worth() == 0
 }
 
 test "a boot that has shifted away from a cockle still reaches it" {
   var outing = over_one(:clay, :small, 39)
-  for _ in 0..2 * 60 {
-    outing.advance(Tug { is_holding: true, pull: 70, lean: 1.0 })
-  }
+  for _ in 0..2 * 60 { outing.advance(leaning(1.0, pull: 70)) }
 
   expect outing.crossing.held.pose.at.x > 42.0 and outing.cockle().is_up()
 }
 
 test "rocking from the start leaves a small cockle behind" {
   var outing = over_one(:clay, :small, 45)
-  outing.rock_free()
+  rock_free(edit outing)
   expect outing.hunt.worth() == 0 and outing.cockle().whereabouts == :mud
 }
 
 test "no steady pull draws up a large cockle, and one that's partway up stays there" {
   var outing = over_one(:clay, :large, 42)
   laid = outing.cockle()
-  outing.pull(72, 10 * 60)
+  pull(edit outing, 72, 10 * 60)
   expect outing.cockle() == laid
 
-  outing.pull(82, 119)
+  pull(edit outing, 82, 119)
   partway = outing.cockle()
   expect outing.crossing.phase == :slipped and partway.y < laid.y - 1.0 and not partway.is_up()
 
-  for _ in 0..5 * 60 { outing.advance(Tug {}) }
+  rest(edit outing, 5 * 60)
   expect outing.crossing.phase == :stuck and outing.cockle() == partway
 
   // What was drawn before the slip still counts.
-  outing.pull(82, 120 - partway.drawn)
+  pull(edit outing, 82, 120 - partway.drawn)
   expect outing.cockle().is_up()
 }
 
 test "four short pulls over the grip draw up a large cockle, with no slip" {
   var outing = over_one(:clay, :large, 42)
   for _ in 0..3 {
-    outing.pull(82, 30)
-    outing.pull(50, 60)
+    pull(edit outing, 82, 30)
+    pull(edit outing, 50, 60)
   }
 
-  outing.pull(82, 29)
+  pull(edit outing, 82, 29)
   expect not outing.cockle().is_up()
-  outing.pull(82, 1)
+  pull(edit outing, 82, 1)
   expect outing.cockle().is_up() and outing.hunt.worth() == 0
 
-  outing.rock_free()
+  rock_free(edit outing)
   expect outing.hunt.worth() == 3 and outing.crossing.slips == 0
 }
 
 test "a cockle that's up waits through a slip, and stays in the mud with a lost boot" {
   slips = each(1, 3)
   var outing = over_one(:clay, :small, 42)
-  outing.pull(64, 120)
+  pull(edit outing, 64, 120)
   for _ in 0..slips {
-    outing.pull(100, 60)
-    for _ in 0..2 * 60 { outing.advance(Tug {}) }
+    slip(edit outing)
+    rest(edit outing, 2 * 60)
   }
 
   expect outing.crossing.slips == slips and outing.cockle().is_up()
   expect outing.cockle().whereabouts == :mud
-  if slips == 1 { outing.rock_free() }
+  if slips == 1 { rock_free(edit outing) }
   expect outing.hunt.worth() == if slips == 1 { 1 } else { 0 }
 }
 
@@ -126,21 +126,14 @@ fn holding(kinds: [Kind]) -> Hunt {
 
 const five: List<Kind> = [:large, :small, :small, :large, :small]
 
-fn Outing.slip(edit self) {
-  @pull(100, 60)
-  for _ in 0..2 * 60 { @advance(Tug {}) }
-}
-
 test "each slip spills the later half of the bucket, rounded up, and a lost boot loses it all" {
   (kinds, worths) = each((five, [9, 4, 3, 0]), (five + five, [18, 9, 4, 0]), ([], [0, 0, 0, 0]))
-  var outing = Outing {
-    crossing: Crossing.starting_on(flats.level(:clay), 1),
-    hunt: holding(kinds),
-  }
+  var outing = Outing { crossing: stuck_in(:clay), hunt: holding(kinds) }
 
   for slips, worth in worths {
     expect outing.crossing.slips == slips and outing.hunt.worth() == worth
-    outing.slip()
+    slip(edit outing)
+    rest(edit outing, 2 * 60)
   }
 
   expect outing.crossing.phase == :boot_lost
@@ -148,12 +141,9 @@ test "each slip spills the later half of the bucket, rounded up, and a lost boot
 }
 
 test "a slip spills a bucket's only cockle" {
-  var outing = Outing {
-    crossing: Crossing.starting_on(flats.level(:clay), 1),
-    hunt: holding([:large]),
-  }
+  var outing = Outing { crossing: stuck_in(:clay), hunt: holding([:large]) }
 
-  outing.slip()
+  slip(edit outing)
   expect outing.hunt.worth() == 0
 }
 
@@ -163,20 +153,12 @@ fn Outing.worth_at(edit self, ticks: Int, tug: fn(Crossing) -> Tug) -> Int {
   @hunt.worth()
 }
 
-// Rocks each boot free, and takes the longest strides.
-fn hurrying(crossing: Crossing) -> Tug {
-  match crossing.phase {
-    :stuck => rocking(crossing, 56)
-    :swinging(_) => Tug { is_holding: crossing.ticks_in_phase() < 2, lean: 1.0 }
-    else => Tug {}
-  }
-}
-
-// Holds the last boot in the air, until the hunt is nearly 103 seconds old.
+// Takes the longest strides, but holds the last boot in the air until the hunt is nearly 103
+// seconds old.
 fn dawdling(crossing: Crossing) -> Tug {
   is_last = crossing.phase is :swinging(_) and stride.is_ashore(crossing.other.pose)
   if is_last and crossing.tick < first_tick + 102 * 60 { return Tug { is_holding: true } }
-  hurrying(crossing)
+  walking(crossing, rocking(crossing, 56), 1.0)
 }
 
 test "the sea takes the latest cockle every five seconds, until the walker is across" {

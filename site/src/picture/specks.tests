@@ -1,13 +1,13 @@
-import ../flat/helpers { level }
 import ../flat/terrain { Soil }
+import ../helpers/tugs { pulling }
 import ../walk/autopilot
-import ../walk/leg { Tug }
+import ../walk/helpers { stuck_in }
 
 // The trickles after a second and a half of pulling, and where the sole is by then.
 fn trickles_in(soil: Soil) -> (List<Speck>, Vec2) {
-  var crossing = Crossing.starting_on(level(soil), 1), specks = Specks()
+  var crossing = stuck_in(soil), specks = Specks()
   for _ in 0..90 {
-    crossing.advance(Tug { is_holding: true, pull: 65 })
+    crossing.advance(pulling(65))
     specks.advance(crossing)
   }
 
@@ -23,7 +23,7 @@ test "trickles run toward the sole in sand, and hardly move in clay" {
 }
 
 test "air puffs in before a boot comes out of clay, and mud flies when it does" {
-  var crossing = Crossing.starting_on(level(:clay), 1), specks = Specks(), has_puffed = false
+  var crossing = stuck_in(:clay), specks = Specks(), has_puffed = false
   while crossing.phase == :stuck and crossing.tick < 1200 {
     expect not specks.all.any(speck => speck.kind == :clod)
     crossing.advance(autopilot.tug(crossing))

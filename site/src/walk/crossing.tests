@@ -1,44 +1,43 @@
 import ../flat/cell { Cell, full }
-import ../flat/helpers { everything_fits, heave, level, top }
+import ../flat/helpers { everything_fits, heave, top }
 import ../flat/terrain { Soil }
+import ../helpers/tugs { leaning, pulling, rocking, swaying, walking }
 import ./autopilot
 import ./grip { Force }
+import ./helpers as walks { stuck_in }
 import ./plain { aired, is_by_sole, is_under_sole }
 import ./press
 
-fn stuck_in(soil: Soil) -> Crossing { Crossing.starting_on(level(soil), 1) }
-
-fn pulling(pull: Force) -> Tug { Tug { is_holding: true, pull } }
-
-// Rocks from side to side and back once in `period` ticks.
-fn rocking(crossing: Crossing, pull: Force, period: F32) -> Tug {
-  Tug { ..pulling(pull), lean: (F32(crossing.tick) * 6.283 / period).sin() }
-}
-
-// Jumps from one side to the other every `side` ticks.
-fn jerking(crossing: Crossing, pull: Force, side: Int, width: F32 = 1.0) -> Tug {
-  Tug { ..pulling(pull), lean: if crossing.tick / side % 2 == 0 { width } else { -width } }
-}
-
-// Plays until the phase changes, or the time is up. Returns whether air reached the sole while it
-// was still well below the surface.
-fn play(edit crossing: Crossing, seconds: Int, tug: fn(Crossing) -> Tug) -> Bool {
-  var has_vented = false
+// Plays until the phase changes, or the time is up.
+fn play_phase(edit crossing: Crossing, seconds: Int, tug: fn(Crossing) -> Tug) {
   since = crossing.since
   for _ in 0..seconds * 60 {
     crossing.advance(tug(crossing))
-    is_deep = press.depth(crossing.ground, crossing.held.pose) > 2.0
-    if is_deep and crossing.hold.vent is not none { has_vented = true }
     if crossing.since != since { break }
   }
 
   expect everything_fits(crossing.ground)
-  has_vented
+}
+
+fn has_deep_air(crossing: Crossing) -> Bool {
+  crossing.hold.vent is not none and press.depth(crossing.ground, crossing.held.pose) > 2.0
+}
+
+// Plays a phase, and returns whether air reached the sole while it was still well below the
+// surface.
+fn lets_air_in(edit crossing: Crossing, seconds: Int, tug: fn(Crossing) -> Tug) -> Bool {
+  var has_vented = false
+  play_phase(edit crossing, seconds, now => {
+    if has_deep_air(now) { has_vented = true }
+    tug(now)
+  })
+
+  has_vented or has_deep_air(crossing)
 }
 
 test "a steady pull frees a boot from sand, as water fills the hollow" {
   var crossing = stuck_in(:sand)
-  has_vented = play(edit crossing, 5, _ => pulling(65))
+  has_vented = lets_air_in(edit crossing, 5, _ => pulling(65))
   expect crossing.phase is :swinging(_) and not has_vented
   expect crossing.ground.at(42, 18).free_water() > 9000
 }
@@ -46,22 +45,22 @@ test "a steady pull frees a boot from sand, as water fills the hollow" {
 test "a steady pull barely moves a boot in clay, and neither does leaning one way" {
   lean = each(F32(0.0), 1.0)
   var crossing = stuck_in(:clay)
-  has_vented = play(edit crossing, 10, _ => Tug { ..pulling(70), lean })
+  has_vented = lets_air_in(edit crossing, 10, _ => leaning(lean, pull: 70))
   expect crossing.phase == :stuck and not has_vented and crossing.hold.suction > 40
   expect 0.5 < crossing.held.bed - crossing.held.pose.at.y < 2.0
 }
 
 test "a hand that trembles doesn't do the work of rocking" {
   var crossing = stuck_in(:clay)
-  has_vented = play(edit crossing, 10, now => jerking(now, 70, 6, width: 0.05))
+  has_vented = lets_air_in(edit crossing, 10, now => rocking(now, 70, side: 6, width: 0.05))
   expect crossing.phase == :stuck and not has_vented and crossing.hold.suction > 40
 }
 
 test "nor does leaning one way over and over, without going past upright" {
   (side, way) = (each(6, 24), each(F32(-1.0), 1.0))
   var crossing = stuck_in(:clay)
-  has_vented = play(edit crossing, 10, now => {
-    Tug { ..pulling(70), lean: max(jerking(now, 70, side).lean, 0.0) * way }
+  has_vented = lets_air_in(edit crossing, 10, now => {
+    leaning(max(rocking(now, 70, side: side).lean, 0.0) * way, pull: 70)
   })
 
   expect crossing.phase == :stuck and not has_vented and crossing.hold.suction > 40
@@ -69,15 +68,15 @@ test "nor does leaning one way over and over, without going past upright" {
 
 test "a boot that's let go sinks back" {
   var crossing = stuck_in(:clay)
-  _ = play(edit crossing, 2, _ => pulling(70))
+  play_phase(edit crossing, 2, _ => pulling(70))
   lifted = crossing.held.pose.at.y
-  _ = play(edit crossing, 2, _ => Tug {})
+  play_phase(edit crossing, 2, _ => Tug {})
   expect lifted + 0.4 < crossing.held.pose.at.y <= crossing.held.bed
 }
 
 test "rocking lets air under a boot in clay, and then a gentle pull is enough" {
   var crossing = stuck_in(:clay)
-  has_vented = play(edit crossing, 12, now => rocking(now, 45, 70.0))
+  has_vented = lets_air_in(edit crossing, 12, now => swaying(now, 45, 70.0))
   expect crossing.phase is :swinging(_) and has_vented
 }
 
@@ -86,7 +85,7 @@ test "air breaks the suction in the tick when a plain search finds it under the 
   (soil, period) = (each(Soil.all), each(F32(12.0), 30.0, 45.0, 60.0))
   var crossing = stuck_in(soil), ticks_with_air = 0
   for _ in 0..15 * 60 {
-    crossing.advance(rocking(crossing, 45, period))
+    crossing.advance(swaying(crossing, 45, period))
     if crossing.phase != :stuck { break }
     (pose, reached) = (crossing.held.pose, aired(crossing.ground.cells))
     if reached.any(at => is_under_sole(pose, at)) {
@@ -104,7 +103,7 @@ test "the low pressure under a sole has gone in the tick when air gets there" {
   var crossing = stuck_in(:clay), suction = 0
   while crossing.hold.vent is none and crossing.tick < 900 {
     suction = crossing.hold.suction
-    crossing.advance(rocking(crossing, 70, 45.0))
+    crossing.advance(swaying(crossing, 70, 45.0))
   }
 
   // A hollow begins to glow violet at -470.
@@ -115,22 +114,22 @@ test "the low pressure under a sole has gone in the tick when air gets there" {
 test "ooze slumps back faster than slow rocking can open it" {
   set_time_limit(60s)
   var slow = stuck_in(:ooze), brisk = stuck_in(:ooze)
-  expect not play(edit slow, 20, now => rocking(now, 60, 200.0))
-  expect play(edit brisk, 8, now => rocking(now, 60, 45.0)) and brisk.phase is :swinging(_)
+  expect not lets_air_in(edit slow, 20, now => swaying(now, 60, 200.0))
+  expect lets_air_in(edit brisk, 8, now => swaying(now, 60, 45.0)) and brisk.phase is :swinging(_)
 }
 
 test "quick rocking frees a boot from clay and from ooze" {
   set_time_limit(60s)
   (soil, side) = (each(Soil.clay, :ooze), each(30, 18, 15, 12, 6))
   var crossing = stuck_in(soil)
-  has_vented = play(edit crossing, 15, now => jerking(now, 56, side))
+  has_vented = lets_air_in(edit crossing, 15, now => rocking(now, 56, side: side))
   expect crossing.phase is :swinging(_) and has_vented
 }
 
 test "strokes of two thirds the width free a boot from ooze, quickly as well as at an easy pace" {
   side = each(21, 8)
   var crossing = stuck_in(:ooze)
-  _ = play(edit crossing, 15, now => jerking(now, 56, side, width: 0.65))
+  play_phase(edit crossing, 15, now => rocking(now, 56, side: side, width: 0.65))
   expect crossing.phase is :swinging(_)
 }
 
@@ -138,11 +137,7 @@ test "a walker who sways quickly and takes the longest strides is across in two 
   set_time_limit(180s)
   var crossing = Crossing.new(each(u16(1), 5, 6, 7))
   while not crossing.is_over() and crossing.tick < 120 * 60 {
-    crossing.advance(match crossing.phase {
-      :stuck => rocking(crossing, 56, 30.0)
-      :swinging(_) if crossing.ticks_in_phase() < 30 => Tug { ..pulling(0), lean: 1.0 }
-      else => Tug {}
-    })
+    crossing.advance(walking(crossing, swaying(crossing, 56, 30.0), 1.0, aim_ticks: 30))
   }
 
   expect crossing.phase == :across and crossing.slips == 0
@@ -154,11 +149,7 @@ test "a walker who sways quickly and takes the longest strides is across in two 
 fn cross(take crossing: Crossing, lean: F32) {
   far_end = heave(crossing.ground, grid.columns - 1)
   while not crossing.is_over() and crossing.walked < 180 * 60 {
-    crossing.advance(match crossing.phase {
-      :stuck => rocking(crossing, 60, 20.0)
-      :swinging(_) if crossing.ticks_in_phase() < 30 => Tug { ..pulling(0), lean }
-      else => Tug {}
-    })
+    crossing.advance(walking(crossing, swaying(crossing, 60, 20.0), lean, aim_ticks: 30))
 
     expect everything_fits(crossing.ground)
   }
@@ -201,35 +192,35 @@ test "nor do the farthest steps that there can be, from just short of the bank" 
 test "a hard pull takes the foot out, and the third slip loses the boot" {
   var crossing = stuck_in(:clay)
   for slips in 1..most_slips {
-    _ = play(edit crossing, 2, _ => pulling(100))
+    play_phase(edit crossing, 2, _ => pulling(100))
     expect crossing.phase == :slipped and crossing.slips == slips and crossing.hold.suction == 0
 
     // The foot stays out until the player lets go.
-    _ = play(edit crossing, 2, _ => pulling(100))
+    play_phase(edit crossing, 2, _ => pulling(100))
     expect crossing.phase == :slipped
-    _ = play(edit crossing, 2, _ => Tug {})
+    play_phase(edit crossing, 2, _ => Tug {})
     expect crossing.phase == :stuck
   }
 
-  _ = play(edit crossing, 2, _ => pulling(100))
+  play_phase(edit crossing, 2, _ => pulling(100))
   expect crossing.phase == :boot_lost
 }
 
 test "a pull just over the grip takes the foot out, which stays out for a second and a half" {
   var crossing = stuck_in(:clay)
-  _ = play(edit crossing, 3, _ => pulling(72))
+  play_phase(edit crossing, 3, _ => pulling(72))
   expect crossing.phase == :stuck and crossing.held.foot.slide == 0
 
-  _ = play(edit crossing, 3, _ => pulling(73))
+  play_phase(edit crossing, 3, _ => pulling(73))
   expect crossing.phase == :slipped and crossing.tick == 180 + 100
 
-  _ = play(edit crossing, 3, _ => Tug {})
+  play_phase(edit crossing, 3, _ => Tug {})
   expect crossing.phase == :stuck and crossing.tick == 180 + 100 + 90
 }
 
 test "air under a boot doesn't lift it without a pull that exceeds the drag" {
   var crossing = stuck_in(:clay)
-  has_vented = play(edit crossing, 10, now => rocking(now, 5, 45.0))
+  has_vented = lets_air_in(edit crossing, 10, now => swaying(now, 5, 45.0))
   expect has_vented and crossing.phase == :stuck
   expect crossing.held.pose.at.y == crossing.held.bed
 }
@@ -238,10 +229,10 @@ test "a sealed boot isn't free just because there's a deep hole behind it" {
   var cells = stuck_in(:clay).ground.cells
   for k in 0..12 * 26 { cells[grid.place(21 + k % 12, k / 12)] = Cell {} }
   var crossing = Crossing { ..stuck_in(:clay), ground: Ground(cells) }
-  _ = play(edit crossing, 2, _ => pulling(70))
+  play_phase(edit crossing, 2, _ => pulling(70))
   expect crossing.phase == :stuck and crossing.hold.suction > 40
 
-  _ = play(edit crossing, 10, now => rocking(now, 60, 45.0))
+  play_phase(edit crossing, 10, now => swaying(now, 60, 45.0))
   expect crossing.phase is :swinging(_)
 }
 
@@ -252,9 +243,9 @@ test "nor is one whose bank has been worn down by a minute of rocking" {
     ticks = crossing.ticks_in_phase()
     crossing.advance(match crossing.phase {
       :stuck if crossing.strides == 0 => pulling(65)
-      :stuck if ticks < 60 * 60 => rocking(crossing, 0, 20.0)
-      :stuck if ticks < 70 * 60 => Tug { ..pulling(70), lean: 1.0 }
-      :stuck => rocking(crossing, 60, 20.0)
+      :stuck if ticks < 60 * 60 => swaying(crossing, 0, 20.0)
+      :stuck if ticks < 70 * 60 => leaning(1.0, pull: 70)
+      :stuck => swaying(crossing, 60, 20.0)
       :swinging(_) if ticks < 30 => pulling(0)
       else => Tug {}
     })
@@ -270,17 +261,17 @@ test "nor is one whose bank has been worn down by a minute of rocking" {
 test "the tide comes in over a crossing" {
   var crossing = Crossing.new(1, tick: 140 * 60)
   expect crossing.ground.at(150, top - 2).water == 0
-  _ = play(edit crossing, 1, _ => Tug {})
+  play_phase(edit crossing, 1, _ => Tug {})
   expect crossing.ground.at(150, top - 2).water == full
 }
 
 test "a free boot lands where the player lets go, and then the other one is held" {
   (lean, x) = each((F32(-1.0), F32(87.0)), (1.0, 97.0))
   var crossing = stuck_in(:sand)
-  _ = play(edit crossing, 5, _ => pulling(65))
-  _ = play(edit crossing, 2, _ => Tug { ..pulling(0), lean })
+  play_phase(edit crossing, 5, _ => pulling(65))
+  play_phase(edit crossing, 2, _ => leaning(lean))
   expect crossing.phase == :swinging(x)
-  for _ in 0..2 { _ = play(edit crossing, 2, _ => Tug {}) }
+  for _ in 0..2 { play_phase(edit crossing, 2, _ => Tug {}) }
   expect crossing.phase == :stuck and crossing.strides == 1
   expect crossing.other.pose.at.x == x and crossing.held.pose.at.x == 67.0
 }
@@ -288,9 +279,9 @@ test "a free boot lands where the player lets go, and then the other one is held
 // The first boot has been stopped as it started down over 87.
 fn hanging() -> Crossing {
   var crossing = stuck_in(:sand)
-  _ = play(edit crossing, 5, _ => pulling(65))
-  _ = play(edit crossing, 2, _ => Tug { ..pulling(0), lean: -1.0 })
-  _ = play(edit crossing, 2, _ => Tug {})
+  play_phase(edit crossing, 5, _ => pulling(65))
+  play_phase(edit crossing, 2, _ => leaning(-1.0))
+  play_phase(edit crossing, 2, _ => Tug {})
   crossing.hang()
   crossing
 }
@@ -298,20 +289,20 @@ fn hanging() -> Crossing {
 test "a hanging boot waits with the clock running, and lands once it's been held and let go" {
   var crossing = hanging()
   (pose, walked) = (crossing.held.pose, crossing.walked)
-  _ = play(edit crossing, 10, _ => Tug {})
+  play_phase(edit crossing, 10, _ => Tug {})
   expect crossing.phase == :hanging(87.0) and crossing.held.pose == pose
   expect crossing.walked == walked + 600
 
-  crossing.advance(Tug { ..pulling(0), lean: 1.0 })
+  crossing.advance(leaning(1.0))
   expect crossing.phase == :swinging(97.0)
-  for _ in 0..2 { _ = play(edit crossing, 2, _ => Tug {}) }
+  for _ in 0..2 { play_phase(edit crossing, 2, _ => Tug {}) }
   expect crossing.phase == :stuck and crossing.strides == 1 and crossing.other.pose.at.x == 97.0
 }
 
 test "the walker steps with a hanging boot, however long it has waited" {
   var crossing = hanging()
-  _ = play(edit crossing, each(0, 5), _ => Tug {})
-  for _ in 0..3 { _ = play(edit crossing, 2, autopilot.tug) }
+  play_phase(edit crossing, each(0, 5), _ => Tug {})
+  for _ in 0..3 { play_phase(edit crossing, 2, autopilot.tug) }
   expect crossing.phase == :stuck and crossing.strides == 1
 }
 
@@ -323,14 +314,14 @@ fn hole(crossing: Crossing) -> Int {
 test "a boot leaves a hole in each soil, which goes on closing behind the walker" {
   set_time_limit(180s)
   var crossing = stuck_in(each(Soil.all))
-  _ = play(edit crossing, 15, now => rocking(now, 60, 45.0))
-  for _ in 0..2 { _ = play(edit crossing, 3, _ => Tug {}) }
+  play_phase(edit crossing, 15, now => swaying(now, 60, 45.0))
+  for _ in 0..2 { play_phase(edit crossing, 3, _ => Tug {}) }
   fresh = hole(crossing)
   expect crossing.strides == 1 and fresh > 40 * full
 
   for _ in 0..6 {
     before = hole(crossing)
-    _ = play(edit crossing, 10, _ => Tug {})
+    play_phase(edit crossing, 10, _ => Tug {})
     expect before * 2 / 3 < hole(crossing) < before
   }
 

@@ -1,8 +1,7 @@
 import shading { vec2 }
 import ../flat/helpers { level, top }
+import ./helpers as walks { far_away }
 import ./stride
-
-const far_away = Pose { at: vec2(300.0, -30.0) }
 
 // Treads a boot this deep into level clay, at x = 100.
 fn sunk(edit ground: Ground, depth: F32) -> Leg {

@@ -1,6 +1,5 @@
 import ../flat/helpers { everything_fits, heave, level, top }
-
-const far_away = Pose { at: vec2(300.0, -30.0) }
+import ./helpers as walks { far_away }
 
 // Presses a boot ten cells into level clay, at x = 100.
 fn sink(edit ground: Ground) -> Pose {
