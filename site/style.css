@@ -53,8 +53,8 @@ canvas:active { cursor: grabbing; }
 .invitation, .no-gpu { bottom: 1rem; left: 50%; width: max-content; max-width: calc(100% - 1rem); translate: -50%; padding-block: 0.5rem; text-align: center; }
 .invitation .wide-only { white-space: nowrap; }
 
-/* The panels leave room for a stuck walker, which site/src/world.tests measures. In a wide window
-   that takes nearly all of the height, and 32vh to each side of the middle. */
+/* The panels leave room for a stuck walker, which page_tests/panels.tests measures. In a wide
+   window that takes nearly all of the height, and 32vh to each side of the middle. */
 @media (min-aspect-ratio: 3 / 2) {
   .invitation { left: auto; right: 1rem; width: min(16rem, 50vw - 32vh - 1rem); translate: none; }
 }

@@ -29,6 +29,19 @@ test "Undo puts back every cell, both boots, the clock and the tide" {
   expect world.readout().hint == :free
 }
 
+test "Undo leaves no mound along the back of the cut, and no splash" {
+  var world = World(1)
+  while not world.can_undo() { world.advance(world.walkers_tug()) }
+  noted = copy world
+  for _ in 0..3 * 60 { world.advance(world.walkers_tug()) }
+  expect world.animation.lip != noted.animation.lip
+    and world.animation.specks != noted.animation.specks
+
+  world.undo()
+  expect (world.animation.lip, world.animation.specks, world.animation.posture)
+    == (noted.animation.lip, noted.animation.specks, noted.animation.posture)
+}
+
 test "there's a step to undo just from when a boot starts down until the next is free or it's over" {
   set_time_limit(120s)
   var world = World(1), is_down = false, chances = 0

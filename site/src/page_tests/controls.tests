@@ -3,7 +3,7 @@
 import random
 import test_tabs { BrowserTab, css, wait }
 import ./helpers/moves { press_and_pull, touch_and_pull }
-import ./helpers/tabs { gauges, hint, is_pressed, open_flat, start_hunt, tally }
+import ./helpers/tabs { gauges, hint, is_invited, is_pressed, open_flat, start_hunt, tally }
 
 with test_tabs
 
@@ -122,6 +122,23 @@ test "a touch that's canceled lets go, and the next one takes the leg" {
 
   touch_and_pull(tab, 2, 0.3)
   expect settled_pull(tab) == "30"
+}
+
+test "a finger that rests on the invitation takes the leg, and then pulls it" {
+  set_time_limit(180s)
+  tab = open_flat(screen: (390, 664), is_touch: true)
+  box = tab.bounding_box(css(".invitation"))
+  (x, y) = (box.x + box.width / 2.0, box.y + box.height / 2.0)
+  tab.finger_down(css("canvas"), x, y)
+  wait(2s)
+  expect not is_invited(tab) and gauges(tab)[0] == "0"
+
+  // The hardest pull is a drag of 26 cells, and this screen is 68 cells wide.
+  for pull in [20, 70] {
+    tab.finger_move(css("canvas"), x, y - F64(pull) / 100.0 * 26.0 * 390.0 / 68.0)
+    wait(600ms)
+    expect gauges(tab)[0] == "{pull}"
+  }
 }
 
 test "the down arrow eases a pull that a side arrow is keeping up" {

@@ -1,11 +1,16 @@
 // What the picture shows.
-import test_tabs { BrowserTab, becomes_true, wait }
+import shading { vec2 }
+import test_tabs { BrowserTab, becomes_true, css, wait }
+import ../helpers/tugs { leaning }
+import ../picture/bucket { Flight }
+import ../walk/leg { Tug }
 import ./helpers/colors {
-  any_color, color_at, color_from_afar, draw, is_air, is_dark, is_green_stripe, is_red, is_violet,
-  is_water, stretches,
+  any_color, color_at, color_from_afar, draw, is_air, is_bucket, is_dark, is_gold, is_green_stripe,
+  is_pink, is_red, is_violet, is_water, stretches,
 }
 import ./helpers/moves { drag_to, open_in_clay, press_and_pull }
 import ./helpers/tabs { hint, open_flat, tally }
+import ./helpers/twin { Twin, bucket_middle, cockles_of }
 
 with test_tabs
 
@@ -159,4 +164,124 @@ test "a whole crossing leaves a row of holes, which the tide fills, and then ano
   wait(500ms)
   draw(tab)
   expect is_water(color_at(tab, 120.0, 13.2))
+}
+
+test "a cockle is seen to glow, creep up, go into the bucket and fall out of it" {
+  set_time_limit(5m)
+  var twin = Twin.watching((640, 360))
+  twin.pass_until(world => world.crossing.phase is :swinging(_))
+  twin.take_leg(0)
+  twin.pass(40)
+  twin.draw()
+
+  // The boot is over 92, so it's 8 cells from the first cockle and 3 from the second.
+  [missed, laid, ..] = cockles_of(twin.world) else panic("a flat has twelve")
+  expect (twin.world.crossing.phase, missed.x, laid.x) == (:swinging(92.0), 84, 95)
+  expect is_pink(twin.color_at(missed.middle())) and is_gold(twin.color_at(laid.middle()))
+  expect twin.shows_glow(laid) and not twin.shows_glow(missed)
+  expect is_bucket(twin.color_at(bucket_middle(twin.world)))
+
+  twin.watch_again()
+  twin.pass_until(world => world.crossing.strides == 2)
+  twin.pass(2)
+  expect twin.tab.texts(css("h2, .need")) == ["A large cockle!", "needs 60"]
+  twin.pass_until(world => cockles_of(world)[1].drawn > 100)
+  twin.draw()
+  risen = cockles_of(twin.world)[1]
+  expect is_gold(twin.color_at(risen.middle())) and not is_gold(twin.color_at(laid.middle()))
+  expect not twin.shows_glow(risen)
+
+  twin.pass_until(world => world.crossing.strides == 3)
+  twin.draw()
+  expect twin.tab.texts(css(".haul strong")) == ["Bucket: 3"]
+  expect not is_gold(twin.color_at(risen.middle()))
+  expect is_gold(
+    twin.color_at(twin.world.animation.bucket_hand(twin.world.crossing) + vec2(0.0, 3.9))
+  )
+
+  twin.take_leg(100)
+  twin.pass_until(
+    world => world.animation.bucket.flights.any(flight => flight.to == :lost and flight.age > 45)
+  )
+  twin.draw()
+  expect twin.tab.texts(css(".haul strong")) == ["Bucket: 0"]
+  expect not is_gold(
+    twin.color_at(twin.world.animation.bucket_hand(twin.world.crossing) + vec2(0.0, 3.9))
+  )
+
+  // The page's pull took a moment to build up, so its cockle is a little way behind.
+  flight = twin.world.animation.bucket.flights[0]
+  way = List.filled_by(10, k => Flight { ..flight, age: flight.age - k }.at(flight.from))
+  expect way.any(point => is_gold(twin.color_at(point)))
+}
+
+test "a new flat has its own cockles, and a plain crossing has none and no bucket" {
+  set_time_limit(5m)
+  var twin = Twin.watching((640, 360))
+  twin.tab.click("New flat")
+  twin.world.next_flat()
+  twin.draw()
+  [small, large, ..] = cockles_of(twin.world) else panic("a flat has twelve")
+  points = [small.middle(), large.middle(), bucket_middle(twin.world)]
+  expect is_pink(twin.color_at(points[0])) and is_gold(twin.color_at(points[1]))
+  expect is_bucket(twin.color_at(points[2]))
+
+  twin.tab.click("Cockles")
+  twin.draw()
+  colors = points.map(point => twin.color_at(point))
+  expect not colors.any(color => is_pink(color) or is_gold(color) or is_bucket(color))
+}
+
+test "after an Undo the hole has gone and the small cockle glows, until the boot is aimed again" {
+  set_time_limit(5m)
+  var twin = Twin.watching((640, 360))
+  twin.pass_until(world => world.crossing.phase is :swinging(_))
+  twin.take_leg(0)
+  twin.tab.point_at(css("canvas"), 100.0, 250.0)
+  twin.held = leaning(-1.0)
+  twin.pass(20)
+  twin.tab.pointer_up()
+  twin.held = Tug {}
+  twin.pass(40)
+  twin.draw()
+  [small, large, ..] = cockles_of(twin.world) else panic("a flat has twelve")
+  shaft = vec2(84.0, 17.0)
+  expect (twin.world.crossing.other.landed_at, small.x, large.x) == (87.0, 84, 95)
+  expect twin.color_at(shaft).r > 150 and not twin.shows_glow(small)
+
+  twin.tab.click("Undo")
+  twin.world.undo()
+  twin.draw()
+  clay = twin.color_at(shaft)
+  expect 95 < clay.r <= clay.b + 5 < 170
+  expect twin.shows_glow(small) and not twin.shows_glow(large)
+
+  twin.take_leg(0)
+  twin.pass(20)
+  twin.draw()
+  expect twin.world.crossing.phase == :swinging(92.0)
+  expect twin.shows_glow(large) and not twin.shows_glow(small)
+}
+
+test "after an Undo a cockle that was up is seen at its first depth, and has to be drawn up again" {
+  set_time_limit(5m)
+  var twin = Twin.watching((640, 360))
+  laid = cockles_of(twin.world)[1]
+  twin.pass_until(world => cockles_of(world)[1].is_up())
+  twin.draw()
+  risen = cockles_of(twin.world)[1]
+  expect is_gold(twin.color_at(risen.middle())) and not is_gold(twin.color_at(laid.middle()))
+
+  twin.tab.click("Undo")
+  twin.world.undo()
+  twin.held = Tug {}
+  twin.draw()
+  expect is_gold(twin.color_at(laid.middle())) and not is_gold(twin.color_at(risen.middle()))
+
+  twin.take_leg(0)
+  wait(200ms)
+  twin.tab.pointer_up()
+  wait(3s)
+  expect twin.tab.texts(css("h2, .need, .haul strong"))
+    == ["A large cockle!", "needs 60", "Bucket: 0"]
 }

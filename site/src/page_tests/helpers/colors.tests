@@ -2,9 +2,9 @@
 import test_tabs { BrowserTab, TestColor, css, wait }
 
 // Drawing is slow without a real GPU, so it's only turned on for a moment before each look.
-pub fn draw(tab: BrowserTab) {
+pub fn draw(tab: BrowserTab, time: Duration = 70ms) {
   tab.set_gpu_drawing(true)
-  wait(70ms)
+  wait(time)
   tab.set_gpu_drawing(false)
 }
 
@@ -57,3 +57,16 @@ pub fn is_air(color: TestColor) -> Bool {
 }
 
 pub fn is_dark(color: TestColor) -> Bool { color.r + color.g + color.b < 150 }
+
+pub fn is_pink(color: TestColor) -> Bool { color.r > 200 and color.r - 50 > color.b > color.g + 5 }
+
+// The coat is yellower than this.
+pub fn is_gold(color: TestColor) -> Bool {
+  color.r > 200 and 110 < color.g < color.r * 68 / 100 and color.b < 50
+}
+
+pub fn is_glow(color: TestColor) -> Bool { color.r > 235 and color.g > 225 and color.b > 140 }
+
+pub fn is_bucket(color: TestColor) -> Bool {
+  color.r < 60 and 115 < color.g < color.b and color.b > 165
+}
