@@ -2,7 +2,8 @@
 import test_tabs { becomes_true, css, open_blank_tab, wait }
 import ./helpers/colors { color_at, draw, is_red }
 import ./helpers/moves {
-  drag_to, hints_while_rocking, open_in_clay, press_and_pull, walk_to_slow_sand, watch_to_the_end,
+  drag_to, hints_while_rocking, open_in_clay, press_and_pull, take_step, walk_to_slow_sand,
+  watch_to_the_end,
 }
 import ./helpers/tabs {
   gauges, hint, is_invited, is_pressed, newly_stuck, open_flat, restart_hunt, start_hunt,
@@ -10,6 +11,28 @@ import ./helpers/tabs {
 }
 
 with test_tabs
+
+test "the first two boots come free as README.md says" {
+  set_time_limit(10m)
+  tab = open_flat()
+  tab.set_frame_rate(20)
+  press_and_pull(tab, 0.65)
+  wait(1s)
+  expect hint(tab) == ["Stuck in sand"] and gauges(tab)[0] == "65"
+  expect tab.texts(css(".grip")) == ["grip 72"]
+  expect becomes_true(5s, () => hint(tab) == ["Free!"])
+
+  take_step(tab, 0.0)
+  expect hint(tab) == ["Stuck in clay"] and tally(tab)[0] == "10% across"
+
+  // A boot's length is about one and a half times the widest lean.
+  press_and_pull(tab, 0.65)
+  hints = hints_while_rocking(tab, 400ms, 10s, way => drag_to(tab, 0.65, lean: way * 1.5))
+  expect hints == ["Air is in!", "Free!"]
+
+  take_step(tab, 0.0)
+  expect hint(tab) == ["Stuck in ooze"]
+}
 
 test "the gauges follow a pull, and the boot comes out of the sand and lands ahead" {
   set_time_limit(180s)
