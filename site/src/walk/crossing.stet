@@ -1,4 +1,4 @@
-// One walk across the flat, a tick at a time. It has no picture, and reads no clock but its own.
+// One walk across the flat, a tick at a time. It has no picture, and counts its own time.
 import shading { vec2 }
 import ../flat/air
 import ../flat/grid
