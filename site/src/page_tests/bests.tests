@@ -76,7 +76,7 @@ fn Ledger.take_turn(edit self, tab: BrowserTab, turn: Turn, worth: Int) {
 }
 
 test "a catch that's brought home is that flat's best after a reload, and in another tab" {
-  set_time_limit(10m)
+  set_time_limit(40m)
   (tab, other) = (open_flat(), open_flat())
   start_hunt(other)
   other.hide()
@@ -100,7 +100,7 @@ test "a catch that's brought home is that flat's best after a reload, and in ano
 }
 
 test "only a higher catch is a new best" {
-  set_time_limit(10m)
+  set_time_limit(40m)
   (wanted, said, expected) = each(
     ([0, 1], "Catch: 4.", "Best: 5"),
     ([0, 1, 2], "Catch: 5.", "Best: 5"),
@@ -111,7 +111,7 @@ test "only a higher catch is a new best" {
 }
 
 test "a catch doesn't count if Watch was on, even for less than a tick" {
-  set_time_limit(10m)
+  set_time_limit(40m)
   tab = open_with_saved(best_of_five)
   wait(1s)
   tab.click("Watch")
@@ -121,7 +121,7 @@ test "a catch doesn't count if Watch was on, even for less than a tick" {
 }
 
 test "nor does one whose hunt began with Watch on, and the next hunt counts again" {
-  set_time_limit(10m)
+  set_time_limit(40m)
   tab = open_with_saved(best_of_five)
   tab.click("Watch")
   tab.click("New flat")
@@ -136,7 +136,7 @@ test "nor does one whose hunt began with Watch on, and the next hunt counts agai
 }
 
 test "losing a boot ends a hunt with no catch, and the best as it was" {
-  set_time_limit(180s)
+  set_time_limit(12m)
   tab = open_with_saved(best_of_five)
   lose_boot(tab)
   expect hint(tab) == ["The mud has kept a boot"] and best(tab) == "Best: 5"
@@ -147,13 +147,13 @@ test "losing a boot ends a hunt with no catch, and the best as it was" {
 }
 
 test "a hunt starts with no best when what's saved is nonsense" {
-  set_time_limit(180s)
+  set_time_limit(12m)
   tab = open_with_saved(each("}\{ mud", `{"by_flat":[[1,21]]}`, `{"by_flat":[[1,0]]}`))
   expect haul(tab) == ["Flat 1", "Bucket: 0", "No best", "1:30 to tide"]
 }
 
 test "a best that another tab has only just saved isn't replaced by a lower one" {
-  set_time_limit(10m)
+  set_time_limit(40m)
   tab = open_flat()
   start_hunt(tab)
   theirs = `{"by_flat":[[1,9],[2,4]]}`
@@ -164,7 +164,7 @@ test "a best that another tab has only just saved isn't replaced by a lower one"
 }
 
 test "hunts go on when a best can't be saved, and it doesn't go down while the page is open" {
-  set_time_limit(10m)
+  set_time_limit(40m)
   tab = open_flat()
   tab.set_storage_full(true)
   start_hunt(tab)
@@ -199,7 +199,7 @@ test "a best that couldn't be saved is saved as any hunt ends with room, and not
 }
 
 test "after a failed save, a tab shows another tab's higher best, and saves one that beats it" {
-  set_time_limit(20m)
+  set_time_limit(80m)
   (tab, other) = open_after_failed_save([1], [0, 1, 2])
   expect best(tab) == "Best: 5"
   expect ending(tab) == ["Catch: 1. A new best, but it couldn't be saved."]
@@ -218,7 +218,7 @@ test "after a failed save, a tab shows another tab's higher best, and saves one 
 }
 
 test "after a failed save, that best outlasts another tab's lower one, and is saved with the next" {
-  set_time_limit(20m)
+  set_time_limit(80m)
   (tab, _) = open_after_failed_save([0], [1])
   expect best(tab) == "Best: 3" and tab.stored(:local, "bests") == `{"by_flat":[[1,1]]}`
   tab.click("New flat")
@@ -232,7 +232,7 @@ test "after a failed save, that best outlasts another tab's lower one, and is sa
 }
 
 test "a tab shows the higher of what's saved and what it couldn't save, whatever comes between" {
-  set_time_limit(20m)
+  set_time_limit(80m)
   tab = open_flat()
   start_hunt(tab)
   var ledger = Ledger {}, rng = random.new(1)

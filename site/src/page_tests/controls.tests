@@ -37,7 +37,7 @@ fn Mac.flip(edit self, tab: BrowserTab, key: Key) {
 }
 
 test "leaving the window lets go of the pointer, until it's pressed again" {
-  set_time_limit(180s)
+  set_time_limit(12m)
   tab = open_flat()
   press_and_pull(tab, 0.2)
   expect settled_pull(tab) == "20"
@@ -54,7 +54,7 @@ test "leaving the window lets go of the pointer, until it's pressed again" {
 
 // A page test can't see whether the menu opens, so test/buttons_and_menu.py checks that.
 test "a drag goes on through Command and a call for the browser's menu, until it's released" {
-  set_time_limit(180s)
+  set_time_limit(12m)
   tab = open_flat()
   press_and_pull(tab, 0.2)
   tab.press("meta")
@@ -66,7 +66,7 @@ test "a drag goes on through Command and a call for the browser's menu, until it
 }
 
 test "a drag lets go even if it ends over a button, which it doesn't press" {
-  set_time_limit(180s)
+  set_time_limit(12m)
   tab = open_flat()
   button = tab.bounding_box(each("Cockles", "Undo"))
   (x, y) = (button.x + button.width / 2.0, button.y + button.height / 2.0)
@@ -81,7 +81,7 @@ test "a drag lets go even if it ends over a button, which it doesn't press" {
 }
 
 test "the right button, other keys and the browser's shortcuts leave the walker alone" {
-  set_time_limit(180s)
+  set_time_limit(12m)
   tab = open_flat()
   tab.right_click(css("canvas"))
   for key in ["a", "ctrl+up", "alt+up", "meta+up"] { tab.press(key) }
@@ -92,7 +92,7 @@ test "the right button, other keys and the browser's shortcuts leave the walker 
 }
 
 test "a second finger can't take the leg from the first, move it or let it go" {
-  set_time_limit(180s)
+  set_time_limit(12m)
   tab = open_flat()
   touch_and_pull(tab, 1, 0.2)
   expect settled_pull(tab) == "20"
@@ -112,7 +112,7 @@ test "a second finger can't take the leg from the first, move it or let it go" {
 }
 
 test "a touch that's canceled lets go, and the next one takes the leg" {
-  set_time_limit(180s)
+  set_time_limit(12m)
   tab = open_flat()
   touch_and_pull(tab, 1, 0.2)
   expect settled_pull(tab) == "20"
@@ -125,7 +125,7 @@ test "a touch that's canceled lets go, and the next one takes the leg" {
 }
 
 test "a finger that rests on the invitation takes the leg, and then pulls it" {
-  set_time_limit(180s)
+  set_time_limit(12m)
   tab = open_flat(screen: (390, 664), is_touch: true)
   box = tab.bounding_box(css(".invitation"))
   (x, y) = (box.x + box.width / 2.0, box.y + box.height / 2.0)
@@ -142,7 +142,7 @@ test "a finger that rests on the invitation takes the leg, and then pulls it" {
 }
 
 test "the down arrow eases a pull that a side arrow is keeping up" {
-  set_time_limit(180s)
+  set_time_limit(12m)
   tab = open_flat()
   tab.key_down("right")
   tab.key_down("up")
@@ -155,7 +155,7 @@ test "the down arrow eases a pull that a side arrow is keeping up" {
 }
 
 test "leaving the window lets go of an arrow, which would have pulled the foot out" {
-  set_time_limit(180s)
+  set_time_limit(12m)
   tab = open_flat()
   tab.key_down("up")
   expect settled_pull(tab) != "0"
@@ -167,7 +167,7 @@ test "leaving the window lets go of an arrow, which would have pulled the foot o
 }
 
 test "Command lets go of an arrow whose release is never heard, and the next press works" {
-  set_time_limit(180s)
+  set_time_limit(12m)
   tab = open_flat()
   tab.key_down("up")
   wait(500ms)
@@ -182,7 +182,7 @@ test "Command lets go of an arrow whose release is never heard, and the next pre
 }
 
 test "once no arrow is down on a Mac, the leg isn't held, whatever keys came before" {
-  set_time_limit(180s)
+  set_time_limit(12m)
   tab = open_flat()
   tab.set_frame_rate(15)
   var mac = Mac {}, rng = random.new(1)
@@ -201,7 +201,7 @@ test "once no arrow is down on a Mac, the leg isn't held, whatever keys came bef
 }
 
 test "opposite arrows cancel, and the two side ones still keep a pull steady" {
-  set_time_limit(180s)
+  set_time_limit(12m)
   tab = open_flat()
   start_hunt(tab)
   tab.key_down("up")

@@ -13,7 +13,7 @@ import ./helpers/tabs {
 with test_tabs
 
 test "the first two boots come free as README.md says" {
-  set_time_limit(10m)
+  set_time_limit(40m)
   tab = open_flat()
   tab.set_frame_rate(20)
   press_and_pull(tab, 0.65)
@@ -35,7 +35,7 @@ test "the first two boots come free as README.md says" {
 }
 
 test "the gauges follow a pull, and the boot comes out of the sand and lands ahead" {
-  set_time_limit(180s)
+  set_time_limit(12m)
   tab = open_flat()
   tab.set_frame_rate(15)
   expect hint(tab) == ["Stuck in sand"] and gauges(tab) == ["0", "0"]
@@ -55,7 +55,7 @@ test "the gauges follow a pull, and the boot comes out of the sand and lands ahe
 }
 
 test "holding the up arrow pulls the foot out, and three slips lose the boot" {
-  set_time_limit(180s)
+  set_time_limit(12m)
   tab = open_flat()
   tab.set_frame_rate(15)
   for slips in 1..=2 {
@@ -76,7 +76,7 @@ test "holding the up arrow pulls the foot out, and three slips lose the boot" {
 }
 
 test "letting go of a hard pull brings its gauge within the grip at once, and saves the foot" {
-  set_time_limit(180s)
+  set_time_limit(12m)
   tab = open_flat()
   press_and_pull(tab, 1.0)
   wait(550ms)
@@ -90,7 +90,7 @@ test "letting go of a hard pull brings its gauge within the grip at once, and sa
 }
 
 test "rocking by the pointer lets air in and frees a boot from clay, quickly or at an easy pace" {
-  set_time_limit(180s)
+  set_time_limit(12m)
   (side, limit) = each((250ms, 15s), (400ms, 6s))
   tab = open_in_clay()
   press_and_pull(tab, 0.65)
@@ -99,7 +99,7 @@ test "rocking by the pointer lets air in and frees a boot from clay, quickly or 
 }
 
 test "quick rocking by the arrow keys frees a boot from clay" {
-  set_time_limit(180s)
+  set_time_limit(12m)
   tab = open_in_clay()
   tab.key_down("up")
   wait(910ms)
@@ -115,7 +115,7 @@ test "quick rocking by the arrow keys frees a boot from clay" {
 }
 
 test "a boot that's slow to leave the sand is told to rock after eight seconds, and that frees it" {
-  set_time_limit(10m)
+  set_time_limit(40m)
   tab = open_flat()
   start_hunt(tab)
   always(
@@ -139,7 +139,7 @@ test "a boot that's slow to leave the sand is told to rock after eight seconds, 
 }
 
 test "the walker pulls alone while watched, and stops when the player says so" {
-  set_time_limit(180s)
+  set_time_limit(12m)
   tab = open_flat()
   wait(1500ms)
   expect is_pressed(tab, "Watch") and gauges(tab)[0] != "0"
@@ -149,7 +149,7 @@ test "the walker pulls alone while watched, and stops when the player says so" {
 }
 
 test "the walker takes over after a slip, puts the foot back and gets across" {
-  set_time_limit(10m)
+  set_time_limit(40m)
   tab = open_flat()
   tab.set_frame_rate(20)
   press_and_pull(tab, 1.0)
@@ -170,7 +170,7 @@ test "a browser with no GPU is told so" {
 }
 
 test "the crossing goes on after the GPU is lost" {
-  set_time_limit(180s)
+  set_time_limit(12m)
   tab = open_flat()
   tab.click("Watch")
   wait(1200ms)

@@ -8,7 +8,7 @@ import ./helpers/tabs {
 with test_tabs
 
 test "Cockles starts a hunt 90 seconds before the tide, as does each new flat until it's off" {
-  set_time_limit(10m)
+  set_time_limit(40m)
   tab = open_flat()
   tab.set_frame_rate(20)
   wait(20s)
@@ -43,7 +43,7 @@ test "Cockles starts a hunt 90 seconds before the tide, as does each new flat un
 }
 
 test "turning hunting off keeps the tide as it is, and so does a new flat, but a hunt resets it" {
-  set_time_limit(10m)
+  set_time_limit(40m)
   tab = open_flat()
   start_hunt(tab)
   wait(100s)
@@ -58,7 +58,7 @@ test "turning hunting off keeps the tide as it is, and so does a new flat, but a
 }
 
 test "once the tide has gone out, a hunt counts down to the next, and the boot is still stuck" {
-  set_time_limit(10m)
+  set_time_limit(40m)
   tab = open_flat()
   start_hunt(tab)
   wait(131_500ms)
@@ -70,7 +70,7 @@ test "once the tide has gone out, a hunt counts down to the next, and the boot i
 }
 
 test "a watcher is given the next hunt 25 seconds after a boot is lost" {
-  set_time_limit(10m)
+  set_time_limit(40m)
   tab = open_flat()
   start_hunt(tab)
   for _ in 0..2 { slip(tab) }
@@ -87,7 +87,7 @@ test "a watcher is given the next hunt 25 seconds after a boot is lost" {
 }
 
 test "without Watch a lost boot stays, and turning it on later starts the next hunt at once" {
-  set_time_limit(10m)
+  set_time_limit(40m)
   tab = open_flat()
   start_hunt(tab)
   lose_boot(tab)

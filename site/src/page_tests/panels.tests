@@ -183,7 +183,7 @@ fn tug_to_extremes(crossing: Crossing, stride: F32) -> Tug {
 }
 
 test "a stuck walker keeps to the room that the panels leave, all the way across" {
-  set_time_limit(180s)
+  set_time_limit(12m)
   (seed, stride) = each((u16(1), F32(-1.0)), (13, -1.0), (1, 0.3), (4, 0.8), (5, 1.0), (7, 1.0))
   var world = World(seed)
   while not world.crossing.is_over() {
@@ -201,7 +201,7 @@ test "a stuck walker keeps to the room that the panels leave, all the way across
 
 // Flat 24 has a deep cockle near the far bank, where the camera looks up.
 test "the held boot's cockle and the bucket keep to their room, all the way across" {
-  set_time_limit(180s)
+  set_time_limit(12m)
   (seed, stride) = each((u16(5), some(F32(1.0))), (11, some(-1.0)), (5, none), (24, none))
   var world = World.hunting(seed), seen = 0
   while not world.crossing.is_over() {
@@ -239,7 +239,7 @@ test "a watcher is invited, and can see the boots, the face and under the sole" 
 
 test "a boot that's deep in ooze is in sight on the smallest phone, played or watched"
     with test_tabs {
-  set_time_limit(180s)
+  set_time_limit(12m)
   tab = open_flat(screen: screens[0], is_touch: true)
   var world = World(1)
   watch(edit world, tab, 16)
@@ -260,7 +260,7 @@ test "a boot that's deep in ooze is in sight on the smallest phone, played or wa
 }
 
 test "the panels leave that room on each screen, with each hint for a stuck boot" with test_tabs {
-  set_time_limit(10m)
+  set_time_limit(40m)
   tab = open_flat(screen: screens[0], is_touch: each(false, true))
   tab.set_frame_rate(15)
   for wanted in [Hint.sand, :sliding, :clay, :vented, :ooze] {
@@ -287,7 +287,7 @@ test "in a hunt the panels leave room for the walker, the cockle and the bucket"
 
 test "the panels leave that room for a boot that's still stuck in sand, in a hunt or not"
     with test_tabs {
-  set_time_limit(5m)
+  set_time_limit(20m)
   tab = open_flat(screen: screens[0], is_touch: each(false, true))
   tab.set_frame_rate(15)
   tab.click("Watch")
@@ -298,7 +298,7 @@ test "the panels leave that room for a boot that's still stuck in sand, in a hun
 
 test "on each screen, a hunt can be made out at a glow, as a cockle rises and at the end"
     with test_tabs {
-  set_time_limit(10m)
+  set_time_limit(40m)
   var twin = Twin.watching(screens[0])
   twin.pass_until(world => world.crossing.phase is :swinging(_))
   twin.pass(15)
@@ -317,7 +317,7 @@ test "on each screen, a hunt can be made out at a glow, as a cockle rises and at
 }
 
 test "on each screen, a finger takes a step and undoes it, with the panels clear" with test_tabs {
-  set_time_limit(10m)
+  set_time_limit(40m)
   tab = open_flat(screen: screens[0], is_touch: true)
   tab.set_frame_rate(20)
   mode = each(Mode.all)

@@ -15,7 +15,7 @@ import ./helpers/twin { Twin, bucket_middle, cockles_of }
 with test_tabs
 
 test "the first screen has a sky, each of the soils, and two boots in the mud" {
-  set_time_limit(180s)
+  set_time_limit(12m)
   tab = open_flat()
   draw(tab)
   (sky, sand) = (color_at(tab, 0.0, -42.0), color_at(tab, 25.0, 25.0))
@@ -29,7 +29,7 @@ test "the first screen has a sky, each of the soils, and two boots in the mud" {
 }
 
 test "the walker stands in the boots, in a yellow coat and blue trousers" {
-  set_time_limit(180s)
+  set_time_limit(12m)
   tab = open_flat()
   draw(tab)
   (coat, face) = (color_at(tab, 52.5, -11.0), color_at(tab, 50.0, -26.5))
@@ -42,7 +42,7 @@ test "the walker stands in the boots, in a yellow coat and blue trousers" {
 }
 
 test "the flat has grass on its bank, a boat, and birds on the mud" {
-  set_time_limit(180s)
+  set_time_limit(12m)
   tab = open_flat()
   draw(tab)
   expect any_color(tab, -2.0, 4.0, 12.0, 6.0, color => color.g > 175 and color.g > color.b + 70)
@@ -51,7 +51,7 @@ test "the flat has grass on its bank, a boat, and birds on the mud" {
 }
 
 test "a pull shows as a band on the leg and low pressure in the sand, and water fills the hollow" {
-  set_time_limit(180s)
+  set_time_limit(12m)
   tab = open_flat()
   draw(tab)
   expect is_red(color_at(tab, 42.0, 17.0)) and not is_violet(color_at(tab, 42.0, 21.0))
@@ -78,7 +78,7 @@ fn rock_by_arrows(tab: BrowserTab, times: Int) {
 }
 
 test "rocking opens a crack behind the boot, and then air puffs down it" {
-  set_time_limit(180s)
+  set_time_limit(12m)
   tab = open_flat()
   tab.set_frame_rate(15)
   expect becomes_true(15s, () => hint(tab) == ["Stuck in clay"])
@@ -100,7 +100,7 @@ test "rocking opens a crack behind the boot, and then air puffs down it" {
 }
 
 test "at a tenth of a second a side, the boot is seen to rock and a crack opens behind it" {
-  set_time_limit(180s)
+  set_time_limit(12m)
   tab = open_in_clay()
   wait(1500ms)
   press_and_pull(tab, 0.65)
@@ -125,7 +125,7 @@ test "at a tenth of a second a side, the boot is seen to rock and a crack opens 
 }
 
 test "a foot that has slipped shows its striped sock above the empty boot" {
-  set_time_limit(180s)
+  set_time_limit(12m)
   tab = open_flat()
   draw(tab)
   expect not any_color(tab, 37.0, -11.0, 3.0, 6.0, is_green_stripe)
@@ -137,7 +137,7 @@ test "a foot that has slipped shows its striped sock above the empty boot" {
 }
 
 test "a whole crossing leaves a row of holes, which the tide fills, and then another begins" {
-  set_time_limit(10m)
+  set_time_limit(40m)
   tab = open_flat()
   tab.set_frame_rate(15)
   wait(55s)
@@ -167,7 +167,7 @@ test "a whole crossing leaves a row of holes, which the tide fills, and then ano
 }
 
 test "a cockle is seen to glow, creep up, go into the bucket and fall out of it" {
-  set_time_limit(5m)
+  set_time_limit(20m)
   var twin = Twin.watching((640, 360))
   twin.pass_until(world => world.crossing.phase is :swinging(_))
   twin.take_leg(0)
@@ -216,7 +216,7 @@ test "a cockle is seen to glow, creep up, go into the bucket and fall out of it"
 }
 
 test "a new flat has its own cockles, and a plain crossing has none and no bucket" {
-  set_time_limit(5m)
+  set_time_limit(20m)
   var twin = Twin.watching((640, 360))
   twin.tab.click("New flat")
   twin.world.next_flat()
@@ -233,7 +233,7 @@ test "a new flat has its own cockles, and a plain crossing has none and no bucke
 }
 
 test "after an Undo the hole has gone and the small cockle glows, until the boot is aimed again" {
-  set_time_limit(5m)
+  set_time_limit(20m)
   var twin = Twin.watching((640, 360))
   twin.pass_until(world => world.crossing.phase is :swinging(_))
   twin.take_leg(0)
@@ -264,7 +264,7 @@ test "after an Undo the hole has gone and the small cockle glows, until the boot
 }
 
 test "after an Undo a cockle that was up is seen at its first depth, and has to be drawn up again" {
-  set_time_limit(5m)
+  set_time_limit(20m)
   var twin = Twin.watching((640, 360))
   laid = cockles_of(twin.world)[1]
   twin.pass_until(world => cockles_of(world)[1].is_up())

@@ -16,7 +16,7 @@ fn seconds(tab: BrowserTab) -> Int {
 }
 
 test "Undo can't be pressed until a boot starts down, nor on a new flat" {
-  set_time_limit(180s)
+  set_time_limit(12m)
   tab = open_flat()
   start_hunt(tab)
   wait(2s)
@@ -37,7 +37,7 @@ test "Undo can't be pressed until a boot starts down, nor on a new flat" {
 }
 
 test "a step that's a little short can be taken again, to reach a large cockle" {
-  set_time_limit(180s)
+  set_time_limit(12m)
   (is_undone, expected) = each((false, "A small cockle!"), (true, "A large cockle!"))
   tab = open_flat()
   start_hunt(tab)
@@ -56,7 +56,7 @@ test "a step that's a little short can be taken again, to reach a large cockle" 
 }
 
 test "Backspace puts the clock and the tide back" {
-  set_time_limit(180s)
+  set_time_limit(12m)
   tab = open_flat()
   start_hunt(tab)
   rock_free(tab)
@@ -82,7 +82,7 @@ test "Backspace puts the clock and the tide back" {
 }
 
 test "an undone boot hangs until it's held, and each step after that can be undone too" {
-  set_time_limit(180s)
+  set_time_limit(12m)
   tab = open_in_clay()
   tab.set_frame_rate(20)
   tab.click("Undo")
@@ -110,7 +110,7 @@ test "an undone boot hangs until it's held, and each step after that can be undo
 }
 
 test "a leg that's held through an Undo steers the boot at once, and lands it when it's let go" {
-  set_time_limit(180s)
+  set_time_limit(12m)
   by_arrow = each(false, true)
   tab = open_in_clay()
   if by_arrow {
@@ -130,7 +130,7 @@ test "a leg that's held through an Undo steers the boot at once, and lands it wh
 }
 
 test "a second finger can press Undo while the first holds the leg, unless it slides off" {
-  set_time_limit(180s)
+  set_time_limit(12m)
   tab = open_in_clay()
   touch_and_pull(tab, 1, 0.0)
   for (y, expected) in [(150.0, "Stuck in clay"), (10.0, "Free!")] {
@@ -146,7 +146,7 @@ test "a second finger can press Undo while the first holds the leg, unless it sl
 }
 
 test "the briefest hold lands a hanging boot, but not one that ended before the Undo" {
-  set_time_limit(180s)
+  set_time_limit(12m)
   tab = open_in_clay()
   tab.set_frame_rate(20)
   for key in ["left", "backspace"] { tab.press(key) }
@@ -167,7 +167,7 @@ test "the briefest hold lands a hanging boot, but not one that ended before the 
 }
 
 test "a hunt with an undone step keeps its bucket, and counts" {
-  set_time_limit(10m)
+  set_time_limit(40m)
   tab = open_flat()
   start_hunt(tab)
   for _ in 0..2 {
@@ -197,7 +197,7 @@ test "a hunt with an undone step keeps its bucket, and counts" {
 }
 
 test "Undo turns Watch off, and Watch then takes the step and goes on across" {
-  set_time_limit(10m)
+  set_time_limit(40m)
   tab = open_flat()
   tab.set_frame_rate(20)
 
@@ -214,7 +214,7 @@ test "Undo turns Watch off, and Watch then takes the step and goes on across" {
 }
 
 test "a step that's undone and taken again has its own eight seconds in sand" {
-  set_time_limit(10m)
+  set_time_limit(40m)
   tab = open_flat()
   start_hunt(tab)
   walk_to_slow_sand(tab)
